@@ -1,0 +1,3 @@
+# Robot Lane Painter
+
+A full-screen terminal editor for the road map of a warehouse's robots.

@@ -1,0 +1,90 @@
+// The warehouse floor, and what's painted and stamped on it.
+import ./grid { Cell, Heading }
+
+pub table Kind | symbol: Char | title: Str {
+  plain        | '.'          | "floor"
+  wall         | '#'          | "wall"
+  shelf        | 'S'          | "shelf"
+  station      | 'P'          | "packing station"
+  charger      | 'C'          | "charger"
+  queue        | 'Q'          | "queue"
+  bay          | 'B'          | "waiting bay"
+}
+
+// `arrows` says, for each heading, whether an arrow leaves the tile that way.
+data Tile { kind: Kind = :plain, is_turning_spot: Bool = false, arrows: [Bool; 4] = [false; 4] }
+
+pub type Side = Size where it >= 1
+
+// The rows are shared between copies, so keeping a floor for undo costs little.
+pub type Floor {
+  pub readonly width: Side,
+  pub readonly height: Side,
+  rows: List<Frozen<List<Tile>>>,
+} where rows.size == height, rows.all(row => row.value.size == width)
+
+pub fn Floor.new(width: Side, height: Side) -> Floor {
+  Floor { width, height, rows: List.filled(height, Frozen.of(List.filled(width, Tile {}))) }
+}
+
+pub fn Floor.has(self, cell: Cell) -> Bool { 0 <= cell.x < @width and 0 <= cell.y < @height }
+
+// Everything beyond the edge is wall.
+fn Floor.tile(self, cell: Cell) -> Tile {
+  if @has(cell) { @rows[cell.y].value[cell.x] } else { Tile { kind: :wall } }
+}
+
+pub fn Floor.kind(self, cell: Cell) -> Kind { @tile(cell).kind }
+
+pub fn Floor.is_turning_spot(self, cell: Cell) -> Bool { @tile(cell).is_turning_spot }
+
+pub fn Floor.has_arrow(self, from: Cell, heading: Heading) -> Bool {
+  @tile(from).arrows[Int(heading)]
+}
+
+// Every cell, in reading order.
+pub fn Floor.cells(self) -> List<Cell> {
+  claim every cell: Cell { result.has(cell) == @has(cell) }
+
+  var cells = List<Cell>()
+  for y in 0..@height {
+    invariant every cell: Cell { cells.has(cell) == (@has(cell) and cell.y < y) }
+
+    for x in 0..@width {
+      invariant every cell: Cell {
+        cells.has(cell) == (@has(cell) and (cell.y < y or (cell.y == y and cell.x < x)))
+      }
+
+      cells.push(Cell(x, y))
+    }
+  }
+
+  cells
+}
+
+pub fn Floor.cells_of(self, kind: Kind) -> List<Cell> {
+  @cells().filter(cell => @kind(cell) == kind)
+}
+
+fn Floor.set_tile(edit self, cell: Cell, tile: Tile) {
+  require @has(cell)
+
+  @rows[cell.y].edit_value(row => { row[cell.x] = tile })
+}
+
+pub fn Floor.stamp(edit self, cell: Cell, kind: Kind) {
+  @set_tile(cell, Tile { ..@tile(cell), kind })
+}
+
+pub fn Floor.set_turning_spot(edit self, cell: Cell, is_turning_spot: Bool) {
+  @set_tile(cell, Tile { ..@tile(cell), is_turning_spot })
+}
+
+// An arrow joins two cells of the floor, so none can point over the edge.
+pub fn Floor.set_arrow(edit self, from: Cell, heading: Heading, is_painted: Bool) {
+  require @has(from), @has(from.toward(heading))
+
+  var tile = @tile(from)
+  tile.arrows[Int(heading)] = is_painted
+  @set_tile(from, tile)
+}

@@ -1,0 +1,16 @@
+test "a new floor is bare, and walled in" {
+  floor = Floor(2, 2)
+  expect floor.cells_of(:plain) == [Cell(0, 0), Cell(1, 0), Cell(0, 1), Cell(1, 1)]
+  expect floor.kind(each(Cell(-1, 0), Cell(2, 0), Cell(0, -1), Cell(0, 2))) == :wall
+}
+
+test "a stamp leaves the cell's paint, and earlier copies, alone" {
+  var floor = Floor(2, 2)
+  floor.set_arrow(Cell(0, 0), :east, true)
+  floor.set_turning_spot(Cell(0, 0), true)
+  before = floor
+  floor.stamp(Cell(0, 0), :station)
+  expect floor.cells_of(:station) == [Cell(0, 0)] and before.cells_of(:station).is_empty()
+  expect floor.has_arrow(Cell(0, 0), :east) and floor.is_turning_spot(Cell(0, 0))
+  expect not floor.has_arrow(Cell(1, 0), :west)
+}

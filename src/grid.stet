@@ -1,0 +1,33 @@
+// Places and directions on a grid. x grows to the east, and y to the south.
+
+pub table Heading | dx: Int | dy: Int {
+  north           | 0       | -1
+  east            | 1       | 0
+  south           | 0       | 1
+  west            | -1      | 0
+}
+
+pub fn Heading.opposite(self) -> Heading {
+  match self {
+    :north => :south
+    :east => :west
+    :south => :north
+    :west => :east
+  }
+}
+
+pub data Cell { x: Int, y: Int }
+
+pub fn Cell.new(x: Int, y: Int) -> Cell { Cell { x, y } }
+
+pub fn Cell.toward(self, heading: Heading) -> Cell { Cell(@x + heading.dx, @y + heading.dy) }
+
+// The cell as the screen names it.
+pub fn Cell.label(self) -> Text { "{@x},{@y}" }
+
+test "a step and its opposite cancel out" {
+  heading = each(Heading.all)
+  expect Cell(3, 5).toward(heading).toward(heading.opposite()) == Cell(3, 5)
+}
+
+expect Cell(3, 5).toward(:north) == Cell(3, 4) and Cell(3, 5).toward(:east) == Cell(4, 5)
