@@ -1,0 +1,38 @@
+// Floors for the tests to share.
+import random
+import ./floors { Floor, Kind }
+import ./grid { Heading }
+
+type SmallSide = Int where 1 <= it <= 6
+
+// A generated floor. Its seed picks how crowded it is, so that some pass and some are in pieces.
+pub data Sketch { width: SmallSide, height: SmallSide, seed: u64 }
+
+const stamps: List<Kind> = [
+  :shelf,
+  :shelf,
+  :station,
+  :station,
+  :charger,
+  :charger,
+  :wall,
+  :queue,
+  :bay,
+]
+
+pub fn Sketch.floor(self) -> Floor {
+  var floor = Floor(@width, @height), rng = random.new(@seed)
+  stamp_percent = 10 + rng.below(30)
+  arrow_percent = 45 + rng.below(55)
+  for cell in floor.cells() {
+    if rng.below(100) < stamp_percent { floor.stamp(cell, stamps[rng.below(stamps.size)]) }
+    floor.set_turning_spot(cell, rng.below(100) < 85)
+    for heading in Heading.all {
+      if floor.has(cell.toward(heading)) {
+        floor.set_arrow(cell, heading, rng.below(100) < arrow_percent)
+      }
+    }
+  }
+
+  floor
+}
