@@ -25,6 +25,11 @@ pub fn Cell.toward(self, heading: Heading) -> Cell { Cell(@x + heading.dx, @y + 
 // The cell as the screen names it.
 pub fn Cell.label(self) -> Text { "{@x},{@y}" }
 
+// Where a robot is, and which way it faces.
+pub data Pose { cell: Cell, heading: Heading }
+
+pub fn Pose.new(cell: Cell, heading: Heading) -> Pose { Pose { cell, heading } }
+
 test "a step and its opposite cancel out" {
   heading = each(Heading.all)
   expect Cell(3, 5).toward(heading).toward(heading.opposite()) == Cell(3, 5)

@@ -2,6 +2,11 @@
 import random
 import ./floors { Floor, Kind }
 import ./grid { Heading }
+import ./map_file
+
+pub fn drawn(picture: Str) -> Floor {
+  map_file.decode(picture) catch bad { panic("line {bad.number} of the picture is wrong") }
+}
 
 type SmallSide = Int where 1 <= it <= 6
 

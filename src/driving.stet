@@ -1,0 +1,76 @@
+// How a robot can move.
+//
+// `own_shelf` is the place of the shelf that a loaded robot carries, which is vacant for that robot
+// alone. With none, the answer holds whichever shelf it carries.
+import ./floors { Floor }
+import ./grid { Cell, Heading, Pose }
+import ./rules { is_legal_step }
+
+pub type Load = empty | loaded
+
+pub fn is_clear(floor: Floor, load: Load, cell: Cell, own_shelf: Cell? = none) -> Bool {
+  match floor.kind(cell) {
+    :wall => false
+    :shelf => load == :empty or own_shelf == cell
+    :plain | :station | :charger | :queue | :bay => true
+  }
+}
+
+pub fn can_drive(floor: Floor, load: Load, from: Pose, own_shelf: Cell? = none) -> Bool {
+  floor.has_arrow(from.cell, from.heading)
+    and is_clear(floor, load, from.cell, own_shelf)
+    and is_clear(floor, load, from.cell.toward(from.heading), own_shelf)
+}
+
+pub fn can_turn(floor: Floor, load: Load, cell: Cell, own_shelf: Cell? = none) -> Bool {
+  if not is_clear(floor, load, cell, own_shelf) { return false }
+
+  match load {
+    :empty => true
+    :loaded => floor.is_turning_spot(cell)
+      and Heading.all.all(side => is_clear(floor, load, cell.toward(side), own_shelf))
+  }
+}
+
+// Whether to follow a robot on to where it can go, or back to where it can have come from.
+pub type Direction = onward | backward
+
+// The pose one step away that faces `heading`. That step is a turn, unless `pose` faces that way
+// too.
+pub fn step(floor: Floor, load: Load, direction: Direction, pose: Pose, heading: Heading) -> Pose? {
+  // It gives the legal steps, and no others.
+  claim every other: Pose {
+    (result == other)
+      == (other.heading == heading and is_step_toward(floor, load, direction, pose, other))
+  }
+
+  if not floor.has(pose.cell) { return none }
+  if heading != pose.heading {
+    return if can_turn(floor, load, pose.cell) { Pose(pose.cell, heading) } else { none }
+  }
+
+  match direction {
+    :onward => if can_drive(floor, load, pose) {
+      Pose(pose.cell.toward(heading), heading)
+    } else {
+      none
+    }
+    :backward => {
+      behind = Pose(pose.cell.toward(heading.opposite()), heading)
+      if can_drive(floor, load, behind) { behind } else { none }
+    }
+  }
+}
+
+pub spec fn is_step_toward(
+  floor: Floor,
+  load: Load,
+  direction: Direction,
+  pose: Pose,
+  other: Pose,
+) -> Bool {
+  match direction {
+    :onward => is_legal_step(floor, load, none, pose, other)
+    :backward => is_legal_step(floor, load, none, other, pose)
+  }
+}

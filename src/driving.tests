@@ -1,0 +1,46 @@
+import ./samples { drawn }
+
+const middle = Cell(1, 1)
+
+fn turning_spot() -> Floor {
+  var floor = Floor(3, 3)
+  floor.set_turning_spot(middle, true)
+  floor
+}
+
+test "a robot drives only the way that it faces, and with the arrow" {
+  floor = drawn(" . > . > #")
+  load = each(Load.all)
+  (first, second) = (Pose(Cell(0, 0), :east), Pose(Cell(1, 0), :east))
+  expect step(floor, load, :onward, first, :east) == second
+  expect step(floor, load, :backward, second, :east) == first
+  expect not can_drive(floor, load, Pose(second.cell, :west))
+  expect not can_drive(floor, load, second)
+}
+
+test "only an empty robot, or the shelf's own carrier, goes where a shelf stands" {
+  floor = drawn(" . > S > .")
+  pose = Pose(Cell(each(0, 1), 0), :east)
+  expect can_drive(floor, :empty, pose) and not can_drive(floor, :loaded, pose)
+  expect can_drive(floor, :loaded, pose, own_shelf: Cell(1, 0))
+}
+
+test "a loaded robot turns only on a turning spot" {
+  expect can_turn(Floor(3, 3), :empty, middle) and not can_turn(Floor(3, 3), :loaded, middle)
+  expect can_turn(turning_spot(), :loaded, middle)
+}
+
+test "a wall or another shelf beside a turning spot takes its room" {
+  var floor = turning_spot()
+  beside = middle.toward(each(Heading.all))
+  floor.stamp(beside, each(:wall, :shelf))
+  expect can_turn(floor, :empty, middle) and not can_turn(floor, :loaded, middle)
+  expect can_turn(floor, :loaded, middle, own_shelf: beside) == (floor.kind(beside) == :shelf)
+}
+
+test "the edge of the floor takes a turning spot's room, but a wall at its corner doesn't" {
+  var floor = turning_spot()
+  floor.stamp(Cell(0, 0), :wall)
+  floor.set_turning_spot(Cell(2, 1), true)
+  expect can_turn(floor, :loaded, middle) and not can_turn(floor, :loaded, Cell(2, 1))
+}
