@@ -41,7 +41,7 @@ pub fn step(floor: Floor, load: Load, direction: Direction, pose: Pose, heading:
   // It gives the legal steps, and no others.
   claim every other: Pose {
     (result == other)
-      == (other.heading == heading and is_step_toward(floor, load, direction, pose, other))
+      == (other.heading == heading and is_step_toward(floor, load, none, direction, pose, other))
   }
 
   if not floor.has(pose.cell) { return none }
@@ -65,12 +65,13 @@ pub fn step(floor: Floor, load: Load, direction: Direction, pose: Pose, heading:
 pub spec fn is_step_toward(
   floor: Floor,
   load: Load,
+  own_shelf: Cell?,
   direction: Direction,
   pose: Pose,
   other: Pose,
 ) -> Bool {
   match direction {
-    :onward => is_legal_step(floor, load, none, pose, other)
-    :backward => is_legal_step(floor, load, none, other, pose)
+    :onward => is_legal_step(floor, load, own_shelf, pose, other)
+    :backward => is_legal_step(floor, load, own_shelf, other, pose)
   }
 }

@@ -43,3 +43,77 @@ pub spec fn is_legal_step(
     from.cell == to.cell and has_turning_room(floor, load, own_shelf, from.cell)
   }
 }
+
+pub spec fn is_route(
+  floor: Floor,
+  load: Load,
+  own_shelf: Cell?,
+  from: Pose,
+  to: Pose,
+  route: [Pose],
+) -> Bool {
+  route.size > 0 and route[0] == from and route[route.size - 1] == to and every i in 1..route.size {
+    is_legal_step(floor, load, own_shelf, route[i - 1], route[i])
+  }
+}
+
+// A proof joins routes, so it needs ones that can be of any length.
+spec data Route { poses: List<Pose> }
+
+pub spec fn has_route(floor: Floor, load: Load, own_shelf: Cell?, from: Pose, to: Pose) -> Bool {
+  opaque
+  any route: Route { is_route(floor, load, own_shelf, from, to, route.poses) }
+}
+
+proof fn shown_by(floor: Floor, load: Load, own_shelf: Cell?, from: Pose, to: Pose, route: Route) {
+  require is_route(floor, load, own_shelf, from, to, route.poses)
+  claim has_route(floor, load, own_shelf, from, to)
+}
+
+pub proof fn staying_is_a_route(floor: Floor, load: Load, own_shelf: Cell?, pose: Pose) {
+  claim has_route(floor, load, own_shelf, pose, pose)
+
+  shown_by(floor, load, own_shelf, pose, pose, Route { poses: [pose] })
+}
+
+pub proof fn a_step_is_a_route(floor: Floor, load: Load, own_shelf: Cell?, from: Pose, to: Pose) {
+  require is_legal_step(floor, load, own_shelf, from, to)
+  claim has_route(floor, load, own_shelf, from, to)
+
+  shown_by(floor, load, own_shelf, from, to, Route { poses: [from, to] })
+}
+
+pub proof fn routes_join(
+  floor: Floor,
+  load: Load,
+  own_shelf: Cell?,
+  from: Pose,
+  via: Pose,
+  to: Pose,
+) {
+  require has_route(floor, load, own_shelf, from, via), has_route(floor, load, own_shelf, via, to)
+  claim has_route(floor, load, own_shelf, from, to)
+
+  prove every first: Route, second: Route {
+    if is_route(floor, load, own_shelf, from, via, first.poses)
+        and is_route(floor, load, own_shelf, via, to, second.poses) {
+      has_route(floor, load, own_shelf, from, to)
+    }
+  } by {
+    shown_by(floor, load, own_shelf, from, to, Route { poses: first.poses + second.poses[1..] })
+  }
+}
+
+// A route that's legal with every shelf in its place is still legal with one lifted.
+pub proof fn suits_any_shelf(floor: Floor, load: Load, shelf: Cell, from: Pose, to: Pose) {
+  require has_route(floor, load, none, from, to)
+  claim has_route(floor, load, shelf, from, to)
+
+  prove every route: Route {
+    if is_route(floor, load, none, from, to, route.poses) {
+      has_route(floor, load, shelf, from, to)
+    }
+  } by {
+    shown_by(floor, load, shelf, from, to, route)
+  }
+}

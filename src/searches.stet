@@ -1,0 +1,93 @@
+// A breadth-first search among a robot's poses, which its caller can stop and resume. Its cost goes
+// by the poses that it has found, and not by the size of the floor.
+import ./driving { Direction, Load, is_step_toward }
+import ./floors { Floor }
+import ./grid { Heading, Pose }
+import ./rules { has_route, is_route }
+
+pub type Search {
+  pub readonly floor: Floor,
+  pub readonly load: Load,
+  pub readonly direction: Direction,
+  pub readonly root: Pose,
+  // Each pose that has been found, with the one that's a step nearer the root.
+  pub readonly found: Map<Pose, Pose>,
+  waiting: Deque<Pose>,
+}
+  claim every pose in @waiting { @found.has(pose) }
+  claim every pose, nearer in @found {
+    pose == @root
+      or (@found.has(nearer) and is_step_toward(@floor, @load, none, @direction, nearer, pose))
+  }
+  claim every pose, _ in @found { is_joined(@floor, @load, @direction, @root, pose) }
+
+spec fn is_joined(floor: Floor, load: Load, direction: Direction, root: Pose, pose: Pose) -> Bool {
+  match direction {
+    :onward => has_route(floor, load, none, root, pose)
+    :backward => has_route(floor, load, none, pose, root)
+  }
+}
+
+pub fn Search.new(floor: Floor, load: Load, direction: Direction, root: Pose) -> Search {
+  proof rules.staying_is_a_route(floor, load, none, root)
+  var waiting = Deque<Pose>()
+  waiting.push_back(root)
+  Search { floor, load, direction, root, found: Map.of_pairs([(root, root)]), waiting }
+}
+
+pub fn Search.is_finished(self) -> Bool { @waiting.is_empty() }
+
+// Returns each pose once, the nearest first.
+pub fn Search.next(edit self) -> Pose? {
+  claim if result is some(pose) { @found.has(pose) }
+  claim every pose, _ in old @found { @found.has(pose) }
+
+  pose = try @waiting.pop_front()
+  for heading in Heading.all {
+    if driving.step(@floor, @load, @direction, pose, heading) is some(other) { @add(pose, other) }
+  }
+
+  pose
+}
+
+fn Search.add(edit self, nearer: Pose, pose: Pose) {
+  proved require @found.has(nearer), is_step_toward(@floor, @load, none, @direction, nearer, pose)
+
+  if @found.has(pose) { return }
+
+  proof if @direction == :onward {
+    rules.a_step_is_a_route(@floor, @load, none, nearer, pose)
+    rules.routes_join(@floor, @load, none, @root, nearer, pose)
+  } else {
+    rules.a_step_is_a_route(@floor, @load, none, pose, nearer)
+    rules.routes_join(@floor, @load, none, pose, nearer, @root)
+  }
+
+  @found[pose] = nearer
+  @waiting.push_back(pose)
+}
+
+// The route between the root and a pose that has been found, in the order that it's driven.
+pub fn Search.route(self, pose: Pose) -> List<Pose> {
+  require @found.has(pose)
+  claim match @direction {
+    :onward => is_route(@floor, @load, none, @root, pose, result)
+    :backward => is_route(@floor, @load, none, pose, @root, result)
+  }
+
+  var poses: List<Pose> = [pose], last = pose
+  while last != @root {
+    invariant poses.size > 0
+      and poses[0] == pose
+      and poses[poses.size - 1] == last
+      and @found.has(last)
+    invariant every i in 1..poses.size {
+      is_step_toward(@floor, @load, none, @direction, poses[i], poses[i - 1])
+    }
+
+    last = @found[last]
+    poses.push(last)
+  }
+
+  if @direction == :onward { poses.reversed() } else { poses }
+}
