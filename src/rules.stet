@@ -1,7 +1,7 @@
 // What a legal route is, in the terms that the claims use. None of this runs in the program, and
 // it's kept apart from driving.stet so that one slip can't change both.
 import ./driving { Load }
-import ./floors { Floor }
+import ./floors { Floor, Kind }
 import ./grid { Cell, Heading, Pose }
 
 // `to` is the cell next to `from` in this direction, and an arrow is painted that way.
@@ -115,5 +115,16 @@ pub proof fn suits_any_shelf(floor: Floor, load: Load, shelf: Cell, from: Pose, 
     }
   } by {
     shown_by(floor, load, shelf, from, to, route)
+  }
+}
+
+// A robot can drive from under this shelf to a cell of the kind `goal`, and from there back again.
+pub spec fn has_round_trip(floor: Floor, load: Load, shelf: Cell, goal: Kind) -> Bool {
+  any start: Pose, stop: Pose, end: Pose {
+    start.cell == shelf
+      and floor.kind(stop.cell) == goal
+      and end.cell == shelf
+      and has_route(floor, load, shelf, start, stop)
+      and has_route(floor, load, shelf, stop, end)
   }
 }

@@ -1,0 +1,133 @@
+// One leg of a round trip: a search from one pose that notes the shelves where a robot could park,
+// or, going backward, the shelves that it could have pulled out from.
+//
+// A shelf's vacant place counts only in that last maneuver. So the rest of a route suits any shelf,
+// and one search serves them all.
+import ./driving { Direction, Load, is_step_toward }
+import ./floors { Floor }
+import ./grid { Cell, Heading, Pose }
+import ./rules { has_route, is_route }
+import ./searches { Search }
+
+// The maneuver between a pose in the lane and one under the shelf next to it: a turn in the lane,
+// if that's needed, and a drive of one cell.
+pub data Dock { in_lane: Pose, parked: Pose }
+
+fn Dock.lined_up(self) -> Pose { Pose(@in_lane.cell, @parked.heading) }
+
+spec fn Dock.is_legal(self, floor: Floor, load: Load, direction: Direction) -> Bool {
+  shelf = @parked.cell
+  (@in_lane == @lined_up() or is_step_toward(floor, load, shelf, direction, @in_lane, @lined_up()))
+    and is_step_toward(floor, load, shelf, direction, @lined_up(), @parked)
+}
+
+// The maneuver for the shelf on this side of a pose, if there's a shelf there and it can be done.
+pub fn dock(floor: Floor, load: Load, direction: Direction, in_lane: Pose, side: Heading) -> Dock? {
+  claim if result is some(found) {
+    found.in_lane == in_lane and found.is_legal(floor, load, direction)
+  }
+
+  shelf = in_lane.cell.toward(side)
+  if floor.kind(shelf) != :shelf { return none }
+
+  drive = match direction {
+    :onward => Pose(in_lane.cell, side)
+    :backward => Pose(shelf, side.opposite())
+  }
+
+  if not driving.can_drive(floor, load, drive, shelf) { return none }
+  if in_lane.heading != drive.heading and not driving.can_turn(floor, load, in_lane.cell, shelf) {
+    return none
+  }
+
+  Dock { in_lane, parked: Pose(shelf, drive.heading) }
+}
+
+pub type Leg { pub readonly search: Search, pub readonly docks: Map<Cell, Dock> }
+  claim every shelf, found in @docks {
+    found.parked.cell == shelf
+      and @search.found.has(found.in_lane)
+      and found.is_legal(@search.floor, @search.load, @search.direction)
+  }
+
+pub fn Leg.new(floor: Floor, load: Load, direction: Direction, root: Pose) -> Leg {
+  Leg { search: Search(floor, load, direction, root), docks: Map() }
+}
+
+// Searches one pose further, and returns the shelves that this adds.
+pub fn Leg.advance(edit self) -> List<Cell> {
+  claim every shelf in result { @docks.has(shelf) }
+  claim every shelf, _ in old @docks { @docks.has(shelf) }
+
+  var shelves = List<Cell>()
+  pose = @search.next() else return shelves
+  for side in Heading.all {
+    found = dock(@search.floor, @search.load, @search.direction, pose, side) else continue
+    if @docks.has(found.parked.cell) { continue }
+
+    @docks[found.parked.cell] = found
+    shelves.push(found.parked.cell)
+  }
+
+  shelves
+}
+
+pub fn Leg.leads_nowhere(self) -> Bool { @search.is_finished() and @docks.is_empty() }
+
+// Where the leg for this shelf starts and ends.
+pub spec fn Leg.ends(self, shelf: Cell) -> (Pose, Pose) {
+  require @docks.has(shelf)
+
+  match @search.direction {
+    :onward => (@search.root, @docks[shelf].parked)
+    :backward => (@docks[shelf].parked, @search.root)
+  }
+}
+
+pub fn Leg.route(self, shelf: Cell) -> List<Pose> {
+  require @docks.has(shelf)
+  claim is_route(@search.floor, @search.load, shelf, @ends(shelf).0, @ends(shelf).1, result)
+
+  found = @docks[shelf]
+  var route = @search.route(found.in_lane)
+  needs_turn = found.in_lane != found.lined_up()
+  match @search.direction {
+    :onward => {
+      if needs_turn { route.push(found.lined_up()) }
+      route.push(found.parked)
+    }
+    :backward => {
+      if needs_turn { route.insert(0, found.lined_up()) }
+      route.insert(0, found.parked)
+    }
+  }
+
+  route
+}
+
+pub proof fn can_be_driven(leg: Leg, shelf: Cell) {
+  require leg.docks.has(shelf)
+  claim has_route(leg.search.floor, leg.search.load, shelf, leg.ends(shelf).0, leg.ends(shelf).1)
+
+  (floor, load, root) = (leg.search.floor, leg.search.load, leg.search.root)
+  found = leg.docks[shelf]
+  if leg.search.direction == :onward {
+    rules.suits_any_shelf(floor, load, shelf, root, found.in_lane)
+    if found.in_lane != found.lined_up() {
+      rules.a_step_is_a_route(floor, load, shelf, found.in_lane, found.lined_up())
+      rules.routes_join(floor, load, shelf, root, found.in_lane, found.lined_up())
+    }
+
+    rules.a_step_is_a_route(floor, load, shelf, found.lined_up(), found.parked)
+    rules.routes_join(floor, load, shelf, root, found.lined_up(), found.parked)
+  } else {
+    rules.suits_any_shelf(floor, load, shelf, found.in_lane, root)
+    if found.in_lane != found.lined_up() {
+      rules.a_step_is_a_route(floor, load, shelf, found.lined_up(), found.in_lane)
+      rules.routes_join(floor, load, shelf, found.lined_up(), found.in_lane, root)
+    }
+
+    rules.a_step_is_a_route(floor, load, shelf, found.parked, found.lined_up())
+    rules.routes_join(floor, load, shelf, found.parked, found.lined_up(), root)
+  }
+}
