@@ -41,3 +41,21 @@ pub fn Sketch.floor(self) -> Floor {
 
   floor
 }
+
+// Floors that are large enough for loaded round trips, which generated sizes seldom are.
+pub fn assorted_floors() -> List<Floor> {
+  List.filled_by(300, seed => Sketch { width: 6, height: 4 + seed % 3, seed: u64(seed) }.floor())
+}
+
+// About the smallest one-way map that passes.
+pub const small_loop = """
+   .   .   S   .   .
+           |
+   .  (.)>(.)>(.)  .
+       ^       v
+   C = .   .   .   .
+       ^       v
+   .  (.)< P <(.)  .
+
+   .   .   .   .   .
+  """

@@ -1,0 +1,71 @@
+// A slow, plain model of the rules in README.md, which follows one robot at a time. It reads the
+// floor, and calls nothing else of the program's.
+import ./floors { Floor }
+import ./grid { Cell, Heading, Pose }
+
+fn ahead(cell: Cell, heading: Heading) -> Cell {
+  match heading {
+    :north => Cell(cell.x, cell.y - 1)
+    :east => Cell(cell.x + 1, cell.y)
+    :south => Cell(cell.x, cell.y + 1)
+    :west => Cell(cell.x - 1, cell.y)
+  }
+}
+
+fn all_ways(cell: Cell) -> List<Pose> { Heading.all.map(heading => Pose(cell, heading)) }
+
+fn is_obstacle(floor: Floor, cell: Cell) -> Bool { floor.kind(cell) is :wall | :shelf }
+
+fn can_spin_shelf(floor: Floor, cell: Cell, vacant_places: Int) -> Bool {
+  floor.is_turning_spot(cell)
+    and Heading.all.count(side => is_obstacle(floor, ahead(cell, side))) == vacant_places
+}
+
+pub fn reach(floor: Floor, is_loaded: Bool, starts: [Pose]) -> List<Pose> {
+  var reached = Set<Pose>(), waiting = copy starts
+  while waiting.pop() is some(pose) {
+    if not reached.add(pose) { continue }
+
+    next = ahead(pose.cell, pose.heading)
+    is_blocked = if is_loaded { is_obstacle(floor, next) } else { floor.kind(next) == :wall }
+    if floor.has_arrow(pose.cell, pose.heading) and not is_blocked {
+      waiting.push(Pose(next, pose.heading))
+    }
+
+    if not is_loaded or can_spin_shelf(floor, pose.cell, 0) { waiting.extend(all_ways(pose.cell)) }
+  }
+
+  reached.keys()
+}
+
+// Everywhere that a robot can get to from its home, which for a loaded one is its shelf's place.
+pub fn range_of(floor: Floor, is_loaded: Bool, home: Cell) -> List<Pose> {
+  if not is_loaded { return reach(floor, false, all_ways(home)) }
+
+  var starts = List<Pose>()
+  for heading in Heading.all {
+    lane = ahead(home, heading)
+    if not floor.has_arrow(home, heading) or is_obstacle(floor, lane) { continue }
+
+    starts.push(Pose(lane, heading))
+    if can_spin_shelf(floor, lane, 1) { starts.extend(all_ways(lane)) }
+  }
+
+  reach(floor, true, starts)
+}
+
+pub fn gets_home(floor: Floor, is_loaded: Bool, from: Pose, home: Cell) -> Bool {
+  reached = reach(floor, is_loaded, [from])
+  if not is_loaded { return reached.any(pose => pose.cell == home) }
+
+  reached.any(pose => Heading.all.any(heading => {
+    ahead(pose.cell, heading) == home
+      and floor.has_arrow(pose.cell, heading)
+      and (heading == pose.heading or can_spin_shelf(floor, pose.cell, 1))
+  }))
+}
+
+pub fn has_trip(floor: Floor, is_loaded: Bool, shelf: Cell, stops: [Cell]) -> Bool {
+  range_of(floor, is_loaded, shelf)
+    .any(pose => stops.has(pose.cell) and gets_home(floor, is_loaded, pose, shelf))
+}

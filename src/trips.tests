@@ -1,0 +1,45 @@
+import ./model
+import ./samples { drawn }
+
+test "a shelf is carried round a loop, through the station and back" {
+  floor = drawn(samples.small_loop)
+  trip = find(floor, :loaded, Cell(2, 3)) else panic("no trip")
+  expect trip.outward.size == 9 and trip.homeward.size == 9
+  expect served_shelves(floor, each(Load.all)).keys() == [Cell(2, 0)]
+}
+
+test "one missing turning spot stops a loaded robot, and not an empty one" {
+  var floor = drawn(samples.small_loop)
+  floor.set_turning_spot(each(floor.cells().filter(cell => floor.is_turning_spot(cell))), false)
+  expect served_shelves(floor, :loaded).is_empty()
+  expect served_shelves(floor, :empty).keys() == [Cell(2, 0)]
+}
+
+test "a shelf that gets to a station has to turn there to come back the same way" {
+  var floor = drawn("""
+     .   .   .   .
+
+     S = . = P   .
+
+     .   .   .   .
+    """)
+  expect served_shelves(floor, :loaded).is_empty()
+  floor.set_turning_spot(Cell(2, 1), true)
+  expect served_shelves(floor, :loaded).keys() == [Cell(0, 1)]
+}
+
+test "round trips agree with the model" {
+  for floor in samples.assorted_floors() {
+    for load in Load.all {
+      stops = floor.cells_of(if load == :loaded { :station } else { :charger })
+      served = served_shelves(floor, load)
+      for shelf in floor.cells_of(:shelf) {
+        expect served.has(shelf) == model.has_trip(floor, load == :loaded, shelf, stops)
+        for stop in stops {
+          expect (find(floor, load, stop, shelf) is not none)
+            == model.has_trip(floor, load == :loaded, shelf, [stop])
+        }
+      }
+    }
+  }
+}
