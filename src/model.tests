@@ -47,8 +47,15 @@ pub fn range_of(floor: Floor, is_loaded: Bool, home: Cell) -> List<Pose> {
     lane = ahead(home, heading)
     if not floor.has_arrow(home, heading) or is_obstacle(floor, lane) { continue }
 
-    starts.push(Pose(lane, heading))
-    if can_spin_shelf(floor, lane, 1) { starts.extend(all_ways(lane)) }
+    ways_out = all_ways(lane).filter(pose => {
+      floor.has_arrow(lane, pose.heading) and not is_obstacle(floor, ahead(lane, pose.heading))
+    })
+
+    if can_spin_shelf(floor, lane, 1) and not ways_out.is_empty() {
+      starts.extend(ways_out)
+    } else {
+      starts.push(Pose(lane, heading))
+    }
   }
 
   reach(floor, true, starts)
@@ -68,4 +75,20 @@ pub fn gets_home(floor: Floor, is_loaded: Bool, from: Pose, home: Cell) -> Bool 
 pub fn has_trip(floor: Floor, is_loaded: Bool, shelf: Cell, stops: [Cell]) -> Bool {
   range_of(floor, is_loaded, shelf)
     .any(pose => stops.has(pose.cell) and gets_home(floor, is_loaded, pose, shelf))
+}
+
+// A robot is trapped where it can't get home, and can only go round in circles or not move at all.
+pub fn trapped_cells(floor: Floor, is_loaded: Bool) -> Set<Cell> {
+  var cells = Set<Cell>()
+  for home in floor.cells_of(if is_loaded { :shelf } else { :charger }) {
+    for pose in range_of(floor, is_loaded, home) {
+      if cells.has(pose.cell) or gets_home(floor, is_loaded, pose, home) { continue }
+
+      if reach(floor, is_loaded, [pose]).all(later => reach(floor, is_loaded, [later]).has(pose)) {
+        cells.add(pose.cell)
+      }
+    }
+  }
+
+  cells
 }

@@ -1,0 +1,106 @@
+// Places that a robot could enter and never leave.
+//
+// Each robot has a home: an empty one's charger, or the place of the shelf that a loaded one
+// carries. A trap is a dead end or a closed circuit that some robot can get into, and can't get
+// home from. The lanes that only lead to it aren't part of it, so the mark is where the mend goes.
+import graph { Graph }
+import ./driving { Load }
+import ./floors { Floor }
+import ./grid { Cell, Heading, Pose }
+import ./legs
+
+const heading_count = Heading.all.size
+
+fn node_of(floor: Floor, pose: Pose) -> Int {
+  (pose.cell.y * floor.width + pose.cell.x) * heading_count + Int(pose.heading)
+}
+
+fn pose_of(floor: Floor, node: Int) -> Pose {
+  place = node / heading_count
+  Pose(Cell(place % floor.width, place / floor.width), Heading.all[node % heading_count])
+}
+
+fn step_graph(floor: Floor, load: Load) -> Graph {
+  Graph.filled_by(floor.width * floor.height * heading_count, (edges, node) => {
+    pose = pose_of(floor, node)
+    for heading in Heading.all {
+      if driving.step(floor, load, :onward, pose, heading) is some(next) {
+        edges.add(node_of(floor, next))
+      }
+    }
+  })
+}
+
+fn charger_at(floor: Floor, cell: Cell) -> List<Cell> {
+  if floor.kind(cell) == :charger { [cell] } else { [] }
+}
+
+// The homes that a robot in this pose is at, or can park at.
+fn homes_entered(floor: Floor, load: Load, pose: Pose) -> List<Cell> {
+  if load == :empty { return charger_at(floor, pose.cell) }
+
+  Heading.all.filter_map(
+    side => legs.dock(floor, load, :onward, pose, side).map(dock => dock.parked.cell)
+  )
+}
+
+// The homes whose robots can set off in this pose.
+fn homes_left(floor: Floor, load: Load, pose: Pose) -> List<Cell> {
+  if load == :empty { return charger_at(floor, pose.cell) }
+
+  Heading.all.filter_map(side => {
+    shelf = (try legs.dock(floor, load, :backward, pose, side)).parked.cell
+
+    // A robot that's still turning to face its way out isn't stuck.
+    is_still_turning = not driving.can_drive(floor, load, pose)
+      and driving.can_turn(floor, load, pose.cell, shelf)
+      and Heading.all.any(heading => driving.can_drive(floor, load, Pose(pose.cell, heading)))
+    if is_still_turning { none } else { shelf }
+  })
+}
+
+// Returns the cells of each trap, in reading order.
+//
+// `faulty_homes` are those that are reported already. If the robot from one of them ends up on a
+// circuit where others are at home, the circuit isn't blamed. Otherwise one shelf that lacks its
+// way in would turn the whole floor into a trap.
+pub fn find(floor: Floor, load: Load, faulty_homes: Set<Cell>) -> List<List<Cell>> {
+  steps = step_graph(floor, load)
+  steps_back = steps.reversed()
+  parts = steps.strongly_connected_components()
+  is_reached = steps.descendants(
+    List.filled_by(
+      steps.node_count,
+      node => not homes_left(floor, load, pose_of(floor, node)).is_empty(),
+    )
+  )
+
+  var traps = Set<List<Cell>>()
+  for part in 0..parts.count {
+    root = parts.members(part)[0]
+    has_exit = parts.members(part)
+      .any(node => steps.successors(node).any(next => parts.labels[next] != part))
+    if has_exit or not is_reached[root] { continue }
+
+    poses = parts.members(part).sorted().map(node => pose_of(floor, node))
+    cells = Set.of(poses.map(pose => pose.cell)).keys()
+    homes = Set.of(poses.flat_map(pose => homes_entered(floor, load, pose)))
+    is_home_circuit = cells.size > 1 and not homes.is_empty()
+    if any_upstream(
+      steps_back,
+      root,
+      node => homes_left(floor, load, pose_of(floor, node)).any(home => {
+        not homes.has(home) and not (is_home_circuit and faulty_homes.has(home))
+      }),
+    ) {
+      traps.add(cells)
+    }
+  }
+
+  traps.keys().sorted_by(cells => (cells[0].y, cells[0].x))
+}
+
+// Whether this node, or any that leads to it, passes the test.
+fn any_upstream(steps_back: Graph, node: Size, passes: fn(Int) -> Bool) -> Bool {
+  passes(node) or steps_back.shortest_path(node, passes) is not none
+}
