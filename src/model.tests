@@ -92,3 +92,18 @@ pub fn trapped_cells(floor: Floor, is_loaded: Bool) -> Set<Cell> {
 
   cells
 }
+
+pub fn is_served(floor: Floor, is_loaded: Bool, stop: Cell) -> Bool {
+  floor.cells_of(:shelf).any(shelf => has_trip(floor, is_loaded, shelf, [stop]))
+}
+
+pub fn cuts_off(floor: Floor, is_loaded: Bool, stalled: Cell, stop: Cell) -> Bool {
+  can_get_there = floor.cells().any(
+    cell => floor.kind(cell) != :wall and Heading.all.any(heading => {
+      floor.has_arrow(cell, heading) and ahead(cell, heading) == stalled
+    })
+  )
+  var blocked = copy floor
+  blocked.stamp(stalled, :wall)
+  can_get_there and stalled != stop and not is_served(blocked, is_loaded, stop)
+}

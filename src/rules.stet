@@ -120,11 +120,22 @@ pub proof fn suits_any_shelf(floor: Floor, load: Load, shelf: Cell, from: Pose, 
 
 // A robot can drive from under this shelf to a cell of the kind `goal`, and from there back again.
 pub spec fn has_round_trip(floor: Floor, load: Load, shelf: Cell, goal: Kind) -> Bool {
+  opaque
   any start: Pose, stop: Pose, end: Pose {
     start.cell == shelf
       and floor.kind(stop.cell) == goal
       and end.cell == shelf
       and has_route(floor, load, shelf, start, stop)
       and has_route(floor, load, shelf, stop, end)
+  }
+}
+
+// Every shelf can be fetched by an empty robot, and carried to a packing station and back.
+pub spec fn serves_every_shelf(floor: Floor) -> Bool {
+  every cell: Cell {
+    if floor.kind(cell) == :shelf {
+      has_round_trip(floor, :empty, cell, :charger)
+        and has_round_trip(floor, :loaded, cell, :station)
+    }
   }
 }

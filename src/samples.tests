@@ -1,7 +1,7 @@
 // Floors for the tests to share.
 import random
 import ./floors { Floor, Kind }
-import ./grid { Heading }
+import ./grid { Cell, Heading }
 import ./map_file
 
 pub fn drawn(picture: Str) -> Floor {
@@ -42,10 +42,47 @@ pub fn Sketch.floor(self) -> Floor {
   floor
 }
 
-// Floors that are large enough for loaded round trips, which generated sizes seldom are.
-pub fn assorted_floors() -> List<Floor> {
-  List.filled_by(300, seed => Sketch { width: 6, height: 4 + seed % 3, seed: u64(seed) }.floor())
+// Half are scribbles, which never pass, and half are a good map with a few slips, which may.
+pub fn assorted_floors(count: Size) -> List<Floor> {
+  List.filled_by(count, seed => {
+    if seed % 2 == 0 {
+      Sketch { width: 6, height: 4 + seed % 3, seed: u64(seed) }.floor()
+    } else {
+      with_slips(drawn(two_loops), u64(seed))
+    }
+  })
 }
+
+fn with_slips(take floor: Floor, seed: u64) -> Floor {
+  var rng = random.new(seed)
+  for _ in 0..=rng.below(5) {
+    cell = Cell(rng.below(floor.width), rng.below(floor.height))
+    heading = Heading.all[rng.below(4)]
+    match rng.below(4) {
+      0 => floor.stamp(cell, stamps[rng.below(stamps.size)])
+      1 => floor.set_turning_spot(cell, not floor.is_turning_spot(cell))
+      else => if floor.has(cell.toward(heading)) {
+        floor.set_arrow(cell, heading, not floor.has_arrow(cell, heading))
+      }
+    }
+  }
+
+  floor
+}
+
+pub const two_loops = """
+   .   .   S   .   S   .   .
+           |       |
+   .  (.)>(.)>(.)>(.)>(.)  .
+       ^       v       v
+   C = .   .   Q   .   P   .
+       ^       v       v
+   B = .   S   P   .   . = C
+       ^   |   v       v
+   .  (.)<(.)<(.)< . <(.)  .
+
+   .   .   .   .   .   .   .
+  """
 
 // About the smallest one-way map that passes.
 pub const small_loop = """

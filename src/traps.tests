@@ -50,7 +50,7 @@ test "a circuit isn't blamed for a home that has no way in, but a dead end still
 }
 
 test "traps agree with the model" {
-  for floor in samples.assorted_floors() {
+  for floor in samples.assorted_floors(300) {
     for load in Load.all {
       expect Set.of(find(floor, load, Set()).join([]))
         == model.trapped_cells(floor, load == :loaded)

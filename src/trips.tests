@@ -29,7 +29,7 @@ test "a shelf that gets to a station has to turn there to come back the same way
 }
 
 test "round trips agree with the model" {
-  for floor in samples.assorted_floors() {
+  for floor in samples.assorted_floors(300) {
     for load in Load.all {
       stops = floor.cells_of(if load == :loaded { :station } else { :charger })
       served = served_shelves(floor, load)

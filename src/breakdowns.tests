@@ -1,0 +1,43 @@
+import ./model
+import ./samples { drawn }
+
+test "a single lane is weak, and a stretch with a bypass isn't" {
+  floor = drawn("""
+     C = . = . = . = S
+         |       |
+     .   . = . = .   .
+    """)
+
+  // A robot that stalls under the only shelf cuts it off too.
+  expect weak_cells(floor, :empty, Cell(0, 0)) == [Cell(1, 0), Cell(3, 0), Cell(4, 0)]
+}
+
+test "a stop with no round trip has no weak cells to give" {
+  expect weak_cells(drawn(" C > . > S"), :empty, Cell(0, 0)) is none
+}
+
+test "a robot that stalls beside a turning spot takes its room" {
+  var floor = drawn(samples.small_loop)
+  (station, beside) = (Cell(2, 3), Cell(4, 1))
+  expect weak_cells(floor, :loaded, station) is some(weak)
+    and weak.size == 8
+    and not weak.has(beside)
+
+  floor.set_arrow(Cell(3, 1), :east, true)
+  expect weak_cells(floor, :loaded, station) is some(weak) and weak.size == 9 and weak.has(beside)
+}
+
+test "weak cells agree with the model, which tries a breakdown on every cell" {
+  for floor in samples.assorted_floors(100) {
+    for load in Load.all {
+      for stop in floor.cells_of(trips.stop_kind(load)) {
+        found = weak_cells(floor, load, stop)
+        expect (found is not none) == model.is_served(floor, load == :loaded, stop)
+        if found is some(weak) {
+          expect weak
+            == floor.cells().filter(cell => model.cuts_off(floor, load == :loaded, cell, stop))
+        }
+      }
+    }
+  }
+}
