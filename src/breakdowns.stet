@@ -1,7 +1,7 @@
 // Cells where one breakdown would cut off a packing station or a charger.
 import ./driving { Load }
 import ./floors { Floor }
-import ./grid { Cell, Heading, Pose }
+import ./grid { Cell, Heading }
 import ./trips { Trip }
 
 // The cells that a trip drives over, and those that its shelf sweeps as it turns.
@@ -17,12 +17,6 @@ fn cells_used(trip: Trip, load: Load) -> Set<Cell> {
   cells
 }
 
-fn has_way_in(floor: Floor, cell: Cell) -> Bool {
-  Heading.all.any(
-    side => driving.can_drive(floor, :empty, Pose(cell.toward(side), side.opposite()))
-  )
-}
-
 // The cells where a stalled robot would leave this stop with no round trip to any shelf, in reading
 // order, and without the stop itself. It's none if the stop has no round trip to begin with.
 //
@@ -30,7 +24,7 @@ fn has_way_in(floor: Floor, cell: Cell) -> Bool {
 pub fn weak_cells(floor: Floor, load: Load, stop: Cell) -> List<Cell>? {
   // Every trip uses a weak cell, so each trip that's found clears the suspects that it avoids.
   var suspects = cells_used(try trips.find(floor, load, stop), load).keys(), weak = List<Cell>()
-  suspects.retain(cell => cell != stop and has_way_in(floor, cell))
+  suspects.retain(cell => cell != stop and not driving.feeders(floor, cell).is_empty())
   while suspects.pop() is some(cell) {
     var blocked = copy floor
     blocked.stamp(cell, :wall)

@@ -32,6 +32,22 @@ pub fn can_turn(floor: Floor, load: Load, cell: Cell, own_shelf: Cell? = none) -
   }
 }
 
+// Which loaded robots may do something. With `own_shelf` it's only the carrier of the one shelf
+// that's in the way, as it pulls out or parks.
+pub type Carriers = any_shelf | own_shelf | no_shelf
+
+pub fn who_can_turn(floor: Floor, cell: Cell) -> Carriers {
+  if can_turn(floor, :loaded, cell) { return :any_shelf }
+
+  for side in Heading.all {
+    shelf = cell.toward(side)
+    is_joined = floor.has_arrow(cell, side) or floor.has_arrow(shelf, side.opposite())
+    if is_joined and can_turn(floor, :loaded, cell, shelf) { return :own_shelf }
+  }
+
+  :no_shelf
+}
+
 // Whether to follow a robot on to where it can go, or back to where it can have come from.
 pub type Direction = onward | backward
 
@@ -60,6 +76,13 @@ pub fn step(floor: Floor, load: Load, direction: Direction, pose: Pose, heading:
       if can_drive(floor, load, behind) { behind } else { none }
     }
   }
+}
+
+// The cells from which an empty robot can drive straight into this one.
+pub fn feeders(floor: Floor, cell: Cell) -> List<Cell> {
+  Heading.all.filter_map(
+    heading => step(floor, :empty, :backward, Pose(cell, heading), heading)?.cell
+  )
 }
 
 pub spec fn is_step_toward(

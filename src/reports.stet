@@ -6,20 +6,24 @@ import ./grid { Cell, Heading, Pose }
 import ./rules { has_round_trip, serves_every_shelf }
 import ./traps
 import ./trips
+import ./waiting
 
 // A fault fails the map. The others are warnings.
-pub table Problem  | is_fault: Bool | message: Str {
-  no_shelf         | true           | "There's no shelf."
-  no_station       | true           | "There's no packing station."
-  no_charger       | true           | "There's no charger for robots to start from."
-  empty_trap       | true           | "Trap: an empty robot can get in and never leave."
-  loaded_trap      | true           | "Trap: a loaded robot can get in and never leave."
-  unfetched_shelf  | true           | "No robot can get to this shelf from a charger and back."
-  stranded_shelf   | true           | "This shelf can't be carried to a packing station and back."
-  idle_station     | true           | "No shelf can be carried to this station and back."
-  idle_charger     | true           | "No robot can get from this charger to a shelf and back."
-  weak_for_station | false          | "One breakdown here cuts off the station"
-  weak_for_charger | false          | "One breakdown here cuts off the charger"
+pub table Problem   | is_fault: Bool | message: Str {
+  no_shelf          | true           | "There's no shelf."
+  no_station        | true           | "There's no packing station."
+  no_charger        | true           | "There's no charger for robots to start from."
+  empty_trap        | true           | "Trap: an empty robot can get in and never leave."
+  loaded_trap       | true           | "Trap: a loaded robot can get in and never leave."
+  unfetched_shelf   | true           | "No robot can get to this shelf from a charger and back."
+  stranded_shelf    | true           | "This shelf can't be carried to a packing station and back."
+  idle_station      | true           | "No shelf can be carried to this station and back."
+  idle_charger      | true           | "No robot can get from this charger to a shelf and back."
+  unreachable_place | true           | "No robot can come to wait here and get back to its charger."
+  stray_queue       | true           | "This queue doesn't lead to a packing station or a charger."
+  cramped_turn      | false          | "This turning spot has no room to turn a shelf."
+  weak_for_station  | false          | "One breakdown here cuts off the station"
+  weak_for_charger  | false          | "One breakdown here cuts off the charger"
 }
 
 // `cut_off` is the station or charger that depends on these cells.
@@ -54,6 +58,9 @@ pub fn check_floor(floor: Floor) -> Report {
     + trap_findings(floor, :loaded, :loaded_trap, stranded)
     + one_for_each(:unfetched_shelf, unfetched)
     + one_for_each(:stranded_shelf, stranded)
+    + one_for_each(:unreachable_place, waiting.unreachable_places(floor))
+    + one_for_each(:stray_queue, waiting.stray_queues(floor))
+    + one_for_each(:cramped_turn, cramped_turning_spots(floor))
     + stops
   prove findings.any(finding => finding.problem.is_fault)
     or (unfetched.is_empty() and stranded.is_empty())
@@ -104,4 +111,9 @@ fn stop_findings(floor: Floor, load: Load, if_idle: Problem, if_weak: Problem) -
       else return Finding { problem: if_idle, cells: [stop] }
     if cells.is_empty() { none } else { Finding { problem: if_weak, cells, cut_off: stop } }
   })
+}
+
+fn cramped_turning_spots(floor: Floor) -> List<Cell> {
+  floor.cells()
+    .filter(cell => floor.is_turning_spot(cell) and driving.who_can_turn(floor, cell) == :no_shelf)
 }

@@ -39,8 +39,17 @@ test "a new shelf beside a corner takes its turning room" {
     :stranded_shelf,
     :stranded_shelf,
     :idle_station,
+    :cramped_turn,
     :weak_for_charger,
   ]
+}
+
+test "a bay or a queue that's off the lanes fails the map" {
+  var floor = drawn(samples.small_loop)
+  floor.stamp(Cell(0, 0), :bay)
+  floor.stamp(Cell(0, 4), :queue)
+  expect problems(floor)[..3] == [:unreachable_place, :unreachable_place, :stray_queue]
+  expect not check_floor(floor).passes()
 }
 
 test "on a map that passes, a robot can get home from wherever it can go" {
