@@ -36,6 +36,13 @@ pub fn can_turn(floor: Floor, load: Load, cell: Cell, own_shelf: Cell? = none) -
 // that's in the way, as it pulls out or parks.
 pub type Carriers = any_shelf | own_shelf | no_shelf
 
+pub fn who_can_drive(floor: Floor, from: Pose) -> Carriers {
+  if can_drive(floor, :loaded, from) { return :any_shelf }
+
+  ends = [from.cell, from.cell.toward(from.heading)]
+  if ends.any(shelf => can_drive(floor, :loaded, from, shelf)) { :own_shelf } else { :no_shelf }
+}
+
 pub fn who_can_turn(floor: Floor, cell: Cell) -> Carriers {
   if can_turn(floor, :loaded, cell) { return :any_shelf }
 

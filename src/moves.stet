@@ -1,0 +1,74 @@
+// The allowed moves, as they're exported.
+import csv
+import ./driving { Carriers }
+import ./floors { Floor }
+import ./grid { Cell, Heading, Pose }
+import ./rules { fits, follows_arrow, has_turning_room }
+
+// An empty robot may make every move, and turn after it. `loaded` says which loaded robots may make
+// it, and `loaded_turn` says which may turn at its end.
+pub data Move { from: Cell, to: Cell, heading: Heading, loaded: Carriers, loaded_turn: Carriers }
+
+spec fn Move.is_allowed(self, floor: Floor) -> Bool {
+  shelves = [@from, @to].count(cell => floor.kind(cell) == :shelf)
+  follows_arrow(floor, @from, @heading, @to)
+    and fits(floor, :empty, none, @from)
+    and fits(floor, :empty, none, @to)
+    and (@loaded == :any_shelf) == (shelves == 0)
+    and (@loaded == :own_shelf) == (shelves == 1)
+    and (@loaded_turn == :any_shelf)
+      == (floor.kind(@to) != :shelf and has_turning_room(floor, :loaded, none, @to))
+}
+
+// If an empty robot may drive this way, the move is among these.
+spec fn covers(moves: [Move], floor: Floor, from: Cell, heading: Heading) -> Bool {
+  every to: Cell {
+    if rules.is_legal_step(floor, :empty, none, Pose(from, heading), Pose(to, heading)) {
+      moves.any(move => move.from == from and move.to == to)
+    }
+  }
+}
+
+fn move_from(floor: Floor, from: Cell, heading: Heading) -> Move? {
+  pose = Pose(from, heading)
+  if not driving.can_drive(floor, :empty, pose) { return none }
+
+  to = from.toward(heading)
+  Move {
+    from,
+    to,
+    heading,
+    loaded: driving.who_can_drive(floor, pose),
+    loaded_turn: driving.who_can_turn(floor, to),
+  }
+}
+
+fn moves_from(floor: Floor, from: Cell) -> List<Move> {
+  claim every move in result { move.is_allowed(floor) }
+  claim every heading: Heading { covers(result, floor, from, heading) }
+
+  Heading.all.filter_map(heading => move_from(floor, from, heading))
+}
+
+pub fn allowed(floor: Floor) -> List<Move> {
+  // Each move joins adjacent cells and follows the painted direction, and none is left out.
+  claim every move in result { move.is_allowed(floor) }
+  claim every from: Cell, heading: Heading { covers(result, floor, from, heading) }
+
+  floor.cells().flat_map(from => moves_from(floor, from))
+}
+
+pub fn to_csv(moves: [Move]) -> Text {
+  var writer = csv.Writer.for_programs(',', line_ending: :lf)
+  writer.write_row(["from_x", "from_y", "to_x", "to_y", "heading", "loaded", "loaded_turn"])
+  for move in moves {
+    for number in [move.from.x, move.from.y, move.to.x, move.to.y] { writer.write_cell("{number}") }
+    for word in [move.heading.name, move.loaded.name, move.loaded_turn.name] {
+      writer.write_cell(word)
+    }
+
+    writer.end_row()
+  }
+
+  writer.take_text()
+}
