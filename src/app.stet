@@ -1,15 +1,50 @@
 // The state of the editor, and what the technician can do to it. Nothing here knows the screen.
-import ./floors { Floor, Kind }
+import ./brushes { Brush, Pen }
+import ./drafts { Draft }
+import ./floors { Floor }
 import ./grid { Cell, Heading }
 
-pub data App { floor: Floor, cursor: Cell = Cell(0, 0) }
-
-pub fn App.new(floor: Floor) -> App { App { floor } }
-
-// The cursor stops at the edge of the floor.
-pub fn App.move_cursor(edit self, heading: Heading) {
-  next = @cursor.toward(heading)
-  if @floor.has(next) { @cursor = next }
+pub data App {
+  draft: Draft,
+  cursor: Cell = Cell(0, 0),
+  // The other corner of the selected block.
+  anchor: Cell? = none,
+  pen: Pen = :one_way,
 }
 
-pub fn App.stamp(edit self, kind: Kind) { @floor.stamp(@cursor, kind) }
+pub fn App.new(floor: Floor) -> App { App { draft: Draft(floor) } }
+
+// The cursor stops at the edge of the floor.
+pub fn App.move_cursor(edit self, heading: Heading, distance: Int = 1) {
+  @cursor =
+    @draft.floor.nearest(Cell(@cursor.x + heading.dx * distance, @cursor.y + heading.dy * distance))
+}
+
+pub fn App.toggle_selection(edit self) {
+  @anchor = if @anchor is none { @cursor } else { none }
+}
+
+// With no block, just the cursor's cell is selected.
+pub fn App.is_selected(self, cell: Cell) -> Bool {
+  corner = @anchor else @cursor
+  min(corner.x, @cursor.x) <= cell.x <= max(corner.x, @cursor.x)
+    and min(corner.y, @cursor.y) <= cell.y <= max(corner.y, @cursor.y)
+}
+
+fn App.selection(self) -> List<Cell> { @draft.floor.cells().filter(cell => @is_selected(cell)) }
+
+pub fn App.apply(edit self, brush: Brush) {
+  var floor = copy @draft.floor
+  for cell in @selection() { brush.apply(edit floor, cell) }
+  @draft.change_to(floor)
+}
+
+// The cursor follows a single arrow, ready to paint the next.
+pub fn App.paint(edit self, heading: Heading) {
+  @apply(:stroke(@pen, heading))
+  if @anchor is none { @move_cursor(heading) }
+}
+
+pub fn App.toggle_turning_spots(edit self) {
+  @apply(:turning_spot(not @selection().all(cell => @draft.floor.is_turning_spot(cell))))
+}

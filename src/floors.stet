@@ -29,6 +29,10 @@ pub fn Floor.new(width: Side, height: Side) -> Floor {
 
 pub fn Floor.has(self, cell: Cell) -> Bool { 0 <= cell.x < @width and 0 <= cell.y < @height }
 
+pub fn Floor.nearest(self, cell: Cell) -> Cell {
+  Cell(cell.x.clamp(0, @width - 1), cell.y.clamp(0, @height - 1))
+}
+
 // Everything beyond the edge is wall.
 fn Floor.tile(self, cell: Cell) -> Tile {
   if @has(cell) { @rows[cell.y].value[cell.x] } else { Tile { kind: :wall } }

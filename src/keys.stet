@@ -5,6 +5,8 @@ import ./app { App }
 import ./floors { Kind }
 import ./grid { Heading }
 
+const long_step = 10
+
 pub table stamp_key(kind: Kind) -> Char {
   :plain   => 'f'
   :wall    => 'w'
@@ -15,26 +17,61 @@ pub table stamp_key(kind: Kind) -> Char {
   :bay     => 'b'
 }
 
-table heading_of(key: Key) -> Heading? {
-  :up or :char('k')    => :north
-  :right or :char('l') => :east
-  :down or :char('j')  => :south
-  :left or :char('h')  => :west
-  else                 => none
+// The arrow keys stand for h, j, k and l, and with Shift for their capitals.
+table plain_key(key: Key, mods: tui.Mods) -> Key? {
+  :left  | :plain => Key.char('h')
+  :down  | :plain => Key.char('j')
+  :up    | :plain => Key.char('k')
+  :right | :plain => Key.char('l')
+  :left  | :shift => Key.char('H')
+  :down  | :shift => Key.char('J')
+  :up    | :shift => Key.char('K')
+  :right | :shift => Key.char('L')
+  _      | :plain => key
+  _      | _      => none
 }
 
-// Returns whether the event was one of the editor's keys.
+// The direction of a key, and whether Shift is held.
+table direction_of(key: Key) -> (Heading, Bool)? {
+  :char('k' | 'K') => (Heading.north, key == :char('K'))
+  :char('l' | 'L') => (Heading.east, key == :char('L'))
+  :char('j' | 'J') => (Heading.south, key == :char('J'))
+  :char('h' | 'H') => (Heading.west, key == :char('H'))
+  else             => none
+}
+
+// Returns whether it took the event. Ctrl-C and the like are left for the terminal library.
 pub fn handle(edit app: App, event: Event) -> Bool {
-  :key(key, :plain) = event else return false
-  if heading_of(key) is some(heading) {
-    app.move_cursor(heading)
-  } else if Kind.all.first_where(kind => key == :char(stamp_key(kind))) is some(kind) {
-    app.stamp(kind)
-  } else if key == :char('q') {
-    ui.quit()
-  } else {
-    return false
+  :key(pressed, mods) = event else return false
+  key = plain_key(pressed, mods) else return false
+  while_editing(edit app, key)
+  true
+}
+
+fn while_editing(edit app: App, key: Key) {
+  if direction_of(key) is some((heading, is_shifted)) {
+    return if is_shifted { app.paint(heading) } else { app.move_cursor(heading) }
   }
 
-  true
+  if Kind.all.first_where(kind => key == :char(stamp_key(kind))) is some(kind) {
+    return app.apply(:stamp(kind))
+  }
+
+  match key {
+    :page_up => app.move_cursor(:north, long_step)
+    :page_down => app.move_cursor(:south, long_step)
+    :home => app.move_cursor(:west, long_step)
+    :end => app.move_cursor(:east, long_step)
+    :char('1') => app.pen = :one_way
+    :char('2') => app.pen = :two_way
+    :char('0') => app.pen = :eraser
+    :char('t') => app.toggle_turning_spots()
+    :char('x') | :delete | :backspace => app.apply(:clear)
+    :char('v') => app.toggle_selection()
+    :escape => app.anchor = none
+    :char('z') => app.draft.undo()
+    :char('y') => app.draft.redo()
+    :char('q') => ui.quit()
+    else => {}
+  }
 }

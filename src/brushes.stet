@@ -1,0 +1,33 @@
+// What one key can do to one cell.
+import ./floors { Floor, Kind }
+import ./grid { Cell, Heading }
+
+// Which arrows a stroke leaves between two cells. So a one-way stroke against a lane reverses it.
+pub table Pen | forward: Bool | back: Bool | title: Str {
+  one_way     | true          | false      | "one-way"
+  two_way     | true          | true       | "two-way"
+  eraser      | false         | false      | "eraser"
+}
+
+pub type Brush = stamp(Kind) | turning_spot(Bool) | stroke(Pen, Heading) | clear
+
+pub fn Brush.apply(self, edit floor: Floor, cell: Cell) {
+  match self {
+    :stamp(kind) => floor.stamp(cell, kind)
+    :turning_spot(is_on) => floor.set_turning_spot(cell, is_on)
+    :stroke(pen, heading) => stroke(edit floor, cell, pen, heading)
+    :clear => {
+      floor.stamp(cell, :plain)
+      floor.set_turning_spot(cell, false)
+      for heading in Heading.all { stroke(edit floor, cell, :eraser, heading) }
+    }
+  }
+}
+
+fn stroke(edit floor: Floor, from: Cell, pen: Pen, heading: Heading) {
+  to = from.toward(heading)
+  if not floor.has(to) { return }
+
+  floor.set_arrow(from, heading, pen.forward)
+  floor.set_arrow(to, heading.opposite(), pen.back)
+}
