@@ -10,6 +10,7 @@ pub data App {
   // The other corner of the selected block.
   anchor: Cell? = none,
   pen: Pen = :one_way,
+  save_error: Text? = none,
 }
 
 pub fn App.new(floor: Floor) -> App { App { draft: Draft(floor) } }

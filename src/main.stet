@@ -1,29 +1,43 @@
-// lanes
+// lanes MAP
 //
 // A full-screen editor for the road map of a warehouse's robots.
 import cli
 import io
 import screen_io { ScreenIo }
+import system
 import terminal
 import extra/term_ui as ui
 import ./app { App }
-import ./floors { Floor }
+import ./map_file
+import ./storage { Storage }
 import ./view
 
-// Paints and checks the road map of a warehouse's robots.
-data Options is cli.Cli {}
+// Paints and checks the road map of a warehouse's robots. MAP is saved as it changes.
+data Options { map: cli.File }
+
+Options is cli.Cli { map as "MAP" }
 
 // How long the program has to finish after a signal such as SIGTERM.
 const time_to_stop = 5s
+const save_interval = 500ms
+
+type State { app: App, files: Storage }
+
+fn show_and_save(edit state: State) {
+  view.show(edit state.app)
+  if ui.every("save", save_interval) {
+    state.app.save_error = none
+    state.files.save(state.app.draft.floor) catch e { state.app.save_error = e.message }
+  }
+}
 
 // Takes over the terminal, runs the view until it ends, and then puts the terminal back.
-fn run_on_screen(edit app: App) -> ui.Ending {
+fn run_on_screen(edit state: State) -> ui.Ending {
+  options = ui.Options { uses_mouse: false, uses_alt: false }
   (ending, received) = terminal.full_screen(time_to_stop, screen => with ScreenIo = screen.io() {
-    ui.run(
-      edit app,
-      ui.Options { uses_mouse: false, uses_alt: false },
-      (edit draft, edit provider) => with ui.View = edit provider { view.show(edit draft) },
-    )
+    ui.run(edit state, options, (edit current, edit provider) => with ui.View = edit provider {
+      show_and_save(edit current)
+    })
   })
 
   // If a signal stopped the program, it exits by that signal once main has returned.
@@ -31,14 +45,19 @@ fn run_on_screen(edit app: App) -> ui.Ending {
   ending
 }
 
+fn complain(message: Str) -> u8 { io.report(1, "lanes: {system.unquoted_line(message)}") }
+
 fn main() -> u8 {
-  _ = cli.read<Options>("lanes") catch e { return cli.report(e) }
-  var app = App(Floor(19, 8))
-  ending = run_on_screen(edit app) catch e {
-    return io.report(1, "lanes: can't use the terminal: {e}")
+  options = cli.read<Options>("lanes") catch e { return cli.report(e) }
+  files = storage.open(options.map.path()) catch e { return complain(e.message) }
+  var state = State { app: App(files.saved), files }
+  ending = run_on_screen(edit state) catch e { return complain("can't use the terminal: {e}") }
+
+  state.files.save(state.app.draft.floor) catch e {
+    Console.print(map_file.encode(state.app.draft.floor))
+    return complain("the map is printed above, since it can't be saved: {e.message}")
   }
 
-  // Save the user's work however it ended, but act on what they chose only after a quit.
   match ending {
     :quit => 0
     :interrupted => 130  // as a shell reports Ctrl-C

@@ -1,35 +1,97 @@
 // These tests run the real main on a fake terminal. Time is simulated, so waiting takes no time.
 import sockets { FakeSignals }
-import system { FakeEnv, FakeLog, FakeStdin, FakeStdout }
+import system { FakeDisk, FakeEnv, FakeLog, FakeStdin, FakeStdout }
+import tasks
 import unix { FakeTerminal }
 
-with Env = FakeEnv.new(),
+with Env = FakeEnv { vars: Map(), arguments: ["hall.txt"] },
+  Fs, Disk, FileInfo, FileControl = FakeDisk.new(),
   Log = FakeLog.new(),
   Signals = FakeSignals.new(),
   Stdin = FakeStdin { input: [], stays_open: true },
   Stdout, Console = FakeStdout.new(),
   Terminal = FakeTerminal.new()
 
-test "q quits, and the terminal is put back" {
+fn write_map(text: Str) { Fs.files["hall.txt"] = copy text.bytes }
+
+test "q saves the map and quits, and the terminal is put back" {
   // If the q were lost, the program would rightly keep running.
   run_as_written()
-  Stdin.after(1s, "s")
-  Stdin.after(2s, "q")
+  write_map(" C   .\n")
+  Stdin.after(1s, "Lsq")
   expect main() == 0 and Terminal.mode is :normal
-  expect Stdout.out.contains("shelf")
+  expect Fs.files["hall.txt"] == " C > S\n"
 }
 
-test "Ctrl-C isn't a success" {
+test "a new map is created only once something is painted" {
   run_as_written()
-  Stdin.after(1s, "\x03")
-  expect main() == 130
+  Stdin.after(1s, "lq")
+  expect main() == 0 and not Fs.files.has("hall.txt")
+  Stdin.after(1s, "sq")
+  expect main() == 0 and Fs.files["hall.txt"].starts_with(" S   .")
 }
 
-test "the terminal is put back after SIGTERM" {
+test "the map is saved while the editor is still open" {
+  run_as_written()
+  write_map(" .\n")
+  Stdin.after(1s, "s")
+  Stdin.after(5s, "q")
+  _ = tasks.all(
+    () => main(),
+    () => {
+      _ = tasks.sleep(3s)
+      expect Fs.files["hall.txt"] == " S\n"
+    },
+  )
+}
+
+test "Ctrl-C isn't a success, but the work is saved" {
+  run_as_written()
+  write_map(" .\n")
+  Stdin.after(1s, "s\x03")
+  expect main() == 130 and Fs.files["hall.txt"] == " S\n"
+}
+
+test "after SIGTERM, the work is saved and the terminal is put back" {
   run_as_written()  // If the signal were lost, the program would rightly keep running.
-  Signals.after(1s, :term)
+  write_map(" .\n")
+  Stdin.after(1100ms, "s")
+  Signals.after(1200ms, :term)
   _ = main()
   expect Terminal.mode is :normal and Signals.exit_signal == :term
+  expect Fs.files["hall.txt"] == " S\n"
+}
+
+test "a file that isn't a map is left alone" {
+  run_as_written()
+  write_map("shopping list")
+  expect main() == 1 and Fs.files["hall.txt"] == "shopping list"
+  expect Log.lines == ["lanes: hall.txt: line 1 isn't part of a map"]
+}
+
+test "a map that can't be saved is printed at the end" {
+  run_as_written()
+  write_map(" .   .\n")
+  Fs.free_bytes = 0
+  Stdin.after(1s, "sL")
+  Stdin.after(3s, "q")
+  expect main() == 1 and Fs.files["hall.txt"] == " .   .\n"
+  expect Stdout.out.contains("NOT SAVED") and Stdout.out.contains(" S > .\n")
+}
+
+test "of two editors that save at once, the second is refused" {
+  run_as_written()
+  write_map(" .\n")
+  opened = storage.open("hall.txt")
+  texts: List<Text> = [" S\n", " P\n"]
+  saved = tasks.map(texts, text => {
+    var files = copy opened
+    files.save(map_file.decode(text)) catch storage.Error(e) { return e.message }
+    text
+  })
+
+  expect saved.count(text => text == "another program has changed hall.txt") == 1
+  expect saved.count(text => Fs.files["hall.txt"] == text.bytes) == 1
 }
 
 test "it says so if there's no terminal" {

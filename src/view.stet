@@ -5,9 +5,12 @@ import ./app { App }
 import ./keys
 import ./plan
 
+const alarm = Style { color: :red, bold: true }
+
 pub fn show(edit app: App) {
   ui.on_event(event => keys.handle(edit app, event))
   ui.label("Robot Lane Painter", style: Style { bold: true })
+  if app.save_error is some(message) { ui.label("NOT SAVED: {message}", style: alarm) }
   ui.canvas((edit frame) => plan.draw(edit frame, app))
   ui.separator()
   cursor_line(app)

@@ -1,0 +1,46 @@
+// Keeps the map's file up to date.
+import io
+import ./floors { Floor }
+import ./map_file
+
+// This just fills a terminal of 80 by 24.
+fn new_floor() -> Floor { Floor(19, 8) }
+
+// `saved` is the floor in the file. `own_texts` has what was last read or written, and what any
+// failed saves since then may have left there. Anything else in the file is someone else's work.
+pub type Storage { path: Path, pub readonly saved: Floor, own_texts: List<Text> }
+
+pub data Error { message: Text }
+
+// A missing file is a new map, which isn't created until something is painted.
+pub fn open(path: Path) -> Storage {
+  text = io.read_text(path) catch e {
+    if e.reason is :missing { return Storage { path, saved: new_floor(), own_texts: [] } }
+    fail Error { message: "{e.unquoted()}" }
+  }
+
+  saved = map_file.decode(text) catch bad {
+    fail Error { message: "{path.display()}: line {bad.number} isn't part of a map" }
+  }
+
+  Storage { path, saved, own_texts: [text] }
+}
+
+pub fn Storage.save(edit self, floor: Floor) {
+  if floor == @saved and @own_texts.size <= 1 { return }
+
+  text = map_file.encode(floor)
+  @own_texts.push_unique(text)
+  io.update(@path, found => {
+    if found is some(bytes) and not @own_texts.any(own => own.bytes == bytes) {
+      fail Error { message: "another program has changed {@path.display()}" }
+    }
+
+    copy text.bytes
+  }) catch io.Error(e) {
+    fail Error { message: "{e.unquoted()}" }
+  }
+
+  @saved = floor
+  @own_texts = [text]
+}
