@@ -3,6 +3,7 @@ import ./brushes { Brush, Pen }
 import ./drafts { Draft }
 import ./floors { Floor }
 import ./grid { Cell, Heading }
+import ./reports { Report }
 
 pub data App {
   draft: Draft,
@@ -10,6 +11,12 @@ pub data App {
   // The other corner of the selected block.
   anchor: Cell? = none,
   pen: Pen = :one_way,
+  // The latest report, which is for an earlier floor until the check catches up.
+  report: Frozen<Report>? = none,
+  // The position of the finding that was last jumped to.
+  visited: Size? = none,
+  // This is shown until the next key.
+  notice: Text? = none,
   save_error: Text? = none,
 }
 
@@ -49,3 +56,37 @@ pub fn App.paint(edit self, heading: Heading) {
 pub fn App.toggle_turning_spots(edit self) {
   @apply(:turning_spot(not @selection().all(cell => @draft.floor.is_turning_spot(cell))))
 }
+
+pub fn App.receive(edit self, report: Frozen<Report>) {
+  if @report is some(known) and known.floor == report.floor { return }
+
+  @report = report
+  @visited = none
+}
+
+// A verdict is only ever given for the floor as it is now.
+pub fn App.current_report(self) -> Frozen<Report>? {
+  claim if result is some(report) { report.floor == @draft.floor }
+
+  if @report is some(report) and report.floor == @draft.floor { report } else { none }
+}
+
+pub fn App.visit_finding(edit self, is_forward: Bool) {
+  report = @current_report() else return @say("The map is still being checked.")
+  count = report.findings.size
+  if count == 0 { return @say("The check found nothing.") }
+
+  position = if is_forward {
+    ((@visited else count - 1) + 1) % count
+  } else {
+    ((@visited else 0) + count - 1) % count
+  }
+
+  finding = report.findings[position]
+  @visited = position
+  @anchor = none
+  @cursor = finding.cells.first() else @cursor
+  @say("{position + 1} of {count}: {finding.message()}")
+}
+
+pub fn App.say(edit self, message: Str) { @notice = message }

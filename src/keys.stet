@@ -44,6 +44,7 @@ table direction_of(key: Key) -> (Heading, Bool)? {
 pub fn handle(edit app: App, event: Event) -> Bool {
   :key(pressed, mods) = event else return false
   key = plain_key(pressed, mods) else return false
+  app.notice = none
   while_editing(edit app, key)
   true
 }
@@ -71,6 +72,8 @@ fn while_editing(edit app: App, key: Key) {
     :escape => app.anchor = none
     :char('z') => app.draft.undo()
     :char('y') => app.draft.redo()
+    :char('n') | :tab => app.visit_finding(is_forward: true)
+    :char('N') => app.visit_finding(is_forward: false)
     :char('q') => ui.quit()
     else => {}
   }

@@ -5,9 +5,11 @@ import cli
 import io
 import screen_io { ScreenIo }
 import system
+import tasks { Notify }
 import terminal
 import extra/term_ui as ui
 import ./app { App }
+import ./checker { Checks }
 import ./map_file
 import ./storage { Storage }
 import ./view
@@ -24,20 +26,36 @@ const save_interval = 500ms
 type State { app: App, files: Storage }
 
 fn show_and_save(edit state: State) {
+  if Checks.latest() is some(report) { state.app.receive(report) }
   view.show(edit state.app)
+  Checks.submit(state.app.draft.floor)
   if ui.every("save", save_interval) {
     state.app.save_error = none
     state.files.save(state.app.draft.floor) catch e { state.app.save_error = e.message }
   }
 }
 
+fn run_with_checker(edit state: State) -> ui.Ending {
+  (on_request, on_report) = (Notify(), Notify())
+  options = ui.Options { uses_mouse: false, uses_alt: false, redraw_on: on_report }
+  with Checks = checker.Tray(on_request, on_report) {
+    tasks.cancel_when(
+      () => ui.run(
+        edit state,
+        options,
+        (edit current, edit provider) => with ui.View = edit provider {
+          show_and_save(edit current)
+        },
+      ),
+      () => checker.run(on_request),
+    )
+  }
+}
+
 // Takes over the terminal, runs the view until it ends, and then puts the terminal back.
 fn run_on_screen(edit state: State) -> ui.Ending {
-  options = ui.Options { uses_mouse: false, uses_alt: false }
   (ending, received) = terminal.full_screen(time_to_stop, screen => with ScreenIo = screen.io() {
-    ui.run(edit state, options, (edit current, edit provider) => with ui.View = edit provider {
-      show_and_save(edit current)
-    })
+    run_with_checker(edit state)
   })
 
   // If a signal stopped the program, it exits by that signal once main has returned.

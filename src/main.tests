@@ -3,6 +3,7 @@ import sockets { FakeSignals }
 import system { FakeDisk, FakeEnv, FakeLog, FakeStdin, FakeStdout }
 import tasks
 import unix { FakeTerminal }
+import ./samples
 
 with Env = FakeEnv { vars: Map(), arguments: ["hall.txt"] },
   Fs, Disk, FileInfo, FileControl = FakeDisk.new(),
@@ -21,6 +22,14 @@ test "q saves the map and quits, and the terminal is put back" {
   Stdin.after(1s, "Lsq")
   expect main() == 0 and Terminal.mode is :normal
   expect Fs.files["hall.txt"] == " C > S\n"
+}
+
+test "the verdict appears without a key being pressed" {
+  run_as_written()
+  write_map(samples.small_loop)
+  Signals.after(100ms, :term)
+  _ = main()
+  expect Stdout.out.contains("PASSES")
 }
 
 test "a new map is created only once something is painted" {

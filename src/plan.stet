@@ -4,6 +4,7 @@ import ./app { App }
 import ./driving
 import ./floors { Floor, Kind }
 import ./grid { Cell, Heading }
+import ./reports { Problem }
 
 const cell_columns = 4
 const cell_rows = 2
@@ -16,6 +17,24 @@ pub table kind_style(kind: Kind) -> Style {
   :queue          => Style { color: :magenta }
   :charger        => Style { color: :green, bold: true }
   :bay            => Style { color: :green }
+}
+
+// Each mark has a sign as well as a color, for terminals and eyes that don't have the color.
+pub table Mark | sign: Str | color: tui.Color {
+  trap         | "X"       | :red
+  fault        | "!"       | :red
+  cramped      | "?"       | :white
+  weak         | "*"       | :yellow
+}
+
+pub fn Mark.style(self) -> Style { Style { color: :black, background: @color } }
+
+pub table mark_of(problem: Problem) -> Mark {
+  :empty_trap or :loaded_trap            => :trap
+  :no_shelf or :no_station or :no_charger or :unfetched_shelf or :stranded_shelf => :fault
+  :idle_station or :idle_charger or :unreachable_place or :stray_queue => :fault
+  :cramped_turn                          => :cramped
+  :weak_for_station or :weak_for_charger => :weak
 }
 
 // The gap on a cell's east or south side.
@@ -51,15 +70,31 @@ pub fn draw(edit frame: Frame, app: App) {
     frame.put(0, row, "{y} ".pad_start(margin), faint)
     for x in left..right {
       (cell, column) = (Cell(x, y), margin + (x - left) * cell_columns)
-      frame.put(column, row, face(floor, cell), Style {
-        ..cell_style(floor, cell),
-        reverse: app.is_selected(cell),
-      })
+      draw_cell(edit frame, column, row, app, cell)
 
       draw_gap(edit frame, column + 3, row, floor, cell, :east)
       draw_gap(edit frame, column + 1, row + 1, floor, cell, :south)
     }
   }
+}
+
+fn draw_cell(edit frame: Frame, column: Int, row: Int, app: App, cell: Cell) {
+  floor = app.draft.floor
+  mark = mark_at(app, cell)
+  style = if app.is_selected(cell) {
+    Style { reverse: true, bold: true }
+  } else {
+    mark?.style() else cell_style(floor, cell)
+  }
+
+  frame.put(column, row, face(floor, cell), style)
+  if mark is some(shown) { frame.put(column, row, shown.sign, style) }
+}
+
+// The last report's marks stay up during a check, so that they don't flicker at every key.
+fn mark_at(app: App, cell: Cell) -> Mark? {
+  report = try app.report
+  mark_of((try report.value.finding_at(cell)).problem)
 }
 
 fn face(floor: Floor, cell: Cell) -> Text {

@@ -33,7 +33,12 @@ pub fn Finding.message(self) -> Text {
   if @cut_off is some(stop) { "{@problem.message} at {stop.label()}." } else { @problem.message }
 }
 
-pub type Report { pub readonly floor: Floor, pub readonly findings: List<Finding> }
+pub type Report {
+  pub readonly floor: Floor,
+  pub readonly findings: List<Finding>,
+  // For each marked cell, the position of the first finding that has it.
+  marks: Map<Cell, Size>,
+}
   claim @findings.any(finding => finding.problem.is_fault) or serves_every_shelf(@floor)
 
 pub fn Report.passes(self) -> Bool {
@@ -41,6 +46,9 @@ pub fn Report.passes(self) -> Bool {
 
   not @findings.any(finding => finding.problem.is_fault)
 }
+
+// The most serious finding that has this cell.
+pub fn Report.finding_at(self, cell: Cell) -> read Finding? { @findings[try @marks.get(cell)] }
 
 // The findings are in the order of `Problem`, which has causes before their effects.
 pub fn check_floor(floor: Floor) -> Report {
@@ -64,7 +72,17 @@ pub fn check_floor(floor: Floor) -> Report {
     + stops
   prove findings.any(finding => finding.problem.is_fault)
     or (unfetched.is_empty() and stranded.is_empty())
-  Report { floor, findings: findings.sorted_by(finding => Int(finding.problem)) }
+  sorted = findings.sorted_by(finding => Int(finding.problem))
+  Report { floor, findings: sorted, marks: first_positions(sorted) }
+}
+
+fn first_positions(findings: [Finding]) -> Map<Cell, Size> {
+  var positions = Map<Cell, Size>()
+  for position, finding in reverse findings {
+    for cell in finding.cells { positions[cell] = position }
+  }
+
+  positions
 }
 
 fn one_for_each(problem: Problem, cells: [Cell]) -> List<Finding> {

@@ -9,12 +9,24 @@ const alarm = Style { color: :red, bold: true }
 
 pub fn show(edit app: App) {
   ui.on_event(event => keys.handle(edit app, event))
-  ui.label("Robot Lane Painter", style: Style { bold: true })
+  ui.row(() => {
+    ui.label("Robot Lane Painter", style: Style { bold: true }, width: :fill)
+    verdict(app)
+  })
+
   if app.save_error is some(message) { ui.label("NOT SAVED: {message}", style: alarm) }
   ui.canvas((edit frame) => plan.draw(edit frame, app))
   ui.separator()
   cursor_line(app)
-  hints([("⇧arrows", "paint"), ("1 2 0", "pen"), ("v", "block"), ("z", "undo"), ("q", "quit")])
+  message_line(app)
+  hints([
+    ("⇧arrows", "paint"),
+    ("1 2 0", "pen"),
+    ("v", "block"),
+    ("z", "undo"),
+    ("n", "next finding"),
+    ("q", "quit"),
+  ])
   hints([
     ("t", "turn"),
     ("s", "shelf"),
@@ -24,6 +36,32 @@ pub fn show(edit app: App) {
     ("b", "bay"),
     ("w", "wall"),
     ("x", "clear"),
+  ])
+}
+
+fn verdict(app: App) {
+  report = app.current_report() else return ui.label("Checking…")
+  faults = report.findings.count(finding => finding.problem.is_fault)
+  warnings = (report.findings.size - faults).with_noun("warning", "warnings")
+  if report.value.passes() {
+    ui.label("PASSES, {warnings}", style: Style { color: :green, bold: true })
+  } else {
+    ui.label("FAILS: {faults.with_noun("fault", "faults")}, {warnings}", style: alarm)
+  }
+}
+
+// Shows the answer to the last key, or else what's wrong at the cursor, or else with the whole map.
+fn message_line(app: App) {
+  if app.notice is some(notice) { return ui.text(notice, style: Style { bold: true }) }
+
+  report = app.report else return ui.label("")
+  finding = report.value.finding_at(app.cursor)
+    else report.findings.first_where(general => general.cells.is_empty())
+    else return ui.label("")
+  mark = plan.mark_of(finding.problem)
+  ui.styled_text([
+    Run { text: mark.sign, style: mark.style() },
+    Run { text: " {finding.message()}" },
   ])
 }
 

@@ -1,14 +1,23 @@
 import ./floors { Floor }
 import ./map_file
+import ./reports
 import ./samples { drawn }
 
 const escape = "\x1b"
 
-// Types the keys, and returns the text on the screen.
+// Types the keys, and returns the text on the screen. Each change is checked at once.
 fn press(edit app: App, typed: Str, size: (Int, Int) = (80, 24)) -> Text {
   var session = ui.Session.new(size)
   session.send_keys(typed, uses_alt: false)
-  session.render((edit provider) => with ui.View = edit provider { show(edit app) }).text()
+  session
+    .render((edit provider) => with ui.View = edit provider {
+      if app.current_report() is none {
+        app.receive(Frozen.of(reports.check_floor(app.draft.floor)))
+      }
+
+      show(edit app)
+    })
+    .text()
 }
 
 fn screen_after(floor: Floor, typed: Str) -> Text {
@@ -25,7 +34,7 @@ fn floor_after(floor: Floor, typed: Str) -> Floor {
 fn row_after(typed: Str) -> Text { map_file.encode(floor_after(Floor(3, 1), typed)).trim_end() }
 
 test "each stamp has a key" {
-  expect screen_after(Floor(7, 1), "slplclulblwlsf").contains("S   P   C   Q   B  ▒▒▒  ·")
+  expect screen_after(Floor(7, 1), "slplclulblwlsf").contains("!S  !P  !C  !Q  !B  ▒▒▒  ·")
 }
 
 test "the cursor stops at the edge" {
@@ -35,7 +44,7 @@ test "the cursor stops at the edge" {
 
 test "Shift paints a lane, as far as the edge" {
   expect row_after(each("LLLL", "\x1b[1;2C\x1b[1;2C")) == " . > . > ."
-  expect screen_after(Floor(3, 1), "Lt2L").contains("· →(·)↔ ·")
+  expect screen_after(Floor(3, 1), "Lt2L").contains("· →?·)↔ ·")
 }
 
 test "painting against a lane reverses it, unless the pen is two-way" {
@@ -65,5 +74,36 @@ test "the small loop can be painted from the keyboard" {
 }
 
 test "a large floor scrolls to keep the cursor in sight" {
-  expect screen_after(Floor(90, 90), "{"\x1b[F\x1b[6~".repeat(9)}p").contains("·   P\n")
+  expect screen_after(Floor(90, 90), "{"\x1b[F\x1b[6~".repeat(9)}p").contains("·  !P\n")
+}
+
+test "the verdict follows each change" {
+  floor = drawn(samples.small_loop)
+  expect screen_after(floor, each("", "jltz")).contains("PASSES, 2 warnings")
+  expect screen_after(floor, "jlt").contains("FAILS: 3 faults, 1 warning")
+  expect screen_after(Floor(3, 3), "").contains("! There's no shelf.")
+}
+
+test "a report on an earlier floor gives no verdict" {
+  var app = App(drawn(samples.small_loop)), session = ui.Session.new((80, 24))
+  expect press(edit app, "").contains("PASSES")
+  session.send_keys("s")
+  screen = session.render((edit provider) => with ui.View = edit provider { show(edit app) }).text()
+  expect screen.contains("Checking…") and not screen.contains("PASSES")
+}
+
+test "traps and weak cells are marked, and explained under the cursor" {
+  trapped = screen_after(drawn(" C > . > ."), "ll")
+  expect trapped.contains("!C → · →X·") and trapped.contains("X Trap: an empty robot")
+  weak = screen_after(drawn(samples.small_loop), "jl")
+  expect weak.contains("*·)→*·)→*·)")
+    and weak.contains("* One breakdown here cuts off the station at 2,3.")
+}
+
+test "n and N go round the findings" {
+  floor = floor_after(drawn(samples.small_loop), "jlt")
+  first = screen_after(floor, each("n", "nnN", "nnnnn"))
+  expect first.contains("1 of 4: Trap: a loaded robot") and first.contains("1,1 floor")
+  expect screen_after(floor, "N")
+    .contains("4 of 4: One breakdown here cuts off the charger at 0,2.")
 }

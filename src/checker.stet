@@ -1,0 +1,52 @@
+// Checks the map in the background, so that the keys never wait for a large floor.
+import cores
+import tasks { Notify }
+import ./floors { Floor }
+import ./reports { Report }
+
+// The view leaves floors here, and `run` leaves their reports.
+pub shared port Checks = Tray { submit, has_request, take_request, publish, latest }
+
+pub type Tray {
+  on_request: Notify,
+  on_report: Notify,
+  submitted: Floor? = none,
+  is_requested: Bool = false,
+  report: Frozen<Report>? = none,
+}
+
+pub fn Tray.new(on_request: Notify, on_report: Notify) -> Tray { Tray { on_request, on_report } }
+
+// Submitting the same floor again does nothing.
+fn Tray.submit(edit self, floor: Floor) {
+  if @submitted == floor { return }
+
+  @submitted = floor
+  @is_requested = true
+  @on_request.wake_all()
+}
+
+fn Tray.has_request(self) -> Bool { @is_requested }
+
+fn Tray.take_request(edit self) -> Floor? {
+  if replace(edit @is_requested, false) { @submitted } else { none }
+}
+
+fn Tray.publish(edit self, report: Frozen<Report>) {
+  @report = report
+  @on_report.wake_all()
+}
+
+fn Tray.latest(self) -> Frozen<Report>? { @report }
+
+// Runs until it's canceled. A newer floor cancels the check that's under way.
+pub fn run(on_request: Notify) {
+  while not tasks.is_canceled() and on_request.wait_until(() => Checks.has_request()) {
+    floor = Checks.take_request() else continue
+    checked = tasks.cancel_when(
+      () => cores.compute(() => Frozen.of(reports.check_floor(floor))),
+      () => { _ = on_request.wait_until(() => Checks.has_request()) },
+    )
+    if checked is some(report) { Checks.publish(report) }
+  }
+}
