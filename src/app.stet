@@ -5,8 +5,14 @@ import ./floors { Floor }
 import ./grid { Cell, Heading }
 import ./reports { Report }
 
+pub type Mode =
+  | editing
+  // An export waits here until the map passes, or the technician says to go ahead anyway.
+  | exporting(is_forced: Bool)
+
 pub data App {
   draft: Draft,
+  mode: Mode = :editing,
   cursor: Cell = Cell(0, 0),
   // The other corner of the selected block.
   anchor: Cell? = none,
@@ -87,6 +93,14 @@ pub fn App.visit_finding(edit self, is_forward: Bool) {
   @anchor = none
   @cursor = finding.cells.first() else @cursor
   @say("{position + 1} of {count}: {finding.message()}")
+}
+
+// Returns true once for each export that should go ahead.
+pub fn App.take_export(edit self) -> Bool {
+  :exporting(is_forced) = @mode else return false
+  is_due = is_forced or (@current_report() is some(report) and report.value.passes())
+  if is_due { @mode = :editing }
+  is_due
 }
 
 pub fn App.say(edit self, message: Str) { @notice = message }

@@ -45,7 +45,15 @@ pub fn handle(edit app: App, event: Event) -> Bool {
   :key(pressed, mods) = event else return false
   key = plain_key(pressed, mods) else return false
   app.notice = none
-  while_editing(edit app, key)
+  match app.mode {
+    :editing => while_editing(edit app, key)
+    :exporting(_) => app.mode = if key == :char('y') {
+      :exporting(is_forced: true)
+    } else {
+      :editing
+    }
+  }
+
   true
 }
 
@@ -74,6 +82,7 @@ fn while_editing(edit app: App, key: Key) {
     :char('y') => app.draft.redo()
     :char('n') | :tab => app.visit_finding(is_forward: true)
     :char('N') => app.visit_finding(is_forward: false)
+    :char('e') => app.mode = :exporting(is_forced: false)
     :char('q') => ui.quit()
     else => {}
   }

@@ -1,4 +1,4 @@
-// lanes MAP
+// lanes MAP [--moves FILE]
 //
 // A full-screen editor for the road map of a warehouse's robots.
 import cli
@@ -15,9 +15,12 @@ import ./storage { Storage }
 import ./view
 
 // Paints and checks the road map of a warehouse's robots. MAP is saved as it changes.
-data Options { map: cli.File }
+data Options {
+  map: cli.File,
+  moves: cli.File?,  // export to FILE instead of moves.csv
+}
 
-Options is cli.Cli { map as "MAP" }
+Options is cli.Cli { map as "MAP", moves as "--moves FILE" }
 
 // How long the program has to finish after a signal such as SIGTERM.
 const time_to_stop = 5s
@@ -27,6 +30,8 @@ type State { app: App, files: Storage }
 
 fn show_and_save(edit state: State) {
   if Checks.latest() is some(report) { state.app.receive(report) }
+  if state.app.take_export() { state.app.say(state.files.export(state.app.draft.floor)) }
+
   view.show(edit state.app)
   Checks.submit(state.app.draft.floor)
   if ui.every("save", save_interval) {
@@ -67,7 +72,8 @@ fn complain(message: Str) -> u8 { io.report(1, "lanes: {system.unquoted_line(mes
 
 fn main() -> u8 {
   options = cli.read<Options>("lanes") catch e { return cli.report(e) }
-  files = storage.open(options.map.path()) catch e { return complain(e.message) }
+  export_path: Path = if options.moves is some(file) { file.path() } else { "moves.csv" }
+  files = storage.open(options.map.path(), export_path) catch e { return complain(e.message) }
   var state = State { app: App(files.saved), files }
   ending = run_on_screen(edit state) catch e { return complain("can't use the terminal: {e}") }
 

@@ -91,7 +91,7 @@ test "a map that can't be saved is printed at the end" {
 test "of two editors that save at once, the second is refused" {
   run_as_written()
   write_map(" .\n")
-  opened = storage.open("hall.txt")
+  opened = storage.open("hall.txt", "moves.csv")
   texts: List<Text> = [" S\n", " P\n"]
   saved = tasks.map(texts, text => {
     var files = copy opened
@@ -101,6 +101,52 @@ test "of two editors that save at once, the second is refused" {
 
   expect saved.count(text => text == "another program has changed hall.txt") == 1
   expect saved.count(text => Fs.files["hall.txt"] == text.bytes) == 1
+}
+
+test "e exports a map that passes" {
+  run_as_written()
+  write_map(samples.small_loop)
+  Stdin.after(1s, "eq")
+  expect main() == 0
+  expect Fs.files["moves.csv"].count(byte => byte == '\n') == 1 + 12
+  expect Fs.files["moves.csv"].contains("\n3,3,2,3,west,any_shelf,no_shelf\n")
+}
+
+test "an export straight after a change waits for the check, and has that change" {
+  run_as_written()
+  write_map(samples.small_loop)
+  Stdin.after(1s, "Le")
+  Stdin.after(2s, "q")
+  expect main() == 0 and Stdout.out.contains("Exported 13 moves to moves.csv.")
+}
+
+test "a map that has just stopped passing is exported only after y" {
+  run_as_written()
+  write_map(samples.small_loop)
+  answer = each("y", "n")
+  Stdin.after(1s, "jlte")
+  Stdin.after(2s, "{answer}q")
+  expect main() == 0 and Stdout.out.contains("This map doesn't pass")
+  expect Fs.files.has("moves.csv") == (answer == "y")
+}
+
+test "an export never overwrites the map" {
+  run_as_written()
+  write_map(samples.small_loop)
+  Env.arguments = ["hall.txt", "--moves", "./hall.txt"]
+  Stdin.after(1s, "e")
+  Stdin.after(2s, "q")
+  expect main() == 0 and Stdout.out.contains("that would overwrite the map")
+  expect Fs.files["hall.txt"] == samples.small_loop
+}
+
+test "an export that fails says so" {
+  run_as_written()
+  write_map(samples.small_loop)
+  Fs.free_bytes = 0
+  Stdin.after(1s, "e")
+  Stdin.after(2s, "q")
+  expect main() == 0 and Stdout.out.contains("Not exported: moves.csv")
 }
 
 test "it says so if there's no terminal" {

@@ -1,21 +1,25 @@
-// Keeps the map's file up to date.
+// Keeps the map's file up to date, and writes the export.
 import io
 import ./floors { Floor }
 import ./map_file
+import ./moves
 
 // This just fills a terminal of 80 by 24.
 fn new_floor() -> Floor { Floor(19, 8) }
 
 // `saved` is the floor in the file. `own_texts` has what was last read or written, and what any
 // failed saves since then may have left there. Anything else in the file is someone else's work.
-pub type Storage { path: Path, pub readonly saved: Floor, own_texts: List<Text> }
+pub type Storage { path: Path, export_path: Path, pub readonly saved: Floor, own_texts: List<Text> }
 
 pub data Error { message: Text }
 
 // A missing file is a new map, which isn't created until something is painted.
-pub fn open(path: Path) -> Storage {
+pub fn open(path: Path, export_path: Path) -> Storage {
   text = io.read_text(path) catch e {
-    if e.reason is :missing { return Storage { path, saved: new_floor(), own_texts: [] } }
+    if e.reason is :missing {
+      return Storage { path, export_path, saved: new_floor(), own_texts: [] }
+    }
+
     fail Error { message: "{e.unquoted()}" }
   }
 
@@ -23,7 +27,7 @@ pub fn open(path: Path) -> Storage {
     fail Error { message: "{path.display()}: line {bad.number} isn't part of a map" }
   }
 
-  Storage { path, saved, own_texts: [text] }
+  Storage { path, export_path, saved, own_texts: [text] }
 }
 
 pub fn Storage.save(edit self, floor: Floor) {
@@ -43,4 +47,18 @@ pub fn Storage.save(edit self, floor: Floor) {
 
   @saved = floor
   @own_texts = [text]
+}
+
+// Returns what to tell the technician.
+pub fn Storage.export(self, floor: Floor) -> Text {
+  allowed = moves.allowed(floor)
+  {
+    if io.is_same_file(@path, @export_path) { return "Not exported: that would overwrite the map." }
+
+    io.save(@export_path, moves.to_csv(allowed))
+  } catch e {
+    return "Not exported: {e.unquoted()}"
+  }
+
+  "Exported {allowed.size.with_noun("move", "moves")} to {@export_path.display()}."
 }

@@ -8,7 +8,7 @@ import ./plan
 const alarm = Style { color: :red, bold: true }
 
 pub fn show(edit app: App) {
-  ui.on_event(event => keys.handle(edit app, event))
+  ui.intercept_keys(event => keys.handle(edit app, event))
   ui.row(() => {
     ui.label("Robot Lane Painter", style: Style { bold: true }, width: :fill)
     verdict(app)
@@ -25,6 +25,7 @@ pub fn show(edit app: App) {
     ("v", "block"),
     ("z", "undo"),
     ("n", "next finding"),
+    ("e", "export"),
     ("q", "quit"),
   ])
   hints([
@@ -37,6 +38,20 @@ pub fn show(edit app: App) {
     ("w", "wall"),
     ("x", "clear"),
   ])
+  if app.mode is :exporting(_) { export_dialog(app) }
+}
+
+fn export_dialog(app: App) {
+  ui.dialog("export", "Export the moves?", () => {
+    ui.text(
+      if app.current_report() is none {
+        "Waiting for the check to finish…"
+      } else {
+        "This map doesn't pass, so robots could get stuck."
+      }
+    )
+    hints([("y", "export anyway"), ("Esc", "cancel")])
+  })
 }
 
 fn verdict(app: App) {
