@@ -3,10 +3,20 @@ import ./brushes { Brush, Pen }
 import ./drafts { Draft }
 import ./floors { Floor }
 import ./grid { Cell, Heading }
+import ./jobs { Waypoint }
 import ./reports { Report }
+
+// A job that's being played on the floor.
+pub data Playback { job: List<Waypoint>, at: Size = 0, is_paused: Bool = false } where at < job.size
+
+pub fn Playback.robot(self) -> Waypoint { @job[@at] }
+
+// The robot stops at each end of its job.
+pub fn Playback.step(edit self, steps: Int) { @at = (@at + steps).clamp(0, @job.size - 1) }
 
 pub type Mode =
   | editing
+  | playing(Playback)
   // An export waits here until the map passes, or the technician says to go ahead anyway.
   | exporting(is_forced: Bool)
 
@@ -93,6 +103,15 @@ pub fn App.visit_finding(edit self, is_forward: Bool) {
   @anchor = none
   @cursor = finding.cells.first() else @cursor
   @say("{position + 1} of {count}: {finding.message()}")
+}
+
+pub fn App.play_job(edit self) {
+  if @draft.floor.kind(@cursor) != :shelf {
+    return @say("Put the cursor on a shelf to see its route.")
+  }
+
+  job = jobs.plan(@draft.floor, @cursor) else return @say("This shelf has no round trip.")
+  @mode = :playing(Playback { job })
 }
 
 // Returns true once for each export that should go ahead.

@@ -47,6 +47,7 @@ pub fn handle(edit app: App, event: Event) -> Bool {
   app.notice = none
   match app.mode {
     :editing => while_editing(edit app, key)
+    :playing(_) => while_playing(edit app, key)
     :exporting(_) => app.mode = if key == :char('y') {
       :exporting(is_forced: true)
     } else {
@@ -82,8 +83,20 @@ fn while_editing(edit app: App, key: Key) {
     :char('y') => app.draft.redo()
     :char('n') | :tab => app.visit_finding(is_forward: true)
     :char('N') => app.visit_finding(is_forward: false)
+    :char('r') => app.play_job()
     :char('e') => app.mode = :exporting(is_forced: false)
     :char('q') => ui.quit()
     else => {}
+  }
+}
+
+fn while_playing(edit app: App, key: Key) {
+  if key is :escape | :char('r' | 'q') { app.mode = :editing }
+  if edit app.mode is :playing(playback) {
+    if key == :char(' ') { playback.is_paused = not playback.is_paused }
+    if key is :char('h' | 'l') {
+      playback.is_paused = true
+      playback.step(if key == :char('l') { 1 } else { -1 })
+    }
   }
 }

@@ -32,6 +32,14 @@ test "the verdict appears without a key being pressed" {
   expect Stdout.out.contains("PASSES")
 }
 
+test "a route plays by itself" {
+  run_as_written()
+  write_map(samples.small_loop)
+  Stdin.after(1s, "llr")
+  Stdin.after(9s, "qq")
+  expect main() == 0 and Stdout.out.contains("[◄]")
+}
+
 test "a new map is created only once something is painted" {
   run_as_written()
   Stdin.after(1s, "lq")

@@ -1,6 +1,6 @@
 // Draws the floor from above. A cell is three columns wide, and the arrows go in the gaps.
 import extra/tui { Frame, Style }
-import ./app { App }
+import ./app { App, Playback }
 import ./driving
 import ./floors { Floor, Kind }
 import ./grid { Cell, Heading }
@@ -9,6 +9,8 @@ import ./reports { Problem }
 const cell_columns = 4
 const cell_rows = 2
 const faint = Style { dim: true }
+const highlighted = Style { reverse: true, bold: true }
+const on_route = Style { color: :white, background: :blue, bold: true, underline: true }
 
 pub table kind_style(kind: Kind) -> Style {
   :plain or :wall => faint
@@ -57,9 +59,10 @@ fn window(focus: Int, room: Int, total: Int) -> (Int, Int) {
 
 pub fn draw(edit frame: Frame, app: App) {
   floor = app.draft.floor
+  focus = if app.mode is :playing(playback) { playback.robot().pose.cell } else { app.cursor }
   margin = "{floor.height - 1} ".size
-  (left, right) = window(app.cursor.x, (frame.columns - margin) / cell_columns, floor.width)
-  (top, bottom) = window(app.cursor.y, (frame.rows - 1).ceil_div(cell_rows), floor.height)
+  (left, right) = window(focus.x, (frame.columns - margin) / cell_columns, floor.width)
+  (top, bottom) = window(focus.y, (frame.rows - 1).ceil_div(cell_rows), floor.height)
 
   for x in left..right {
     frame.put(margin + (x - left) * cell_columns + 1, 0, "{x}", faint)
@@ -76,13 +79,47 @@ pub fn draw(edit frame: Frame, app: App) {
       draw_gap(edit frame, column + 1, row + 1, floor, cell, :south)
     }
   }
+
+  if app.mode is :playing(playback) {
+    for cell, (text, style) in route_faces(floor, playback) {
+      if left <= cell.x < right and top <= cell.y < bottom {
+        frame.put(
+          margin + (cell.x - left) * cell_columns,
+          1 + (cell.y - top) * cell_rows,
+          text,
+          style,
+        )
+      }
+    }
+  }
+}
+
+table robot_symbol(heading: Heading) -> Str {
+  :north => "▲"
+  :east  => "►"
+  :south => "▼"
+  :west  => "◄"
+}
+
+// The cells of the robot's present stage, and the robot itself. A loaded one is drawn wider.
+fn route_faces(floor: Floor, playback: Playback) -> Map<Cell, (Text, Style)> {
+  robot = playback.robot()
+  var faces = Map<Cell, (Text, Style)>()
+  for waypoint in playback.job.filter(other => other.stage == robot.stage) {
+    faces[waypoint.pose.cell] = (face(floor, waypoint.pose.cell), on_route)
+  }
+
+  symbol = robot_symbol(robot.pose.heading)
+  faces[robot.pose.cell] =
+    (if robot.stage.load == :loaded { "[{symbol}]" } else { " {symbol} " }, highlighted)
+  faces
 }
 
 fn draw_cell(edit frame: Frame, column: Int, row: Int, app: App, cell: Cell) {
   floor = app.draft.floor
   mark = mark_at(app, cell)
-  style = if app.is_selected(cell) {
-    Style { reverse: true, bold: true }
+  style = if app.mode is :editing and app.is_selected(cell) {
+    highlighted
   } else {
     mark?.style() else cell_style(floor, cell)
   }

@@ -1,10 +1,11 @@
 // What the screen shows.
 import extra/term_ui as ui
 import extra/tui { Run, Style }
-import ./app { App }
+import ./app { App, Playback }
 import ./keys
 import ./plan
 
+const step_time = 150ms
 const alarm = Style { color: :red, bold: true }
 
 pub fn show(edit app: App) {
@@ -17,6 +18,21 @@ pub fn show(edit app: App) {
   if app.save_error is some(message) { ui.label("NOT SAVED: {message}", style: alarm) }
   ui.canvas((edit frame) => plan.draw(edit frame, app))
   ui.separator()
+  match app.mode {
+    :editing | :exporting(_) => editing_footer(app)
+    :playing(playback) => playing_footer(playback)
+  }
+
+  if edit app.mode is :playing(playback)
+      and not playback.is_paused
+      and ui.every("robot", step_time) {
+    playback.step(1)
+  }
+
+  if app.mode is :exporting(_) { export_dialog(app) }
+}
+
+fn editing_footer(app: App) {
   cursor_line(app)
   message_line(app)
   hints([
@@ -38,7 +54,18 @@ pub fn show(edit app: App) {
     ("w", "wall"),
     ("x", "clear"),
   ])
-  if app.mode is :exporting(_) { export_dialog(app) }
+}
+
+fn playing_footer(playback: Playback) {
+  robot = playback.robot()
+  ui.label("Step {playback.at + 1} of {playback.job.size}: {robot.stage.title}")
+  ui.label("At {robot.pose.cell.label()}, facing {robot.pose.heading.name}")
+  ui.label("")
+  hints([
+    ("Space", if playback.is_paused { "play" } else { "pause" }),
+    ("← →", "step"),
+    ("Esc", "close"),
+  ])
 }
 
 fn export_dialog(app: App) {

@@ -107,3 +107,18 @@ test "n and N go round the findings" {
   expect screen_after(floor, "N")
     .contains("4 of 4: One breakdown here cuts off the charger at 0,2.")
 }
+
+test "r shows a shelf's route step by step, with the robot's heading and load" {
+  floor = drawn(samples.small_loop)
+  expect screen_after(floor, "llrh").contains("Step 1 of 42: empty, to the shelf")
+  lifted = screen_after(floor, "llr{"l".repeat(9)}")
+  expect lifted.contains("[▼]") and lifted.contains("loaded, to the station")
+  expect screen_after(floor, "llr{"l".repeat(50)}")
+    .contains("Step 42 of 42: empty, back to the charger")
+  expect floor_after(floor, "llrw{escape}") == floor
+}
+
+test "r says why there's no route" {
+  expect screen_after(Floor(3, 3), "r").contains("Put the cursor on a shelf")
+  expect screen_after(Floor(3, 3), "sr").contains("This shelf has no round trip.")
+}

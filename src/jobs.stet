@@ -1,0 +1,68 @@
+// One robot's whole job: it leaves a charger, carries a shelf to a packing station and back, and
+// returns to its charger.
+import ./driving { Load }
+import ./floors { Floor }
+import ./grid { Cell, Pose }
+import ./rules
+import ./trips { Trip }
+
+pub table Stage | load: Load | title: Str {
+  fetching      | :empty     | "empty, to the shelf"
+  delivering    | :loaded    | "loaded, to the station"
+  returning     | :loaded    | "loaded, back to the shelf's place"
+  leaving       | :empty     | "empty, back to the charger"
+}
+
+pub data Waypoint { stage: Stage, pose: Pose }
+
+// The load changes only under the shelf, where a robot can turn freely while it's empty.
+spec fn may_follow(floor: Floor, shelf: Cell, before: Waypoint, after: Waypoint) -> Bool {
+  if before.stage.load != after.stage.load {
+    before.pose.cell == shelf and after.pose.cell == shelf
+  } else if before.stage != after.stage {
+    before.pose == after.pose and floor.kind(after.pose.cell) == :station
+  } else {
+    rules.is_legal_step(floor, after.stage.load, shelf, before.pose, after.pose)
+  }
+}
+
+spec fn is_legal(floor: Floor, shelf: Cell, job: [Waypoint]) -> Bool {
+  every i in 1..job.size { may_follow(floor, shelf, job[i - 1], job[i]) }
+}
+
+// Tries the closest stops first, as the crow flies, so this may not be the shortest trip.
+fn nearby_trip(floor: Floor, load: Load, shelf: Cell) -> Trip? {
+  claim if result is some(trip) {
+    any stop: Cell {
+      floor.kind(stop) == trips.stop_kind(load) and trip.is_legal(floor, load, shelf, stop)
+    }
+  }
+
+  stops = floor.cells_of(trips.stop_kind(load))
+  for stop in stops.sorted_by(cell => (cell.x - shelf.x).pow(2) + (cell.y - shelf.y).pow(2)) {
+    if trips.find(floor, load, stop, shelf) is some(trip) { return trip }
+  }
+
+  none
+}
+
+fn add_stage(edit job: List<Waypoint>, stage: Stage, route: [Pose]) {
+  job.append(route.map(pose => Waypoint { stage, pose }))
+}
+
+pub fn plan(floor: Floor, shelf: Cell) -> List<Waypoint>? {
+  // The route respects heading, turning room and load at every step.
+  claim if result is some(job) { is_legal(floor, shelf, job) }
+
+  empty = try nearby_trip(floor, :empty, shelf)
+  loaded = try nearby_trip(floor, :loaded, shelf)
+  var job = List<Waypoint>()
+  add_stage(edit job, :fetching, empty.homeward)
+  prove is_legal(floor, shelf, job)
+  add_stage(edit job, :delivering, loaded.outward)
+  prove is_legal(floor, shelf, job)
+  add_stage(edit job, :returning, loaded.homeward)
+  prove is_legal(floor, shelf, job)
+  add_stage(edit job, :leaving, empty.outward)
+  job
+}

@@ -1,0 +1,19 @@
+import ./samples { drawn }
+
+test "a job goes from the charger to the shelf, the station, the shelf and the charger" {
+  floor = drawn(samples.small_loop)
+  job = plan(floor, Cell(2, 0)) else panic("no job")
+  expect floor.kind(job[0].pose.cell) == :charger
+
+  ends = Stage.all.filter_map(stage => job.last_where(waypoint => waypoint.stage == stage)?.pose)
+  expect ends.map(pose => floor.kind(pose.cell)) == [:shelf, :station, :shelf, :charger]
+}
+
+test "there's a job for exactly the shelves that the check accepts" {
+  for floor in samples.assorted_floors(100) {
+    served = trips.served_shelves(floor, :empty).intersection(trips.served_shelves(floor, :loaded))
+    for shelf in floor.cells_of(:shelf) {
+      expect (plan(floor, shelf) is not none) == served.has(shelf)
+    }
+  }
+}
