@@ -17,6 +17,8 @@ pub fn Playback.step(edit self, steps: Int) { @at = (@at + steps).clamp(0, @job.
 pub type Mode =
   | editing
   | playing(Playback)
+  // This holds a preview, so that nothing is cut off until the new size is accepted.
+  | resizing(Floor)
   // An export waits here until the map passes, or the technician says to go ahead anyway.
   | exporting(is_forced: Bool)
 
@@ -71,6 +73,48 @@ pub fn App.paint(edit self, heading: Heading) {
 
 pub fn App.toggle_turning_spots(edit self) {
   @apply(:turning_spot(not @selection().all(cell => @draft.floor.is_turning_spot(cell))))
+}
+
+pub fn App.undo(edit self) {
+  @draft.undo()
+  @keep_cursor_on_floor()
+}
+
+pub fn App.redo(edit self) {
+  @draft.redo()
+  @keep_cursor_on_floor()
+}
+
+fn App.keep_cursor_on_floor(edit self) {
+  @cursor = @draft.floor.nearest(@cursor)
+  @anchor = @anchor.map(corner => @draft.floor.nearest(corner))
+}
+
+// Moves the preview's bottom right corner, which stops at the top left one.
+pub fn App.move_corner(edit self, heading: Heading, distance: Int) {
+  :resizing(preview) = @mode else return
+  width = max(preview.width + heading.dx * distance, 1)
+  height = max(preview.height + heading.dy * distance, 1)
+  @mode = :resizing(@draft.floor.resized(width, height))
+}
+
+pub fn App.accept_size(edit self) {
+  :resizing(preview) = replace(edit @mode, :editing) else return
+  @draft.change_to(preview)
+  @keep_cursor_on_floor()
+}
+
+pub fn App.shown_floor(self) -> read Floor {
+  if @mode is :resizing(preview) { preview } else { @draft.floor }
+}
+
+// The cell that has to stay in sight.
+pub fn App.focus(self) -> Cell {
+  match @mode {
+    :editing | :exporting(_) => @cursor
+    :playing(playback) => playback.robot().pose.cell
+    :resizing(preview) => Cell(preview.width - 1, preview.height - 1)
+  }
 }
 
 pub fn App.receive(edit self, report: Frozen<Report>) {

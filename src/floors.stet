@@ -92,3 +92,18 @@ pub fn Floor.set_arrow(edit self, from: Cell, heading: Heading, is_painted: Bool
   tile.arrows[Int(heading)] = is_painted
   @set_tile(from, tile)
 }
+
+// The top left corner stays where it is. Arrows that would point over the new edge are dropped.
+pub fn Floor.resized(self, width: Side, height: Side) -> Floor {
+  var floor = Floor(width, height)
+  for cell in floor.cells().filter(kept => @has(kept)) {
+    var tile = @tile(cell)
+    for heading in Heading.all {
+      if not floor.has(cell.toward(heading)) { tile.arrows[Int(heading)] = false }
+    }
+
+    floor.set_tile(cell, tile)
+  }
+
+  floor
+}

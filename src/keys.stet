@@ -48,6 +48,7 @@ pub fn handle(edit app: App, event: Event) -> Bool {
   match app.mode {
     :editing => while_editing(edit app, key)
     :playing(_) => while_playing(edit app, key)
+    :resizing(_) => while_resizing(edit app, key)
     :exporting(_) => app.mode = if key == :char('y') {
       :exporting(is_forced: true)
     } else {
@@ -79,10 +80,11 @@ fn while_editing(edit app: App, key: Key) {
     :char('x') | :delete | :backspace => app.apply(:clear)
     :char('v') => app.toggle_selection()
     :escape => app.anchor = none
-    :char('z') => app.draft.undo()
-    :char('y') => app.draft.redo()
+    :char('z') => app.undo()
+    :char('y') => app.redo()
     :char('n') | :tab => app.visit_finding(is_forward: true)
     :char('N') => app.visit_finding(is_forward: false)
+    :char('g') => app.mode = :resizing(app.draft.floor)
     :char('r') => app.play_job()
     :char('e') => app.mode = :exporting(is_forced: false)
     :char('q') => ui.quit()
@@ -99,4 +101,13 @@ fn while_playing(edit app: App, key: Key) {
       playback.step(if key == :char('l') { 1 } else { -1 })
     }
   }
+}
+
+fn while_resizing(edit app: App, key: Key) {
+  if direction_of(key) is some((heading, is_shifted)) {
+    app.move_corner(heading, if is_shifted { long_step } else { 1 })
+  }
+
+  if key is :enter { app.accept_size() }
+  if key is :escape | :char('q') { app.mode = :editing }
 }

@@ -58,8 +58,8 @@ fn window(focus: Int, room: Int, total: Int) -> (Int, Int) {
 }
 
 pub fn draw(edit frame: Frame, app: App) {
-  floor = app.draft.floor
-  focus = if app.mode is :playing(playback) { playback.robot().pose.cell } else { app.cursor }
+  floor = app.shown_floor()
+  focus = app.focus()
   margin = "{floor.height - 1} ".size
   (left, right) = window(focus.x, (frame.columns - margin) / cell_columns, floor.width)
   (top, bottom) = window(focus.y, (frame.rows - 1).ceil_div(cell_rows), floor.height)
@@ -116,7 +116,7 @@ fn route_faces(floor: Floor, playback: Playback) -> Map<Cell, (Text, Style)> {
 }
 
 fn draw_cell(edit frame: Frame, column: Int, row: Int, app: App, cell: Cell) {
-  floor = app.draft.floor
+  floor = app.shown_floor()
   mark = mark_at(app, cell)
   style = if app.mode is :editing and app.is_selected(cell) {
     highlighted

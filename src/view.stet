@@ -2,6 +2,7 @@
 import extra/term_ui as ui
 import extra/tui { Run, Style }
 import ./app { App, Playback }
+import ./floors { Floor }
 import ./keys
 import ./plan
 
@@ -21,6 +22,7 @@ pub fn show(edit app: App) {
   match app.mode {
     :editing | :exporting(_) => editing_footer(app)
     :playing(playback) => playing_footer(playback)
+    :resizing(preview) => resizing_footer(preview)
   }
 
   if edit app.mode is :playing(playback)
@@ -65,6 +67,16 @@ fn playing_footer(playback: Playback) {
     ("Space", if playback.is_paused { "play" } else { "pause" }),
     ("← →", "step"),
     ("Esc", "close"),
+  ])
+}
+
+fn resizing_footer(preview: Floor) {
+  ui.label("Floor size: {preview.width} by {preview.height}")
+  hints([
+    ("arrows", "move the far corner"),
+    ("⇧arrows", "by ten"),
+    ("Enter", "accept"),
+    ("Esc", "cancel"),
   ])
 }
 

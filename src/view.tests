@@ -122,3 +122,36 @@ test "r says why there's no route" {
   expect screen_after(Floor(3, 3), "r").contains("Put the cursor on a shelf")
   expect screen_after(Floor(3, 3), "sr").contains("This shelf has no round trip.")
 }
+
+test "g resizes the floor, and cuts nothing off until Enter" {
+  expect row_after("LLgl\r") == " . > . > .   ." and row_after("LLgh\rs") == " . > S"
+  expect row_after(each("LLghhll\r", "LLgH{escape}", "LLgH\rz")) == " . > . > ."
+  expect screen_after(Floor(3, 1), "gLJk").contains("Floor size: 13 by 10")
+}
+
+test "undoing a larger floor brings the cursor back onto it" {
+  expect row_after("gL\rllllvlzs") == " .   .   S"
+}
+
+const any_key = "hjklHJKL012fwspcubtxvzynNrge? o\r\x1b"
+
+test "after any keys, on any screen, the map can be saved and all of it undone" (
+  choices: List<u8>,
+  columns: u8,
+  rows: u8,
+) {
+  start = drawn(samples.small_loop)
+  var app = App(start)
+  for choice in choices.first_items(30) {
+    _ = press(
+      edit app,
+      "{Char(any_key[Int(choice) % any_key.size])}",
+      (Int(columns) / 2, Int(rows) / 8),
+    )
+    expect app.draft.floor.has(app.cursor)
+  }
+
+  expect map_file.decode(map_file.encode(app.draft.floor)) == app.draft.floor
+  for _ in choices { app.undo() }
+  expect app.draft.floor == start
+}
