@@ -11,11 +11,18 @@ pub data Playback { job: List<Waypoint>, at: Size = 0, is_paused: Bool = false }
 
 pub fn Playback.robot(self) -> Waypoint { @job[@at] }
 
+pub fn Playback.stage_cells(self) -> Set<Cell> {
+  Set.of(
+    @job.filter(waypoint => waypoint.stage == @robot().stage).map(waypoint => waypoint.pose.cell)
+  )
+}
+
 // The robot stops at each end of its job.
 pub fn Playback.step(edit self, steps: Int) { @at = (@at + steps).clamp(0, @job.size - 1) }
 
 pub type Mode =
   | editing
+  | reading_help
   | playing(Playback)
   // This holds a preview, so that nothing is cut off until the new size is accepted.
   | resizing(Floor)
@@ -29,6 +36,7 @@ pub data App {
   // The other corner of the selected block.
   anchor: Cell? = none,
   pen: Pen = :one_way,
+  is_zoomed_out: Bool = false,
   // The latest report, which is for an earlier floor until the check catches up.
   report: Frozen<Report>? = none,
   // The position of the finding that was last jumped to.
@@ -111,7 +119,7 @@ pub fn App.shown_floor(self) -> read Floor {
 // The cell that has to stay in sight.
 pub fn App.focus(self) -> Cell {
   match @mode {
-    :editing | :exporting(_) => @cursor
+    :editing | :reading_help | :exporting(_) => @cursor
     :playing(playback) => playback.robot().pose.cell
     :resizing(preview) => Cell(preview.width - 1, preview.height - 1)
   }

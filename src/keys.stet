@@ -47,6 +47,11 @@ pub fn handle(edit app: App, event: Event) -> Bool {
   app.notice = none
   match app.mode {
     :editing => while_editing(edit app, key)
+    :reading_help => {
+      // These scroll the help, if the screen is too small for it.
+      if key is :page_up | :page_down { return false }
+      app.mode = :editing
+    }
     :playing(_) => while_playing(edit app, key)
     :resizing(_) => while_resizing(edit app, key)
     :exporting(_) => app.mode = if key == :char('y') {
@@ -85,6 +90,8 @@ fn while_editing(edit app: App, key: Key) {
     :char('n') | :tab => app.visit_finding(is_forward: true)
     :char('N') => app.visit_finding(is_forward: false)
     :char('g') => app.mode = :resizing(app.draft.floor)
+    :char('o') => app.is_zoomed_out = not app.is_zoomed_out
+    :char('?') | :function(1) => app.mode = :reading_help
     :char('r') => app.play_job()
     :char('e') => app.mode = :exporting(is_forced: false)
     :char('q') => ui.quit()

@@ -1,13 +1,13 @@
 // Draws the floor from above. A cell is three columns wide, and the arrows go in the gaps.
+// Zoomed out, a cell is two columns wide, and a lane's arrows are drawn on the cell itself.
 import extra/tui { Frame, Style }
-import ./app { App, Playback }
+import ./app { App }
 import ./driving
 import ./floors { Floor, Kind }
 import ./grid { Cell, Heading }
+import ./jobs { Waypoint }
 import ./reports { Problem }
 
-const cell_columns = 4
-const cell_rows = 2
 const faint = Style { dim: true }
 const highlighted = Style { reverse: true, bold: true }
 const on_route = Style { color: :white, background: :blue, bold: true, underline: true }
@@ -22,11 +22,11 @@ pub table kind_style(kind: Kind) -> Style {
 }
 
 // Each mark has a sign as well as a color, for terminals and eyes that don't have the color.
-pub table Mark | sign: Str | color: tui.Color {
-  trap         | "X"       | :red
-  fault        | "!"       | :red
-  cramped      | "?"       | :white
-  weak         | "*"       | :yellow
+pub table Mark | sign: Str | color: tui.Color | meaning: Str {
+  trap         | "X"       | :red             | "trap"
+  fault        | "!"       | :red             | "other fault"
+  cramped      | "?"       | :white           | "no room to turn"
+  weak         | "*"       | :yellow          | "one breakdown cuts off"
 }
 
 pub fn Mark.style(self) -> Style { Style { color: :black, background: @color } }
@@ -59,12 +59,13 @@ fn window(focus: Int, room: Int, total: Int) -> (Int, Int) {
 
 pub fn draw(edit frame: Frame, app: App) {
   floor = app.shown_floor()
-  focus = app.focus()
+  (cell_columns, cell_rows, ruler_step) = if app.is_zoomed_out { (2, 1, 5) } else { (4, 2, 1) }
   margin = "{floor.height - 1} ".size
-  (left, right) = window(focus.x, (frame.columns - margin) / cell_columns, floor.width)
-  (top, bottom) = window(focus.y, (frame.rows - 1).ceil_div(cell_rows), floor.height)
+  (left, right) = window(app.focus().x, (frame.columns - margin) / cell_columns, floor.width)
+  (top, bottom) = window(app.focus().y, (frame.rows - 1).ceil_div(cell_rows), floor.height)
+  route = if app.mode is :playing(playback) { playback.stage_cells() } else { Set<Cell>() }
 
-  for x in left..right {
+  for x in left.round_up(ruler_step)..right by ruler_step {
     frame.put(margin + (x - left) * cell_columns + 1, 0, "{x}", faint)
   }
 
@@ -73,25 +74,37 @@ pub fn draw(edit frame: Frame, app: App) {
     frame.put(0, row, "{y} ".pad_start(margin), faint)
     for x in left..right {
       (cell, column) = (Cell(x, y), margin + (x - left) * cell_columns)
-      draw_cell(edit frame, column, row, app, cell)
-
-      draw_gap(edit frame, column + 3, row, floor, cell, :east)
-      draw_gap(edit frame, column + 1, row + 1, floor, cell, :south)
-    }
-  }
-
-  if app.mode is :playing(playback) {
-    for cell, (text, style) in route_faces(floor, playback) {
-      if left <= cell.x < right and top <= cell.y < bottom {
-        frame.put(
-          margin + (cell.x - left) * cell_columns,
-          1 + (cell.y - top) * cell_rows,
-          text,
-          style,
-        )
+      draw_cell(edit frame, column, row, app, cell, is_on_route: route.has(cell))
+      if not app.is_zoomed_out {
+        draw_gap(edit frame, column + 3, row, floor, cell, :east)
+        draw_gap(edit frame, column + 1, row + 1, floor, cell, :south)
       }
     }
   }
+}
+
+fn draw_cell(edit frame: Frame, column: Int, row: Int, app: App, cell: Cell, is_on_route: Bool) {
+  if app.mode is :playing(playback) and playback.robot().pose.cell == cell {
+    return frame.put(column, row, robot_face(playback.robot(), app.is_zoomed_out), highlighted)
+  }
+
+  floor = app.shown_floor()
+  mark = mark_at(app, cell)
+  style = if app.mode is :editing and app.is_selected(cell) {
+    highlighted
+  } else if is_on_route {
+    on_route
+  } else {
+    mark?.style() else cell_style(floor, cell)
+  }
+
+  frame.put(
+    column,
+    row,
+    if app.is_zoomed_out { small_face(floor, cell) } else { face(floor, cell) },
+    style,
+  )
+  if mark is some(shown) { frame.put(column, row, shown.sign, style) }
 }
 
 table robot_symbol(heading: Heading) -> Str {
@@ -101,31 +114,30 @@ table robot_symbol(heading: Heading) -> Str {
   :west  => "◄"
 }
 
-// The cells of the robot's present stage, and the robot itself. A loaded one is drawn wider.
-fn route_faces(floor: Floor, playback: Playback) -> Map<Cell, (Text, Style)> {
-  robot = playback.robot()
-  var faces = Map<Cell, (Text, Style)>()
-  for waypoint in playback.job.filter(other => other.stage == robot.stage) {
-    faces[waypoint.pose.cell] = (face(floor, waypoint.pose.cell), on_route)
-  }
-
+// A loaded robot is drawn wider.
+fn robot_face(robot: Waypoint, is_small: Bool) -> Text {
   symbol = robot_symbol(robot.pose.heading)
-  faces[robot.pose.cell] =
-    (if robot.stage.load == :loaded { "[{symbol}]" } else { " {symbol} " }, highlighted)
-  faces
+  if is_small {
+    " {symbol}"
+  } else if robot.stage.load == :loaded {
+    "[{symbol}]"
+  } else {
+    " {symbol} "
+  }
 }
 
-fn draw_cell(edit frame: Frame, column: Int, row: Int, app: App, cell: Cell) {
-  floor = app.shown_floor()
-  mark = mark_at(app, cell)
-  style = if app.mode is :editing and app.is_selected(cell) {
-    highlighted
-  } else {
-    mark?.style() else cell_style(floor, cell)
-  }
+// One character for all the arrows that leave a cell. It's indexed by a bit for each heading.
+const exits_symbols: List<Char> = "·↑→└↓│┌├←┘─┴┐┤┬┼".char_list()
 
-  frame.put(column, row, face(floor, cell), style)
-  if mark is some(shown) { frame.put(column, row, shown.sign, style) }
+fn small_face(floor: Floor, cell: Cell) -> Text {
+  match floor.kind(cell) {
+    :wall => "▒▒"
+    :plain => {
+      exits = Heading.all.filter(heading => floor.has_arrow(cell, heading))
+      " {exits_symbols[exits.sum(heading => 1 << Int(heading))]}"
+    }
+    else => " {floor.kind(cell).symbol}"
+  }
 }
 
 // The last report's marks stay up during a check, so that they don't flicker at every key.

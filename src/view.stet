@@ -3,6 +3,7 @@ import extra/term_ui as ui
 import extra/tui { Run, Style }
 import ./app { App, Playback }
 import ./floors { Floor }
+import ./help
 import ./keys
 import ./plan
 
@@ -20,7 +21,7 @@ pub fn show(edit app: App) {
   ui.canvas((edit frame) => plan.draw(edit frame, app))
   ui.separator()
   match app.mode {
-    :editing | :exporting(_) => editing_footer(app)
+    :editing | :reading_help | :exporting(_) => editing_footer(app)
     :playing(playback) => playing_footer(playback)
     :resizing(preview) => resizing_footer(preview)
   }
@@ -31,6 +32,7 @@ pub fn show(edit app: App) {
     playback.step(1)
   }
 
+  if app.mode is :reading_help { help.show() }
   if app.mode is :exporting(_) { export_dialog(app) }
 }
 
@@ -41,9 +43,10 @@ fn editing_footer(app: App) {
     ("⇧arrows", "paint"),
     ("1 2 0", "pen"),
     ("v", "block"),
-    ("z", "undo"),
-    ("n", "next finding"),
+
+    ("n", "findings"),
     ("e", "export"),
+    ("?", "help"),
     ("q", "quit"),
   ])
   hints([
@@ -55,6 +58,7 @@ fn editing_footer(app: App) {
     ("b", "bay"),
     ("w", "wall"),
     ("x", "clear"),
+    ("z", "undo"),
   ])
 }
 

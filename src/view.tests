@@ -155,3 +155,15 @@ test "after any keys, on any screen, the map can be saved and all of it undone" 
   for _ in choices { app.undo() }
   expect app.draft.floor == start
 }
+
+test "zoomed out, a cell shows its mark and its ways out" {
+  screen = screen_after(drawn(samples.small_loop), "o")
+  expect screen.contains("1  ·*→*└*↓ ·\n2  C*┘ ·*↓ ·\n3  ·*↑*P*← ·")
+}
+
+test "the help and the hints fit a screen of 80 by 24, and the key that closes it does no more" {
+  screen = screen_after(Floor(3, 1), "?")
+  expect screen.contains("arrows, hjkl") and screen.contains("in and out.")
+  expect not screen_after(Floor(3, 1), "").contains("…")
+  expect row_after("?sls") == " .   S   ."
+}
