@@ -1,5 +1,10 @@
 import ./model
 import ./samples { drawn }
+import ./trips
+
+fn weak_cells(floor: Floor, load: Load, stop: Cell) -> List<Cell>? {
+  Survey(floor, load).weak_cells(stop)
+}
 
 test "a single lane is weak, and a stretch with a bypass isn't" {
   floor = drawn("""

@@ -22,6 +22,10 @@ pub fn Cell.new(x: Int, y: Int) -> Cell { Cell { x, y } }
 
 pub fn Cell.toward(self, heading: Heading) -> Cell { Cell(@x + heading.dx, @y + heading.dy) }
 
+pub fn Cell.is_beside(self, other: Cell) -> Bool {
+  (@x - other.x).abs() + (@y - other.y).abs() == 1
+}
+
 // The cell as the screen names it.
 pub fn Cell.label(self) -> Text { "{@x},{@y}" }
 

@@ -124,9 +124,9 @@ fn trap_findings(
 }
 
 fn stop_findings(floor: Floor, load: Load, if_idle: Problem, if_weak: Problem) -> List<Finding> {
+  survey = breakdowns.Survey(floor, load)
   floor.cells_of(trips.stop_kind(load)).filter_map(stop => {
-    cells = breakdowns.weak_cells(floor, load, stop)
-      else return Finding { problem: if_idle, cells: [stop] }
+    cells = survey.weak_cells(stop) else return Finding { problem: if_idle, cells: [stop] }
     if cells.is_empty() { none } else { Finding { problem: if_weak, cells, cut_off: stop } }
   })
 }

@@ -8,28 +8,7 @@ import ./driving { Load }
 import ./floors { Floor }
 import ./grid { Cell, Heading, Pose }
 import ./legs
-
-const heading_count = Heading.all.size
-
-fn node_of(floor: Floor, pose: Pose) -> Int {
-  (pose.cell.y * floor.width + pose.cell.x) * heading_count + Int(pose.heading)
-}
-
-fn pose_of(floor: Floor, node: Int) -> Pose {
-  place = node / heading_count
-  Pose(Cell(place % floor.width, place / floor.width), Heading.all[node % heading_count])
-}
-
-fn step_graph(floor: Floor, load: Load) -> Graph {
-  Graph.filled_by(floor.width * floor.height * heading_count, (edges, node) => {
-    pose = pose_of(floor, node)
-    for heading in Heading.all {
-      if driving.step(floor, load, :onward, pose, heading) is some(next) {
-        edges.add(node_of(floor, next))
-      }
-    }
-  })
-}
+import ./pose_graph { PoseGraph }
 
 fn charger_at(floor: Floor, cell: Cell) -> List<Cell> {
   if floor.kind(cell) == :charger { [cell] } else { [] }
@@ -65,36 +44,29 @@ fn homes_left(floor: Floor, load: Load, pose: Pose) -> List<Cell> {
 // circuit where others are at home, the circuit isn't blamed. Otherwise one shelf that lacks its
 // way in would turn the whole floor into a trap.
 pub fn find(floor: Floor, load: Load, faulty_homes: Set<Cell>) -> List<List<Cell>> {
-  steps = step_graph(floor, load)
-  steps_back = steps.reversed()
-  parts = steps.strongly_connected_components()
-  is_reached = steps.descendants(
-    List.filled_by(
-      steps.node_count,
-      node => not homes_left(floor, load, pose_of(floor, node)).is_empty(),
-    )
-  )
+  roads = PoseGraph(floor, load)
+  parts = roads.onward.strongly_connected_components()
+  senders = roads.poses.map(pose => homes_left(floor, load, pose))
+  is_reached = roads.onward.descendants(senders.map(homes => not homes.is_empty()))
 
   var traps = Set<List<Cell>>()
   for part in 0..parts.count {
-    root = parts.members(part)[0]
-    has_exit = parts.members(part)
-      .any(node => steps.successors(node).any(next => parts.labels[next] != part))
-    if has_exit or not is_reached[root] { continue }
+    nodes = parts.members(part)
+    has_exit =
+      nodes.any(node => roads.onward.successors(node).any(next => parts.labels[next] != part))
+    if has_exit or not is_reached[nodes[0]] { continue }
 
-    poses = parts.members(part).sorted().map(node => pose_of(floor, node))
+    poses = nodes.sorted().map(node => roads.poses[node])
     cells = Set.of(poses.map(pose => pose.cell)).keys()
     homes = Set.of(poses.flat_map(pose => homes_entered(floor, load, pose)))
     is_home_circuit = cells.size > 1 and not homes.is_empty()
-    if any_upstream(
-      steps_back,
-      root,
-      node => homes_left(floor, load, pose_of(floor, node)).any(home => {
-        not homes.has(home) and not (is_home_circuit and faulty_homes.has(home))
-      }),
-    ) {
-      traps.add(cells)
-    }
+    catches_a_robot = any_upstream(roads.backward, nodes[0], node => {
+      senders[node].any(
+        home => not homes.has(home) and not (is_home_circuit and faulty_homes.has(home))
+      )
+    })
+
+    if catches_a_robot { traps.add(cells) }
   }
 
   traps.keys().sorted_by(cells => (cells[0].y, cells[0].x))

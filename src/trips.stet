@@ -70,17 +70,13 @@ fn Tour.advance(edit self) {
   }
 }
 
-// A round trip through the stop for the wanted shelf, or with none, for any shelf.
-pub fn find(floor: Floor, load: Load, stop: Cell, wanted: Cell? = none) -> Trip? {
-  claim if result is some(trip) and wanted is some(shelf) {
-    trip.is_legal(floor, load, shelf, stop)
-  }
+pub fn find(floor: Floor, load: Load, stop: Cell, shelf: Cell) -> Trip? {
+  claim if result is some(trip) { trip.is_legal(floor, load, shelf, stop) }
 
   for heading in Heading.all {
     var tour = Tour(floor, load, Pose(stop, heading))
     while not tour.is_finished() {
       tour.advance()
-      shelf = wanted else tour.shelves.keys().first() else continue
       if tour.shelves.has(shelf) {
         return Trip { outward: tour.outward.route(shelf), homeward: tour.homeward.route(shelf) }
       }

@@ -3,7 +3,7 @@ import ./samples { drawn }
 
 test "a shelf is carried round a loop, through the station and back" {
   floor = drawn(samples.small_loop)
-  trip = find(floor, :loaded, Cell(2, 3)) else panic("no trip")
+  trip = find(floor, :loaded, Cell(2, 3), Cell(2, 0)) else panic("no trip")
   expect trip.outward.size == 9 and trip.homeward.size == 9
   expect served_shelves(floor, each(Load.all)).keys() == [Cell(2, 0)]
 }
