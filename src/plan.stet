@@ -104,7 +104,10 @@ fn draw_cell(edit frame: Frame, column: Int, row: Int, app: App, cell: Cell, is_
     if app.is_zoomed_out { small_face(floor, cell) } else { face(floor, cell) },
     style,
   )
-  if mark is some(shown) { frame.put(column, row, shown.sign, style) }
+
+  // The sign takes the place of a plain cell's dot, and goes before any other symbol.
+  offset = if floor.kind(cell) == :plain and not app.is_zoomed_out { 1 } else { 0 }
+  if mark is some(shown) { frame.put(column + offset, row, shown.sign, style) }
 }
 
 table robot_symbol(heading: Heading) -> Str {
@@ -127,13 +130,16 @@ fn robot_face(robot: Waypoint, is_small: Bool) -> Text {
 }
 
 // One character for all the arrows that leave a cell. It's indexed by a bit for each heading.
-const exits_symbols: List<Char> = "·↑→└↓│┌├←┘─┴┐┤┬┼".char_list()
+const exits_symbols: List<Char> = "·↑→↗↓↕↘+←↖↔+↙+++".char_list()
 
 fn small_face(floor: Floor, cell: Cell) -> Text {
   match floor.kind(cell) {
     :wall => "▒▒"
     :plain => {
-      exits = Heading.all.filter(heading => floor.has_arrow(cell, heading))
+      // Arrows into shelves are left out, so that an aisle shows which way it runs.
+      exits = Heading.all.filter(
+        heading => floor.has_arrow(cell, heading) and floor.kind(cell.toward(heading)) != :shelf
+      )
       " {exits_symbols[exits.sum(heading => 1 << Int(heading))]}"
     }
     else => " {floor.kind(cell).symbol}"

@@ -44,7 +44,7 @@ test "the cursor stops at the edge" {
 
 test "Shift paints a lane, as far as the edge" {
   expect row_after(each("LLLL", "\x1b[1;2C\x1b[1;2C")) == " . > . > ."
-  expect screen_after(Floor(3, 1), "Lt2L").contains("· →?·)↔ ·")
+  expect screen_after(Floor(3, 1), "Lt2L").contains("· →(?)↔ ·")
 }
 
 test "painting against a lane reverses it, unless the pen is two-way" {
@@ -94,9 +94,9 @@ test "a report on an earlier floor gives no verdict" {
 
 test "traps and weak cells are marked, and explained under the cursor" {
   trapped = screen_after(drawn(" C > . > ."), "ll")
-  expect trapped.contains("!C → · →X·") and trapped.contains("X Trap: an empty robot")
+  expect trapped.contains("!C → · → X") and trapped.contains("X Trap: an empty robot")
   weak = screen_after(drawn(samples.small_loop), "jl")
-  expect weak.contains("*·)→*·)→*·)")
+  expect weak.contains("(*)→(*)→(*)")
     and weak.contains("* One breakdown here cuts off the station at 2,3.")
 }
 
@@ -158,7 +158,7 @@ test "after any keys, on any screen, the map can be saved and all of it undone" 
 
 test "zoomed out, a cell shows its mark and its ways out" {
   screen = screen_after(drawn(samples.small_loop), "o")
-  expect screen.contains("1  ·*→*└*↓ ·\n2  C*┘ ·*↓ ·\n3  ·*↑*P*← ·")
+  expect screen.contains("1  ·*→*→*↓ ·\n2  C*↖ ·*↓ ·\n3  ·*↑*P*← ·")
 }
 
 test "the help and the hints fit a screen of 80 by 24, and the key that closes it does no more" {
