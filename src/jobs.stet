@@ -38,6 +38,9 @@ fn nearby_trip(floor: Floor, load: Load, shelf: Cell) -> Trip? {
     }
   }
 
+  // This is much quicker than searching from every stop in vain.
+  if not trips.served_shelves(floor, load).has(shelf) { return none }
+
   stops = floor.cells_of(trips.stop_kind(load))
   for stop in stops.sorted_by(cell => (cell.x - shelf.x).pow(2) + (cell.y - shelf.y).pow(2)) {
     if trips.find(floor, load, stop, shelf) is some(trip) { return trip }

@@ -59,6 +59,7 @@ def write_map(path):
 
 
 def type_until(terminal, keys, text):
+    """Only the changes to a screen are sent, so the text has to be wholly new."""
     os.write(terminal, keys.encode())
     start, shown = time.monotonic(), b""
     while text.encode() not in shown:
@@ -84,9 +85,11 @@ try:
 
     # This takes the turning spot from the front of the first shelf.
     type_until(terminal, "jlllt", "FAILS")
+    type_until(terminal, "kr", "no round trip")
+    type_until(terminal, "lr", "▲")
 
     # A slip covers half the floor with chargers, which is slow to check. Undo mustn't wait for it.
-    type_until(terminal, "v" + "\x1b[F\x1b[6~" * 10 + "c", "Checking")
+    type_until(terminal, "rv" + "\x1b[F\x1b[6~" * 10 + "c", "Checking")
     type_until(terminal, "vzz", "PASSES")
     type_until(terminal, "e", "Exported")
     type_until(terminal, "q", "?1049l")  # It leaves the alternate screen.

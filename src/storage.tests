@@ -1,0 +1,21 @@
+import system { FakeDisk }
+import ./samples { drawn }
+
+with Fs, Disk, FileInfo, FileControl = FakeDisk.new()
+
+test "after any failures of the disk, the file is a whole map, and the next save works" {
+  Fs.files["hall.txt"] = copy " .\n".bytes
+  var files = open("hall.txt", "moves.csv")
+  simulate(() => {
+    for picture in [" S", " P"] {
+      files.save(drawn(picture)) catch _ {}
+    }
+  })
+
+  expect [" .\n", " S\n", " P\n"].any(text => Fs.files["hall.txt"] == text.bytes)
+
+  // Going back to the first map has to be saved too, since a failed save may have replaced it.
+  last = each(" .\n", " C\n")
+  files.save(drawn(last))
+  expect Fs.files["hall.txt"] == last.bytes
+}
