@@ -3,6 +3,7 @@
 ## Open questions
 - **How much room does a loaded robot need to turn?** The spec says only "certain places". Here it needs a painted turning spot with no wall, shelf or edge of the floor on any of its four sides, since a square that spins sweeps those four cells and not the diagonal ones. Driving straight, it fits in one cell.
 - **Can a robot reverse?** Here it can't. It drives only the way it faces.
+- **Should a cell where one breakdown cuts off a station fail the map?** Here it's a warning, since nearly every queue is such a place. Traps do fail it.
 - **What format does the fleet's software read?** None is given, so the moves are exported as CSV.
 - **Should the screen be in Polish?** The spec is in English, and so is the screen. No key needs Alt, which a Polish keyboard uses for letters.
 
@@ -13,3 +14,16 @@
 4. Every place that a robot could enter and never leave is marked.
 5. Every cell where one breakdown would cut off a station is marked.
 6. What I painted isn't lost, and a file that isn't my map isn't overwritten by it.
+
+## Other rules
+- A map with no shelf, no packing station or no charger fails.
+- A dead end is marked only once some robot can get to it, from a charger or with a shelf.
+- If a shelf or a charger has no round trip, and its robot would end up on a circuit where others are at home, it's marked and the circuit isn't.
+- A broken-down robot may be carrying a shelf, so it takes the room from a turning spot beside it. A station's own cell isn't marked as cutting it off.
+- Robots are checked one at a time. Jams, and meeting head-on in a two-way lane, aren't looked for.
+- A cell with several findings shows the most serious.
+- A map that fails, or is still being checked, is exported only after a yes.
+- Painting against a lane with the one-way pen reverses it. A stamp keeps the cell's arrows and turning spot.
+- The route that's played uses the closest station and charger that work, as the crow flies, so it may not be the shortest.
+- A new map is 19 by 8, and its file is created at the first change.
+- A map file that another program has changed isn't overwritten. A map that can't be saved says so on the screen, and is printed on exit, with exit code 1.
