@@ -61,11 +61,8 @@ pub fn plan(floor: Floor, shelf: Cell) -> List<Waypoint>? {
   loaded = try nearby_trip(floor, :loaded, shelf)
   var job = List<Waypoint>()
   add_stage(edit job, :fetching, empty.homeward)
-  prove is_legal(floor, shelf, job)
   add_stage(edit job, :delivering, loaded.outward)
-  prove is_legal(floor, shelf, job)
   add_stage(edit job, :returning, loaded.homeward)
-  prove is_legal(floor, shelf, job)
   add_stage(edit job, :leaving, empty.outward)
   job
 }

@@ -105,6 +105,7 @@ pub fn Leg.route(self, shelf: Cell) -> List<Pose> {
   route
 }
 
+// The searched route suits this shelf, and the turn and the drive that dock it join on to its end.
 pub proof fn can_be_driven(leg: Leg, shelf: Cell) {
   require leg.docks.has(shelf)
   claim has_route(leg.search.floor, leg.search.load, shelf, leg.ends(shelf).0, leg.ends(shelf).1)

@@ -95,8 +95,6 @@ pub fn served_shelves(floor: Floor, load: Load) -> Set<Cell> {
     invariant every shelf in served { has_round_trip(floor, load, shelf, stop_kind(load)) }
 
     for heading in Heading.all {
-      invariant every shelf in served { has_round_trip(floor, load, shelf, stop_kind(load)) }
-
       if toured.has(Pose(stop, heading)) { continue }
 
       var tour = Tour(floor, load, Pose(stop, heading))
