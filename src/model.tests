@@ -77,14 +77,23 @@ pub fn has_trip(floor: Floor, is_loaded: Bool, shelf: Cell, stops: [Cell]) -> Bo
     .any(pose => stops.has(pose.cell) and gets_home(floor, is_loaded, pose, shelf))
 }
 
+fn homes(floor: Floor, is_loaded: Bool) -> List<Cell> {
+  floor.cells_of(if is_loaded { :shelf } else { :charger })
+}
+
 // A robot is trapped where it can't get home, and can only go round in circles or not move at all.
-pub fn trapped_cells(floor: Floor, is_loaded: Bool) -> Set<Cell> {
+// One from a faulty home doesn't count on a circuit where others are at home.
+pub fn trapped_cells(floor: Floor, is_loaded: Bool, faulty_homes: [Cell] = []) -> Set<Cell> {
   var cells = Set<Cell>()
-  for home in floor.cells_of(if is_loaded { :shelf } else { :charger }) {
+  for home in homes(floor, is_loaded) {
     for pose in range_of(floor, is_loaded, home) {
       if cells.has(pose.cell) or gets_home(floor, is_loaded, pose, home) { continue }
 
-      if reach(floor, is_loaded, [pose]).all(later => reach(floor, is_loaded, [later]).has(pose)) {
+      onward = reach(floor, is_loaded, [pose])
+      is_excused = faulty_homes.has(home)
+        and onward.any(later => later.cell != pose.cell)
+        and homes(floor, is_loaded).any(other => gets_home(floor, is_loaded, pose, other))
+      if not is_excused and onward.all(later => reach(floor, is_loaded, [later]).has(pose)) {
         cells.add(pose.cell)
       }
     }
@@ -106,4 +115,32 @@ pub fn cuts_off(floor: Floor, is_loaded: Bool, stalled: Cell, stop: Cell) -> Boo
   var blocked = copy floor
   blocked.stamp(stalled, :wall)
   can_get_there and stalled != stop and not is_served(blocked, is_loaded, stop)
+}
+
+pub fn can_wait_at(floor: Floor, place: Cell) -> Bool {
+  floor.cells_of(:charger).any(charger => has_trip(floor, false, charger, [place]))
+}
+
+pub fn queue_leads_to_a_stop(floor: Floor, queue: Cell) -> Bool {
+  var passed = Set<Cell>(), waiting: List<Cell> = [queue]
+  while waiting.pop() is some(cell) {
+    if floor.kind(cell) is :station | :charger { return true }
+    if floor.kind(cell) != :queue or not passed.add(cell) { continue }
+
+    for heading in Heading.all {
+      if floor.has_arrow(cell, heading) { waiting.push(ahead(cell, heading)) }
+    }
+  }
+
+  false
+}
+
+// Either any shelf has room to turn here, or one that pulls out or parks here has.
+pub fn can_turn_some_shelf(floor: Floor, cell: Cell) -> Bool {
+  serves_a_shelf = floor.cells_of(:shelf).any(shelf => Heading.all.any(heading => {
+    (ahead(cell, heading) == shelf and floor.has_arrow(cell, heading))
+      or (ahead(shelf, heading) == cell and floor.has_arrow(shelf, heading))
+  }))
+
+  not is_obstacle(floor, cell) and can_spin_shelf(floor, cell, if serves_a_shelf { 1 } else { 0 })
 }

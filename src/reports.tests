@@ -1,4 +1,5 @@
 import ./model
+import ./plan
 import ./samples { drawn }
 
 fn problems(floor: Floor) -> List<Problem> {
@@ -63,4 +64,82 @@ test "on a map that passes, a robot can get home from wherever it can go" {
       }
     }
   }
+}
+
+// One cell of one finding.
+data Flag { problem: Problem, cell: Cell, cut_off: Cell? = none }
+
+fn flags(problem: Problem, cells: [Cell], cut_off: Cell? = none) -> List<Flag> {
+  cells.map(cell => Flag { problem, cell, cut_off })
+}
+
+// What the model finds, under each of the signs in README.md, the most serious first.
+fn model_flags(floor: Floor) -> Map<Text, List<Flag>> {
+  (shelves, queues) = (floor.cells_of(:shelf), floor.cells_of(:queue))
+  (stations, chargers) = (floor.cells_of(:station), floor.cells_of(:charger))
+  unfetched = shelves.filter(shelf => not model.has_trip(floor, false, shelf, chargers))
+  stranded = shelves.filter(shelf => not model.has_trip(floor, true, shelf, stations))
+  idle_stations = stations.filter(stop => not model.is_served(floor, true, stop))
+  idle_chargers = chargers.filter(stop => not model.is_served(floor, false, stop))
+  unreachable = (floor.cells_of(:bay) + queues).filter(place => not model.can_wait_at(floor, place))
+  cramped = floor.cells()
+    .filter(cell => floor.is_turning_spot(cell) and not model.can_turn_some_shelf(floor, cell))
+
+  trapped = flags(:empty_trap, model.trapped_cells(floor, false, idle_chargers).keys())
+    + flags(:loaded_trap, model.trapped_cells(floor, true, stranded).keys())
+  faulty = flags(:unfetched_shelf, unfetched)
+    + flags(:stranded_shelf, stranded)
+    + flags(:idle_station, idle_stations)
+    + flags(:idle_charger, idle_chargers)
+    + flags(:unreachable_place, unreachable)
+    + flags(:stray_queue, queues.filter(queue => not model.queue_leads_to_a_stop(floor, queue)))
+
+  var weak = List<Flag>()
+  for stop in stations + chargers {
+    if idle_stations.has(stop) or idle_chargers.has(stop) { continue }
+
+    is_loaded = stations.has(stop)
+    cells = floor.cells().filter(cell => model.cuts_off(floor, is_loaded, cell, stop))
+    weak += flags(if is_loaded { :weak_for_station } else { :weak_for_charger }, cells, stop)
+  }
+
+  Map.of_pairs([("X", trapped), ("!", faulty), ("?", flags(:cramped_turn, cramped)), ("*", weak)])
+}
+
+test "a whole report agrees with the model: its findings, its verdict and each cell's mark" {
+  var seen = Set<Problem>(), passed = 0
+  for floor in samples.assorted_floors(150) {
+    (report, expected) = (check_floor(floor), model_flags(floor))
+    found =
+      report.findings.flat_map(finding => flags(finding.problem, finding.cells, finding.cut_off))
+    expect Set.of(found) == Set.of(expected.values().join([]))
+
+    has_stamps = [Kind.shelf, :station, :charger].all(kind => not floor.cells_of(kind).is_empty())
+    expect report.passes() == (has_stamps and expected["X"].is_empty() and expected["!"].is_empty())
+
+    for cell in floor.cells() {
+      worst = expected.keys().first_where(sign => expected[sign].any(flag => flag.cell == cell))
+      shown = if report.finding_at(cell) is some(finding) {
+        plan.mark_of(finding.problem).sign
+      } else {
+        ""
+      }
+
+      expect shown == (worst else "")
+    }
+
+    seen.extend(report.findings.map(finding => finding.problem))
+    if report.passes() { passed += 1 }
+  }
+
+  expect seen == Set.of(Problem.all) and passed >= 10
+}
+
+test "a shelf with no way back in is marked, and the loop that its robot is left on isn't" {
+  var floor = drawn(samples.two_loops)
+  floor.set_arrow(Cell(2, 1), :north, false)
+  report = check_floor(floor)
+  expect model.trapped_cells(floor, true).has(Cell(1, 1))
+  expect not problems(floor).has(:loaded_trap) and not report.passes()
+  expect report.findings.has(Finding { problem: :stranded_shelf, cells: [Cell(2, 0)] })
 }
