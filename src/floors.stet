@@ -49,6 +49,7 @@ pub fn Floor.has_arrow(self, from: Cell, heading: Heading) -> Bool {
 // Every cell, in reading order.
 pub fn Floor.cells(self) -> List<Cell> {
   claim every cell: Cell { result.has(cell) == @has(cell) }
+  claim result.all_distinct(cell => cell)
 
   var cells = List<Cell>()
   for y in 0..@height {

@@ -9,6 +9,16 @@ import ./rules { fits, follows_arrow, has_turning_room }
 // it, and `loaded_turn` says which may turn at its end.
 pub data Move { from: Cell, to: Cell, heading: Heading, loaded: Carriers, loaded_turn: Carriers }
 
+// A shelf stands on this side of the cell, is pulled out or parked through it, and has room to turn
+// there once it's lifted.
+spec fn turns_own_shelf(floor: Floor, cell: Cell, side: Heading) -> Bool {
+  shelf = cell.toward(side)
+  floor.kind(shelf) == :shelf
+    and (follows_arrow(floor, cell, side, shelf)
+      or follows_arrow(floor, shelf, side.opposite(), cell))
+    and has_turning_room(floor, :loaded, shelf, cell)
+}
+
 spec fn Move.is_allowed(self, floor: Floor) -> Bool {
   shelves = [@from, @to].count(cell => floor.kind(cell) == :shelf)
   follows_arrow(floor, @from, @heading, @to)
@@ -18,6 +28,9 @@ spec fn Move.is_allowed(self, floor: Floor) -> Bool {
     and (@loaded == :own_shelf) == (shelves == 1)
     and (@loaded_turn == :any_shelf)
       == (floor.kind(@to) != :shelf and has_turning_room(floor, :loaded, none, @to))
+    and (@loaded_turn == :own_shelf)
+      == (floor.kind(@to) != :shelf
+        and any side in Heading.all { turns_own_shelf(floor, @to, side) })
 }
 
 // If an empty robot may drive this way, the move is among these.
@@ -30,6 +43,8 @@ spec fn covers(moves: [Move], floor: Floor, from: Cell, heading: Heading) -> Boo
 }
 
 fn move_from(floor: Floor, from: Cell, heading: Heading) -> Move? {
+  claim if result is some(move) { move.is_allowed(floor) }
+
   pose = Pose(from, heading)
   if not driving.can_drive(floor, :empty, pose) { return none }
 
@@ -46,6 +61,7 @@ fn move_from(floor: Floor, from: Cell, heading: Heading) -> Move? {
 fn moves_from(floor: Floor, from: Cell) -> List<Move> {
   claim every move in result { move.is_allowed(floor) }
   claim every heading: Heading { covers(result, floor, from, heading) }
+  claim result.all(move => move.from == from) and result.all_distinct(move => move.to)
 
   Heading.all.filter_map(heading => move_from(floor, from, heading))
 }
@@ -55,7 +71,22 @@ pub fn allowed(floor: Floor) -> List<Move> {
   claim every move in result { move.is_allowed(floor) }
   claim every from: Cell, heading: Heading { covers(result, floor, from, heading) }
 
-  floor.cells().flat_map(from => moves_from(floor, from))
+  // None is listed twice.
+  claim result.all_distinct(move => (move.from, move.to))
+
+  cells = floor.cells()
+  var moves = List<Move>()
+  for at, from in cells {
+    invariant every move in moves { cells[..at].has(move.from) }
+    invariant moves.all_distinct(move => (move.from, move.to))
+    invariant every cell in cells[..at] {
+      every heading: Heading { covers(moves, floor, cell, heading) }
+    }
+
+    moves.append(moves_from(floor, from))
+  }
+
+  moves
 }
 
 pub fn to_csv(moves: [Move]) -> Text {
