@@ -4,7 +4,7 @@
 // alone. With none, the answer holds whichever shelf it carries.
 import ./floors { Floor }
 import ./grid { Cell, Heading, Pose }
-import ./rules { is_legal_step }
+import ./rules { Scene }
 
 pub type Load = empty | loaded
 
@@ -64,7 +64,7 @@ pub fn step(floor: Floor, load: Load, direction: Direction, pose: Pose, heading:
   // It gives the legal steps, and no others.
   claim every other: Pose {
     (result == other)
-      == (other.heading == heading and is_step_toward(floor, load, none, direction, pose, other))
+      == (other.heading == heading and Scene(floor, load).is_step_toward(direction, pose, other))
   }
 
   if not floor.has(pose.cell) { return none }
@@ -90,18 +90,4 @@ pub fn feeders(floor: Floor, cell: Cell) -> List<Cell> {
   Heading.all.filter_map(
     heading => step(floor, :empty, :backward, Pose(cell, heading), heading)?.cell
   )
-}
-
-pub spec fn is_step_toward(
-  floor: Floor,
-  load: Load,
-  own_shelf: Cell?,
-  direction: Direction,
-  pose: Pose,
-  other: Pose,
-) -> Bool {
-  match direction {
-    :onward => is_legal_step(floor, load, own_shelf, pose, other)
-    :backward => is_legal_step(floor, load, own_shelf, other, pose)
-  }
 }

@@ -3,7 +3,7 @@
 import ./driving { Load }
 import ./floors { Floor }
 import ./grid { Cell, Pose }
-import ./rules
+import ./rules { Scene }
 import ./trips { Trip }
 
 pub table Stage | load: Load | title: Str {
@@ -15,26 +15,42 @@ pub table Stage | load: Load | title: Str {
 
 pub data Waypoint { stage: Stage, pose: Pose }
 
+// The step to this waypoint is within two of lifting the shelf or of setting it down.
+spec fn is_docking(job: [Waypoint], at: Int) -> Bool {
+  (3 <= at < job.size and job[at - 3].stage == :fetching)
+    or (0 <= at < job.size - 2 and job[at + 2].stage == :leaving)
+}
+
 // The load changes only under the shelf, where a robot can turn freely while it's empty.
-spec fn may_follow(floor: Floor, shelf: Cell, before: Waypoint, after: Waypoint) -> Bool {
+spec fn may_follow(
+  floor: Floor,
+  shelf: Cell,
+  before: Waypoint,
+  after: Waypoint,
+  may_dock: Bool,
+) -> Bool {
+  scene = Scene(floor, after.stage.load)
   if before.stage.load != after.stage.load {
     before.pose.cell == shelf and after.pose.cell == shelf
   } else if before.stage != after.stage {
     before.pose == after.pose and floor.kind(after.pose.cell) == :station
   } else {
-    rules.is_legal_step(floor, after.stage.load, shelf, before.pose, after.pose)
+    scene.is_legal_step(before.pose, after.pose)
+      or (may_dock and scene.without(shelf).is_legal_step(before.pose, after.pose))
   }
 }
 
 spec fn is_legal(floor: Floor, shelf: Cell, job: [Waypoint]) -> Bool {
-  every i in 1..job.size { may_follow(floor, shelf, job[i - 1], job[i]) }
+  every i in 1..job.size {
+    may_follow(floor, shelf, job[i - 1], job[i], is_docking(job, i))
+  }
 }
 
 // Tries the closest stops first, as the crow flies, so this may not be the shortest trip.
 fn nearby_trip(floor: Floor, load: Load, shelf: Cell) -> Trip? {
   claim if result is some(trip) {
     any stop: Cell {
-      floor.kind(stop) == trips.stop_kind(load) and trip.is_legal(floor, load, shelf, stop)
+      floor.kind(stop) == trips.stop_kind(load) and trip.is_legal(Scene(floor, load), shelf, stop)
     }
   }
 

@@ -3,10 +3,10 @@
 //
 // A shelf's vacant place counts only in that last maneuver. So the rest of a route suits any shelf,
 // and one search serves them all.
-import ./driving { Direction, Load, is_step_toward }
+import ./driving { Direction, Load }
 import ./floors { Floor }
 import ./grid { Cell, Heading, Pose }
-import ./rules { has_route, is_route }
+import ./rules { Scene }
 import ./searches { Search }
 
 // The maneuver between a pose in the lane and one under the shelf next to it: a turn in the lane,
@@ -15,16 +15,10 @@ pub data Dock { in_lane: Pose, parked: Pose }
 
 fn Dock.lined_up(self) -> Pose { Pose(@in_lane.cell, @parked.heading) }
 
-spec fn Dock.is_legal(self, floor: Floor, load: Load, direction: Direction) -> Bool {
-  shelf = @parked.cell
-  (@in_lane == @lined_up() or is_step_toward(floor, load, shelf, direction, @in_lane, @lined_up()))
-    and is_step_toward(floor, load, shelf, direction, @lined_up(), @parked)
-}
-
 // The maneuver for the shelf on this side of a pose, if there's a shelf there and it can be done.
 pub fn dock(floor: Floor, load: Load, direction: Direction, in_lane: Pose, side: Heading) -> Dock? {
   claim if result is some(found) {
-    found.in_lane == in_lane and found.is_legal(floor, load, direction)
+    found.in_lane == in_lane and Scene(floor, load).can_dock(direction, in_lane, found.parked)
   }
 
   shelf = in_lane.cell.toward(side)
@@ -47,7 +41,7 @@ pub type Leg { pub readonly search: Search, pub readonly docks: Map<Cell, Dock> 
   claim every shelf, found in @docks {
     found.parked.cell == shelf
       and @search.found.has(found.in_lane)
-      and found.is_legal(@search.floor, @search.load, @search.direction)
+      and @search.scene().can_dock(@search.direction, found.in_lane, found.parked)
   }
 
 pub fn Leg.new(floor: Floor, load: Load, direction: Direction, root: Pose) -> Leg {
@@ -74,19 +68,12 @@ pub fn Leg.advance(edit self) -> List<Cell> {
 
 pub fn Leg.leads_nowhere(self) -> Bool { @search.is_finished() and @docks.is_empty() }
 
-// Where the leg for this shelf starts and ends.
-pub spec fn Leg.ends(self, shelf: Cell) -> (Pose, Pose) {
-  require @docks.has(shelf)
-
-  match @search.direction {
-    :onward => (@search.root, @docks[shelf].parked)
-    :backward => (@docks[shelf].parked, @search.root)
-  }
-}
-
 pub fn Leg.route(self, shelf: Cell) -> List<Pose> {
   require @docks.has(shelf)
-  claim is_route(@search.floor, @search.load, shelf, @ends(shelf).0, @ends(shelf).1, result)
+  claim match @search.direction {
+    :onward => @search.scene().is_way_back(@search.root, shelf, result)
+    :backward => @search.scene().is_way_out(shelf, @search.root, result)
+  }
 
   found = @docks[shelf]
   var route = @search.route(found.in_lane)
@@ -105,30 +92,10 @@ pub fn Leg.route(self, shelf: Cell) -> List<Pose> {
   route
 }
 
-// The searched route suits this shelf, and the turn and the drive that dock it join on to its end.
 pub proof fn can_be_driven(leg: Leg, shelf: Cell) {
   require leg.docks.has(shelf)
-  claim has_route(leg.search.floor, leg.search.load, shelf, leg.ends(shelf).0, leg.ends(shelf).1)
+  claim leg.search.scene().has_leg(leg.search.direction, leg.search.root, shelf)
 
-  (floor, load, root) = (leg.search.floor, leg.search.load, leg.search.root)
-  found = leg.docks[shelf]
-  if leg.search.direction == :onward {
-    rules.suits_any_shelf(floor, load, shelf, root, found.in_lane)
-    if found.in_lane != found.lined_up() {
-      rules.a_step_is_a_route(floor, load, shelf, found.in_lane, found.lined_up())
-      rules.routes_join(floor, load, shelf, root, found.in_lane, found.lined_up())
-    }
-
-    rules.a_step_is_a_route(floor, load, shelf, found.lined_up(), found.parked)
-    rules.routes_join(floor, load, shelf, root, found.lined_up(), found.parked)
-  } else {
-    rules.suits_any_shelf(floor, load, shelf, found.in_lane, root)
-    if found.in_lane != found.lined_up() {
-      rules.a_step_is_a_route(floor, load, shelf, found.lined_up(), found.in_lane)
-      rules.routes_join(floor, load, shelf, found.lined_up(), found.in_lane, root)
-    }
-
-    rules.a_step_is_a_route(floor, load, shelf, found.parked, found.lined_up())
-    rules.routes_join(floor, load, shelf, found.parked, found.lined_up(), root)
-  }
+  prove leg.search.scene()
+    .is_joined(leg.search.direction, leg.search.root, leg.docks[shelf].in_lane)
 }

@@ -3,7 +3,7 @@ import csv
 import ./driving { Carriers }
 import ./floors { Floor }
 import ./grid { Cell, Heading, Pose }
-import ./rules { fits, follows_arrow, has_turning_room }
+import ./rules { Scene, follows_arrow }
 
 // An empty robot may make every move, and turn after it. `loaded` says which loaded robots may make
 // it, and `loaded_turn` says which may turn at its end.
@@ -16,27 +16,25 @@ spec fn turns_own_shelf(floor: Floor, cell: Cell, side: Heading) -> Bool {
   floor.kind(shelf) == :shelf
     and (follows_arrow(floor, cell, side, shelf)
       or follows_arrow(floor, shelf, side.opposite(), cell))
-    and has_turning_room(floor, :loaded, shelf, cell)
+    and Scene(floor, :loaded).without(shelf).has_turning_room(cell)
 }
 
 spec fn Move.is_allowed(self, floor: Floor) -> Bool {
   shelves = [@from, @to].count(cell => floor.kind(cell) == :shelf)
   follows_arrow(floor, @from, @heading, @to)
-    and fits(floor, :empty, none, @from)
-    and fits(floor, :empty, none, @to)
+    and Scene(floor, :empty).fits(@from)
+    and Scene(floor, :empty).fits(@to)
     and (@loaded == :any_shelf) == (shelves == 0)
     and (@loaded == :own_shelf) == (shelves == 1)
-    and (@loaded_turn == :any_shelf)
-      == (floor.kind(@to) != :shelf and has_turning_room(floor, :loaded, none, @to))
+    and (@loaded_turn == :any_shelf) == Scene(floor, :loaded).has_turning_room(@to)
     and (@loaded_turn == :own_shelf)
-      == (floor.kind(@to) != :shelf
-        and any side in Heading.all { turns_own_shelf(floor, @to, side) })
+      == any side in Heading.all { turns_own_shelf(floor, @to, side) }
 }
 
 // If an empty robot may drive this way, the move is among these.
 spec fn covers(moves: [Move], floor: Floor, from: Cell, heading: Heading) -> Bool {
   every to: Cell {
-    if rules.is_legal_step(floor, :empty, none, Pose(from, heading), Pose(to, heading)) {
+    if Scene(floor, :empty).is_legal_step(Pose(from, heading), Pose(to, heading)) {
       moves.any(move => move.from == from and move.to == to)
     }
   }

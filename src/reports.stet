@@ -3,7 +3,7 @@ import ./breakdowns
 import ./driving { Load }
 import ./floors { Floor, Kind }
 import ./grid { Cell, Heading, Pose }
-import ./rules { has_round_trip, serves_every_shelf }
+import ./rules { Scene, serves_every_shelf }
 import ./traps
 import ./trips
 import ./waiting
@@ -106,7 +106,7 @@ fn missing_stamps(floor: Floor) -> List<Finding> {
 fn unserved_shelves(floor: Floor, load: Load) -> List<Cell> {
   claim every cell: Cell {
     if floor.kind(cell) == :shelf {
-      result.has(cell) or has_round_trip(floor, load, cell, trips.stop_kind(load))
+      result.has(cell) or Scene(floor, load).has_round_trip(cell, trips.stop_kind(load))
     }
   }
 

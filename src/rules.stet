@@ -1,8 +1,10 @@
 // What a legal route is, in the terms that the claims use. None of this runs in the program, and
 // it's kept apart from driving.stet so that one slip can't change both.
-import ./driving { Load }
+import ./driving { Direction, Load }
 import ./floors { Floor, Kind }
 import ./grid { Cell, Heading, Pose }
+
+part proofs/rules
 
 // `to` is the cell next to `from` in this direction, and an arrow is painted that way.
 pub spec fn follows_arrow(floor: Floor, from: Cell, heading: Heading, to: Cell) -> Bool {
@@ -16,126 +18,120 @@ pub spec fn follows_arrow(floor: Floor, from: Cell, heading: Heading, to: Cell) 
   is_adjacent and floor.has(from) and floor.has(to) and floor.has_arrow(from, heading)
 }
 
-// A wall stops every robot. A shelf stops a loaded one, unless it's the shelf that it carries.
-pub spec fn fits(floor: Floor, load: Load, own_shelf: Cell?, cell: Cell) -> Bool {
-  floor.kind(cell) != :wall and (load == :empty or floor.kind(cell) != :shelf or own_shelf == cell)
+// One robot on a floor. `vacant` is the place of its own shelf, while it pulls out or parks there.
+pub spec data Scene { floor: Floor, load: Load, vacant: Cell? }
+
+pub spec fn Scene.new(floor: Floor, load: Load) -> Scene { Scene { floor, load, vacant: none } }
+
+pub spec fn Scene.without(self, shelf: Cell) -> Scene { Scene { ..self, vacant: shelf } }
+
+// A wall stops every robot. A shelf stops a loaded one, unless its place is vacant.
+pub spec fn Scene.fits(self, cell: Cell) -> Bool {
+  @floor.kind(cell) != :wall and (@load == :empty or @floor.kind(cell) != :shelf or @vacant == cell)
 }
 
-pub spec fn has_turning_room(floor: Floor, load: Load, own_shelf: Cell?, cell: Cell) -> Bool {
-  load == :empty
-    or (floor.is_turning_spot(cell)
-      and every side in Heading.all { fits(floor, load, own_shelf, cell.toward(side)) })
+pub spec fn Scene.has_turning_room(self, cell: Cell) -> Bool {
+  @load == :empty
+    or (@floor.is_turning_spot(cell)
+      and @floor.kind(cell) != :shelf
+      and every side in Heading.all { @fits(cell.toward(side)) })
 }
 
 // A robot either turns where it stands, or drives one cell straight ahead.
-pub spec fn is_legal_step(
-  floor: Floor,
-  load: Load,
-  own_shelf: Cell?,
-  from: Pose,
-  to: Pose,
-) -> Bool {
-  if not fits(floor, load, own_shelf, from.cell) or not fits(floor, load, own_shelf, to.cell) {
+pub spec fn Scene.is_legal_step(self, from: Pose, to: Pose) -> Bool {
+  if not @fits(from.cell) or not @fits(to.cell) {
     false
   } else if from.heading == to.heading {
-    follows_arrow(floor, from.cell, from.heading, to.cell)
+    follows_arrow(@floor, from.cell, from.heading, to.cell)
   } else {
-    from.cell == to.cell and has_turning_room(floor, load, own_shelf, from.cell)
+    from.cell == to.cell and @has_turning_room(from.cell)
   }
 }
 
-pub spec fn is_route(
-  floor: Floor,
-  load: Load,
-  own_shelf: Cell?,
-  from: Pose,
-  to: Pose,
-  route: [Pose],
-) -> Bool {
-  route.size > 0 and route[0] == from and route[route.size - 1] == to and every i in 1..route.size {
-    is_legal_step(floor, load, own_shelf, route[i - 1], route[i])
+pub spec fn Scene.is_step_toward(self, direction: Direction, pose: Pose, other: Pose) -> Bool {
+  match direction {
+    :onward => @is_legal_step(pose, other)
+    :backward => @is_legal_step(other, pose)
   }
+}
+
+pub spec fn Scene.is_route(self, from: Pose, to: Pose, route: [Pose]) -> Bool {
+  route.size > 0
+    and route[0] == from
+    and route[route.size - 1] == to
+    and every i in 1..route.size { @is_legal_step(route[i - 1], route[i]) }
 }
 
 // A proof joins routes, so it needs ones that can be of any length.
 spec data Route { poses: List<Pose> }
 
-pub spec fn has_route(floor: Floor, load: Load, own_shelf: Cell?, from: Pose, to: Pose) -> Bool {
+pub spec fn Scene.has_route(self, from: Pose, to: Pose) -> Bool {
   opaque
-  any route: Route { is_route(floor, load, own_shelf, from, to, route.poses) }
+  any route: Route { @is_route(from, to, route.poses) }
 }
 
-proof fn shown_by(floor: Floor, load: Load, own_shelf: Cell?, from: Pose, to: Pose, route: Route) {
-  require is_route(floor, load, own_shelf, from, to, route.poses)
-  claim has_route(floor, load, own_shelf, from, to)
-}
-
-pub proof fn staying_is_a_route(floor: Floor, load: Load, own_shelf: Cell?, pose: Pose) {
-  claim has_route(floor, load, own_shelf, pose, pose)
-
-  shown_by(floor, load, own_shelf, pose, pose, Route { poses: [pose] })
-}
-
-pub proof fn a_step_is_a_route(floor: Floor, load: Load, own_shelf: Cell?, from: Pose, to: Pose) {
-  require is_legal_step(floor, load, own_shelf, from, to)
-  claim has_route(floor, load, own_shelf, from, to)
-
-  shown_by(floor, load, own_shelf, from, to, Route { poses: [from, to] })
-}
-
-pub proof fn routes_join(
-  floor: Floor,
-  load: Load,
-  own_shelf: Cell?,
-  from: Pose,
-  via: Pose,
-  to: Pose,
-) {
-  require has_route(floor, load, own_shelf, from, via), has_route(floor, load, own_shelf, via, to)
-  claim has_route(floor, load, own_shelf, from, to)
-
-  prove every first: Route, second: Route {
-    if is_route(floor, load, own_shelf, from, via, first.poses)
-        and is_route(floor, load, own_shelf, via, to, second.poses) {
-      has_route(floor, load, own_shelf, from, to)
-    }
-  } by {
-    shown_by(floor, load, own_shelf, from, to, Route { poses: first.poses + second.poses[1..] })
+pub spec fn Scene.is_joined(self, direction: Direction, pose: Pose, other: Pose) -> Bool {
+  match direction {
+    :onward => @has_route(pose, other)
+    :backward => @has_route(other, pose)
   }
 }
 
-// A route that's legal with every shelf in its place is still legal with one lifted.
-pub proof fn suits_any_shelf(floor: Floor, load: Load, shelf: Cell, from: Pose, to: Pose) {
-  require has_route(floor, load, none, from, to)
-  claim has_route(floor, load, shelf, from, to)
+// Parking is a turn in the lane, if that's needed, and a drive of one cell into a shelf's place.
+// Pulling out is the same, backward. These are the only steps for which that place is vacant.
+pub spec fn Scene.can_dock(self, direction: Direction, in_lane: Pose, parked: Pose) -> Bool {
+  (shelf, lined_up) = (parked.cell, Pose(in_lane.cell, parked.heading))
+  @floor.kind(shelf) == :shelf
+    and (in_lane == lined_up or @without(shelf).is_step_toward(direction, in_lane, lined_up))
+    and @without(shelf).is_step_toward(direction, lined_up, parked)
+}
 
-  prove every route: Route {
-    if is_route(floor, load, none, from, to, route.poses) {
-      has_route(floor, load, shelf, from, to)
-    }
-  } by {
-    shown_by(floor, load, shelf, from, to, route)
+// A robot in this pose can go on to park at the shelf, or, backward, can have come from there.
+pub spec fn Scene.has_leg(self, direction: Direction, pose: Pose, shelf: Cell) -> Bool {
+  opaque
+  any in_lane: Pose, parked: Pose {
+    parked.cell == shelf
+      and @is_joined(direction, pose, in_lane)
+      and @can_dock(direction, in_lane, parked)
   }
+}
+
+// A leg's poses, written out. Only its first two steps can be part of pulling out.
+pub spec fn Scene.is_way_out(self, shelf: Cell, stop: Pose, way: [Pose]) -> Bool {
+  way.size > 1 and way[0].cell == shelf and way[way.size - 1] == stop and every i in 1..way.size {
+    @is_legal_step(way[i - 1], way[i])
+      or (i <= 2 and @without(shelf).is_legal_step(way[i - 1], way[i]))
+  }
+}
+
+// Only the last two steps can be part of parking.
+pub spec fn Scene.is_way_back(self, stop: Pose, shelf: Cell, way: [Pose]) -> Bool {
+  way.size > 1 and way[0] == stop and way[way.size - 1].cell == shelf and every i in 1..way.size {
+    @is_legal_step(way[i - 1], way[i])
+      or (i >= way.size - 2 and @without(shelf).is_legal_step(way[i - 1], way[i]))
+  }
+}
+
+pub spec fn Scene.has_trip_through(self, stop: Pose, shelf: Cell) -> Bool {
+  @has_leg(:backward, stop, shelf) and @has_leg(:onward, stop, shelf)
 }
 
 // A robot can drive from under this shelf to a cell of the kind `goal`, and from there back again.
-pub spec fn has_round_trip(floor: Floor, load: Load, shelf: Cell, goal: Kind) -> Bool {
+pub spec fn Scene.has_round_trip(self, shelf: Cell, goal: Kind) -> Bool {
   opaque
-  any start: Pose, stop: Pose, end: Pose {
-    start.cell == shelf
-      and floor.kind(stop.cell) == goal
-      and end.cell == shelf
-      and has_route(floor, load, shelf, start, stop)
-      and has_route(floor, load, shelf, stop, end)
+  any stop: Pose {
+    @floor.kind(stop.cell) == goal and @has_trip_through(stop, shelf)
   }
 }
 
-// Every shelf can be fetched by an empty robot, and carried to a packing station and back.
+// The shelf can be fetched by an empty robot, and carried to a packing station and back.
+pub spec fn is_served(floor: Floor, shelf: Cell) -> Bool {
+  Scene(floor, :empty).has_round_trip(shelf, :charger)
+    and Scene(floor, :loaded).has_round_trip(shelf, :station)
+}
+
 pub spec fn serves_every_shelf(floor: Floor) -> Bool {
   every cell: Cell {
-    if floor.kind(cell) == :shelf {
-      has_round_trip(floor, :empty, cell, :charger)
-        and has_round_trip(floor, :loaded, cell, :station)
-    }
+    if floor.kind(cell) == :shelf { is_served(floor, cell) }
   }
 }

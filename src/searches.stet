@@ -1,9 +1,9 @@
 // A breadth-first search among a robot's poses, which its caller can stop and resume. Its cost goes
 // by the poses that it has found, and not by the size of the floor.
-import ./driving { Direction, Load, is_step_toward }
+import ./driving { Direction, Load }
 import ./floors { Floor }
 import ./grid { Heading, Pose }
-import ./rules { has_route, is_route }
+import ./rules { Scene }
 
 pub type Search {
   pub readonly floor: Floor,
@@ -16,20 +16,14 @@ pub type Search {
 }
   claim every pose in @waiting { @found.has(pose) }
   claim every pose, nearer in @found {
-    pose == @root
-      or (@found.has(nearer) and is_step_toward(@floor, @load, none, @direction, nearer, pose))
+    pose == @root or (@found.has(nearer) and @scene().is_step_toward(@direction, nearer, pose))
   }
-  claim every pose, _ in @found { is_joined(@floor, @load, @direction, @root, pose) }
+  claim every pose, _ in @found { @scene().is_joined(@direction, @root, pose) }
 
-spec fn is_joined(floor: Floor, load: Load, direction: Direction, root: Pose, pose: Pose) -> Bool {
-  match direction {
-    :onward => has_route(floor, load, none, root, pose)
-    :backward => has_route(floor, load, none, pose, root)
-  }
-}
+pub spec fn Search.scene(self) -> Scene { Scene(@floor, @load) }
 
 pub fn Search.new(floor: Floor, load: Load, direction: Direction, root: Pose) -> Search {
-  proof rules.staying_is_a_route(floor, load, none, root)
+  proof rules.staying_is_a_route(Scene(floor, load), root)
   var waiting = Deque<Pose>()
   waiting.push_back(root)
   Search { floor, load, direction, root, found: Map.of_pairs([(root, root)]), waiting }
@@ -51,18 +45,11 @@ pub fn Search.next(edit self) -> Pose? {
 }
 
 fn Search.add(edit self, nearer: Pose, pose: Pose) {
-  proved require @found.has(nearer), is_step_toward(@floor, @load, none, @direction, nearer, pose)
+  proved require @found.has(nearer), @scene().is_step_toward(@direction, nearer, pose)
 
   if @found.has(pose) { return }
 
-  proof if @direction == :onward {
-    rules.a_step_is_a_route(@floor, @load, none, nearer, pose)
-    rules.routes_join(@floor, @load, none, @root, nearer, pose)
-  } else {
-    rules.a_step_is_a_route(@floor, @load, none, pose, nearer)
-    rules.routes_join(@floor, @load, none, pose, nearer, @root)
-  }
-
+  proof rules.one_step_further(@scene(), @direction, @root, nearer, pose)
   @found[pose] = nearer
   @waiting.push_back(pose)
 }
@@ -71,8 +58,8 @@ fn Search.add(edit self, nearer: Pose, pose: Pose) {
 pub fn Search.route(self, pose: Pose) -> List<Pose> {
   require @found.has(pose)
   claim match @direction {
-    :onward => is_route(@floor, @load, none, @root, pose, result)
-    :backward => is_route(@floor, @load, none, pose, @root, result)
+    :onward => @scene().is_route(@root, pose, result)
+    :backward => @scene().is_route(pose, @root, result)
   }
 
   var poses: List<Pose> = [pose], last = pose
@@ -82,7 +69,7 @@ pub fn Search.route(self, pose: Pose) -> List<Pose> {
       and poses[poses.size - 1] == last
       and @found.has(last)
     invariant every i in 1..poses.size {
-      is_step_toward(@floor, @load, none, @direction, poses[i], poses[i - 1])
+      @scene().is_step_toward(@direction, poses[i], poses[i - 1])
     }
 
     last = @found[last]

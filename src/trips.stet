@@ -4,7 +4,7 @@ import ./driving { Load }
 import ./floors { Floor, Kind }
 import ./grid { Cell, Heading, Pose }
 import ./legs { Leg }
-import ./rules { has_round_trip, is_route }
+import ./rules { Scene }
 
 pub table stop_kind(load: Load) -> Kind {
   :empty  => :charger
@@ -14,15 +14,12 @@ pub table stop_kind(load: Load) -> Kind {
 // `outward` goes from a shelf to the stop, and `homeward` goes back.
 pub data Trip { outward: List<Pose>, homeward: List<Pose> }
 
-pub spec fn Trip.is_legal(self, floor: Floor, load: Load, shelf: Cell, stop: Cell) -> Bool {
-  start = @outward.first() else return false
+pub spec fn Trip.is_legal(self, scene: Scene, shelf: Cell, stop: Cell) -> Bool {
   middle = @outward.last() else return false
-  end = @homeward.last() else return false
-  start.cell == shelf
+  scene.floor.kind(shelf) == :shelf
     and middle.cell == stop
-    and end.cell == shelf
-    and is_route(floor, load, shelf, start, middle, @outward)
-    and is_route(floor, load, shelf, middle, end, @homeward)
+    and scene.is_way_out(shelf, middle, @outward)
+    and scene.is_way_back(middle, shelf, @homeward)
 }
 
 // The round trips through one pose. Both legs share its heading, since a robot that arrives one way
@@ -71,7 +68,7 @@ fn Tour.advance(edit self) {
 }
 
 pub fn find(floor: Floor, load: Load, stop: Cell, shelf: Cell) -> Trip? {
-  claim if result is some(trip) { trip.is_legal(floor, load, shelf, stop) }
+  claim if result is some(trip) { trip.is_legal(Scene(floor, load), shelf, stop) }
 
   for heading in Heading.all {
     var tour = Tour(floor, load, Pose(stop, heading))
@@ -88,18 +85,20 @@ pub fn find(floor: Floor, load: Load, stop: Cell, shelf: Cell) -> Trip? {
 
 // The shelves that have a round trip through any stop.
 pub fn served_shelves(floor: Floor, load: Load) -> Set<Cell> {
-  claim every shelf in result { has_round_trip(floor, load, shelf, stop_kind(load)) }
+  claim every shelf in result { Scene(floor, load).has_round_trip(shelf, stop_kind(load)) }
 
   var served = Set<Cell>(), toured = Set<Pose>()
   for stop in floor.cells_of(stop_kind(load)) {
-    invariant every shelf in served { has_round_trip(floor, load, shelf, stop_kind(load)) }
+    invariant every shelf in served { Scene(floor, load).has_round_trip(shelf, stop_kind(load)) }
 
     for heading in Heading.all {
       if toured.has(Pose(stop, heading)) { continue }
 
       var tour = Tour(floor, load, Pose(stop, heading))
       while not tour.is_finished() { tour.advance() }
-      prove every shelf in tour.shelves { has_round_trip(floor, load, shelf, stop_kind(load)) } by {
+      prove every shelf in tour.shelves {
+        Scene(floor, load).has_round_trip(shelf, stop_kind(load))
+      } by {
         legs.can_be_driven(tour.outward, shelf)
         legs.can_be_driven(tour.homeward, shelf)
       }

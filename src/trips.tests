@@ -28,6 +28,21 @@ test "a shelf that gets to a station has to turn there to come back the same way
   expect served_shelves(floor, :loaded).keys() == [Cell(0, 1)]
 }
 
+test "a shelf's vacant place isn't room to turn at a station that only stands beside it" {
+  floor = drawn("""
+     .   .   .   .   .
+
+     .  (C)=(.)=(.)  .
+         |   |   |
+     .  (P) (S)=(.)  .
+
+     .   .   .   .   .
+    """)
+  expect served_shelves(floor, :loaded).is_empty()
+  expect find(floor, :loaded, Cell(1, 2), Cell(2, 2)) is none
+  expect served_shelves(floor, :empty).keys() == [Cell(2, 2)]
+}
+
 test "round trips agree with the model" {
   for floor in samples.assorted_floors(300) {
     for load in Load.all {
