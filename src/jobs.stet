@@ -46,6 +46,17 @@ spec fn is_legal(floor: Floor, shelf: Cell, job: [Waypoint]) -> Bool {
   }
 }
 
+// The job starts and ends at one charger, and has each of the stages in turn.
+spec fn is_whole(floor: Floor, job: [Waypoint]) -> Bool {
+  start = job.first() else return false
+  end = job.last() else return false
+  start.stage == :fetching
+    and floor.kind(start.pose.cell) == :charger
+    and end.stage == :leaving
+    and end.pose.cell == start.pose.cell
+    and every i in 1..job.size { 0 <= Int(job[i].stage) - Int(job[i - 1].stage) <= 1 }
+}
+
 // Tries the closest stops first, as the crow flies, so this may not be the shortest trip.
 fn nearby_trip(floor: Floor, load: Load, shelf: Cell) -> Trip? {
   claim if result is some(trip) {
@@ -72,6 +83,13 @@ fn add_stage(edit job: List<Waypoint>, stage: Stage, route: [Pose]) {
 pub fn plan(floor: Floor, shelf: Cell) -> List<Waypoint>? {
   // The route respects heading, turning room and load at every step.
   claim if result is some(job) { is_legal(floor, shelf, job) }
+
+  // It does the whole job: it lifts a shelf, brings it to a packing station and goes back.
+  claim if result is some(job) {
+    is_whole(floor, job)
+      and floor.kind(shelf) == :shelf
+      and job.any(stop => stop.stage == :delivering and floor.kind(stop.pose.cell) == :station)
+  }
 
   empty = try nearby_trip(floor, :empty, shelf)
   loaded = try nearby_trip(floor, :loaded, shelf)
