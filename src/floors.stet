@@ -66,6 +66,8 @@ pub fn Floor.cells(self) -> List<Cell> {
 }
 
 pub fn Floor.cells_of(self, kind: Kind) -> List<Cell> {
+  claim every cell: Cell { result.has(cell) == (@has(cell) and @kind(cell) == kind) }
+
   @cells().filter(cell => @kind(cell) == kind)
 }
 

@@ -34,6 +34,13 @@ pub data Pose { cell: Cell, heading: Heading }
 
 pub fn Pose.new(cell: Cell, heading: Heading) -> Pose { Pose { cell, heading } }
 
+// Each of the cells, facing each way.
+pub fn poses_at(cells: [Cell]) -> List<Pose> {
+  claim every pose: Pose { result.has(pose) == cells.has(pose.cell) }
+
+  cells.flat_map(cell => Heading.all.map(heading => Pose(cell, heading)))
+}
+
 test "a step and its opposite cancel out" {
   heading = each(Heading.all)
   expect Cell(3, 5).toward(heading).toward(heading.opposite()) == Cell(3, 5)

@@ -65,6 +65,8 @@ fn nearby_trip(floor: Floor, load: Load, shelf: Cell) -> Trip? {
     }
   }
 
+  claim (result is not none) == Scene(floor, load).has_round_trip(shelf, trips.stop_kind(load))
+
   // This is much quicker than searching from every stop in vain.
   if not trips.served_shelves(floor, load).has(shelf) { return none }
 
@@ -90,6 +92,9 @@ pub fn plan(floor: Floor, shelf: Cell) -> List<Waypoint>? {
       and floor.kind(shelf) == :shelf
       and job.any(stop => stop.stage == :delivering and floor.kind(stop.pose.cell) == :station)
   }
+
+  // There's a job whenever the rules allow one.
+  claim (result is not none) == rules.is_served(floor, shelf)
 
   empty = try nearby_trip(floor, :empty, shelf)
   loaded = try nearby_trip(floor, :loaded, shelf)

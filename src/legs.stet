@@ -15,10 +15,22 @@ pub data Dock { in_lane: Pose, parked: Pose }
 
 fn Dock.lined_up(self) -> Pose { Pose(@in_lane.cell, @parked.heading) }
 
+// The side of the lane that the shelf is on.
+spec fn side_of(direction: Direction, parked: Pose) -> Heading {
+  if direction == :onward { parked.heading } else { parked.heading.opposite() }
+}
+
 // The maneuver for the shelf on this side of a pose, if there's a shelf there and it can be done.
 pub fn dock(floor: Floor, load: Load, direction: Direction, in_lane: Pose, side: Heading) -> Dock? {
   claim if result is some(found) {
     found.in_lane == in_lane and Scene(floor, load).can_dock(direction, in_lane, found.parked)
+  }
+
+  claim every parked: Pose {
+    if Scene(floor, load).can_dock(direction, in_lane, parked)
+        and side_of(direction, parked) == side {
+      result?.parked == parked
+    }
   }
 
   shelf = in_lane.cell.toward(side)
@@ -37,11 +49,26 @@ pub fn dock(floor: Floor, load: Load, direction: Direction, in_lane: Pose, side:
   Dock { in_lane, parked: Pose(shelf, drive.heading) }
 }
 
+// The poses under shelves that a robot can park in from here, or can have pulled out from.
+pub fn parked_poses(floor: Floor, load: Load, direction: Direction, in_lane: Pose) -> List<Pose> {
+  claim every parked: Pose {
+    result.has(parked) == Scene(floor, load).can_dock(direction, in_lane, parked)
+  }
+
+  Heading.all.filter_map(side => dock(floor, load, direction, in_lane, side)?.parked)
+}
+
 pub type Leg { pub readonly search: Search, pub readonly docks: Map<Cell, Dock> }
   claim every shelf, found in @docks {
     found.parked.cell == shelf
       and @search.found.has(found.in_lane)
       and @search.scene().can_dock(@search.direction, found.in_lane, found.parked)
+  }
+  claim every in_lane: Pose, parked: Pose {
+    if @search.has_returned(in_lane)
+        and @search.scene().can_dock(@search.direction, in_lane, parked) {
+      @docks.has(parked.cell)
+    }
   }
 
 pub fn Leg.new(floor: Floor, load: Load, direction: Direction, root: Pose) -> Leg {
@@ -50,17 +77,17 @@ pub fn Leg.new(floor: Floor, load: Load, direction: Direction, root: Pose) -> Le
 
 // Searches one pose further, and returns the shelves that this adds.
 pub fn Leg.advance(edit self) -> List<Cell> {
-  claim every shelf in result { @docks.has(shelf) }
-  claim every shelf, _ in old @docks { @docks.has(shelf) }
+  claim every shelf: Cell {
+    @docks.has(shelf) == ((old @docks).has(shelf) or result.has(shelf))
+  }
 
   var shelves = List<Cell>()
   pose = @search.next() else return shelves
-  for side in Heading.all {
-    found = dock(@search.floor, @search.load, @search.direction, pose, side) else continue
-    if @docks.has(found.parked.cell) { continue }
+  for parked in parked_poses(@search.floor, @search.load, @search.direction, pose) {
+    if @docks.has(parked.cell) { continue }
 
-    @docks[found.parked.cell] = found
-    shelves.push(found.parked.cell)
+    @docks[parked.cell] = Dock { in_lane: pose, parked }
+    shelves.push(parked.cell)
   }
 
   shelves
@@ -98,4 +125,11 @@ pub proof fn can_be_driven(leg: Leg, shelf: Cell) {
 
   prove leg.search.scene()
     .is_joined(leg.search.direction, leg.search.root, leg.docks[shelf].in_lane)
+}
+
+pub proof fn misses_no_shelf(leg: Leg, shelf: Cell) {
+  require leg.search.scene().has_leg(leg.search.direction, leg.search.root, shelf)
+  claim if leg.search.is_finished() { leg.docks.has(shelf) } by {
+    searches.misses_nothing(leg.search)
+  }
 }

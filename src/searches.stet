@@ -19,8 +19,18 @@ pub type Search {
     pose == @root or (@found.has(nearer) and @scene().is_step_toward(@direction, nearer, pose))
   }
   claim every pose, _ in @found { @scene().is_joined(@direction, @root, pose) }
+  claim @found.has(@root)
+  claim every pose: Pose, other: Pose {
+    if @has_returned(pose) and @scene().is_step_toward(@direction, pose, other) {
+      @found.has(other)
+    }
+  }
 
 pub spec fn Search.scene(self) -> Scene { Scene(@floor, @load) }
+
+pub spec fn Search.has_returned(self, pose: Pose) -> Bool {
+  @found.has(pose) and not @waiting.items().has(pose)
+}
 
 pub fn Search.new(floor: Floor, load: Load, direction: Direction, root: Pose) -> Search {
   proof rules.staying_is_a_route(Scene(floor, load), root)
@@ -36,22 +46,48 @@ pub fn Search.next(edit self) -> Pose? {
   claim if result is some(pose) { @found.has(pose) }
   claim every pose, _ in old @found { @found.has(pose) }
 
+  claim every pose: Pose {
+    if @has_returned(pose) { (old self).has_returned(pose) or result == pose }
+  }
+
+  claim if result is none { @is_finished() }
+
   pose = try @waiting.pop_front()
-  for heading in Heading.all {
-    if driving.step(@floor, @load, @direction, pose, heading) is some(other) { @add(pose, other) }
+  for at, heading in Heading.all {
+    invariant every other: Pose {
+      if Int(other.heading) < at and @scene().is_step_toward(@direction, pose, other) {
+        @found.has(other)
+      }
+    }
+
+    invariant every other, _ in @found {
+      @waiting.items().has(other) or other == pose or (old self).has_returned(other)
+    }
+
+    other = driving.step(@floor, @load, @direction, pose, heading) else continue
+    if @found.has(other) { continue }
+
+    proof rules.one_step_further(@scene(), @direction, @root, pose, other)
+    @found[other] = pose
+    @waiting.push_back(other)
   }
 
   pose
 }
 
-fn Search.add(edit self, nearer: Pose, pose: Pose) {
-  proved require @found.has(nearer), @scene().is_step_toward(@direction, nearer, pose)
-
-  if @found.has(pose) { return }
-
-  proof rules.one_step_further(@scene(), @direction, @root, nearer, pose)
-  @found[pose] = nearer
-  @waiting.push_back(pose)
+pub proof fn misses_nothing(search: Search) {
+  require search.is_finished()
+  claim every pose: Pose {
+    if search.scene().is_joined(search.direction, search.root, pose) { search.has_returned(pose) }
+  } by {
+    rules.no_way_out(
+      search.scene(),
+      search.direction,
+      search.root,
+      pose,
+      other => search.has_returned(other),
+    )
+  }
 }
 
 // The route between the root and a pose that has been found, in the order that it's driven.

@@ -27,7 +27,9 @@ pub spec fn Trip.is_legal(self, scene: Scene, shelf: Cell, stop: Cell) -> Bool {
 type Tour { floor: Floor, load: Load, stop: Pose, outward: Leg, homeward: Leg, shelves: Set<Cell> }
   claim searches_from(@outward, @floor, @load, :backward, @stop)
   claim searches_from(@homeward, @floor, @load, :onward, @stop)
-  claim every shelf in @shelves { @outward.docks.has(shelf) and @homeward.docks.has(shelf) }
+  claim every shelf: Cell {
+    @shelves.has(shelf) == (@outward.docks.has(shelf) and @homeward.docks.has(shelf))
+  }
 
 spec fn searches_from(
   leg: Leg,
@@ -62,21 +64,59 @@ fn Tour.is_finished(self) -> Bool {
 
 // The legs take turns, so that a stop that's shut in on one side is given up on quickly.
 fn Tour.advance(edit self) {
-  for shelf in @outward.advance() + @homeward.advance() {
-    if @outward.docks.has(shelf) and @homeward.docks.has(shelf) { @shelves.add(shelf) }
+  added = @outward.advance() + @homeward.advance()
+  @shelves.extend(added.filter(shelf => @outward.docks.has(shelf) and @homeward.docks.has(shelf)))
+}
+
+// Poses that are on a circuit with the stop, and so serve the same shelves.
+fn Tour.circuit(self) -> List<Pose> {
+  claim result.has(@stop)
+  claim every pose: Pose, shelf: Cell {
+    if result.has(pose) and Scene(@floor, @load).has_trip_through(pose, shelf) {
+      Scene(@floor, @load).has_trip_through(@stop, shelf)
+    }
+  } by {
+    rules.legs_extend(@outward.search.scene(), :backward, @stop, pose, shelf)
+    rules.legs_extend(@homeward.search.scene(), :onward, @stop, pose, shelf)
+  }
+
+  @outward.search.found.keys().filter(pose => @homeward.search.found.has(pose))
+}
+
+proof fn finds_just_its_trips(tour: Tour) {
+  claim every shelf in tour.shelves {
+    Scene(tour.floor, tour.load).has_trip_through(tour.stop, shelf)
+  } by {
+    legs.can_be_driven(tour.outward, shelf)
+    legs.can_be_driven(tour.homeward, shelf)
+  }
+
+  claim every shelf: Cell {
+    if tour.is_finished() and Scene(tour.floor, tour.load).has_trip_through(tour.stop, shelf) {
+      tour.shelves.has(shelf)
+    }
+  } by {
+    legs.misses_no_shelf(tour.outward, shelf)
+    legs.misses_no_shelf(tour.homeward, shelf)
   }
 }
 
 pub fn find(floor: Floor, load: Load, stop: Cell, shelf: Cell) -> Trip? {
   claim if result is some(trip) { trip.is_legal(Scene(floor, load), shelf, stop) }
+  claim every heading: Heading {
+    if Scene(floor, load).has_trip_through(Pose(stop, heading), shelf) { result is not none }
+  }
 
-  for heading in Heading.all {
+  for at, heading in Heading.all {
+    invariant every tried in Heading.all[..at] {
+      not Scene(floor, load).has_trip_through(Pose(stop, tried), shelf)
+    }
+
     var tour = Tour(floor, load, Pose(stop, heading))
-    while not tour.is_finished() {
-      tour.advance()
-      if tour.shelves.has(shelf) {
-        return Trip { outward: tour.outward.route(shelf), homeward: tour.homeward.route(shelf) }
-      }
+    while not tour.is_finished() and not tour.shelves.has(shelf) { tour.advance() }
+    proof finds_just_its_trips(tour)
+    if tour.shelves.has(shelf) {
+      return Trip { outward: tour.outward.route(shelf), homeward: tour.homeward.route(shelf) }
     }
   }
 
@@ -85,31 +125,27 @@ pub fn find(floor: Floor, load: Load, stop: Cell, shelf: Cell) -> Trip? {
 
 // The shelves that have a round trip through any stop.
 pub fn served_shelves(floor: Floor, load: Load) -> Set<Cell> {
-  claim every shelf in result { Scene(floor, load).has_round_trip(shelf, stop_kind(load)) }
+  claim every shelf: Cell {
+    result.has(shelf) == Scene(floor, load).has_round_trip(shelf, stop_kind(load))
+  }
 
+  spec scene = Scene(floor, load)
   var served = Set<Cell>(), toured = Set<Pose>()
-  for stop in floor.cells_of(stop_kind(load)) {
-    invariant every shelf in served { Scene(floor, load).has_round_trip(shelf, stop_kind(load)) }
-
-    for heading in Heading.all {
-      if toured.has(Pose(stop, heading)) { continue }
-
-      var tour = Tour(floor, load, Pose(stop, heading))
-      while not tour.is_finished() { tour.advance() }
-      prove every shelf in tour.shelves {
-        Scene(floor, load).has_round_trip(shelf, stop_kind(load))
-      } by {
-        legs.can_be_driven(tour.outward, shelf)
-        legs.can_be_driven(tour.homeward, shelf)
-      }
-
-      served.add_all(tour.shelves)
-
-      // Stops on the same circuit serve the same shelves.
-      for pose, _ in tour.outward.search.found {
-        if tour.homeward.search.found.has(pose) { toured.add(pose) }
-      }
+  stops = grid.poses_at(floor.cells_of(stop_kind(load)))
+  for at, stop in stops {
+    invariant every shelf in served { scene.has_round_trip(shelf, stop_kind(load)) }
+    invariant every done in stops[..at] { toured.has(done) }
+    invariant every pose: Pose, shelf: Cell {
+      if toured.has(pose) and scene.has_trip_through(pose, shelf) { served.has(shelf) }
     }
+
+    if toured.has(stop) { continue }
+
+    var tour = Tour(floor, load, stop)
+    while not tour.is_finished() { tour.advance() }
+    proof finds_just_its_trips(tour)
+    served.add_all(tour.shelves)
+    toured.extend(tour.circuit())
   }
 
   served

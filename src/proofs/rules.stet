@@ -50,3 +50,69 @@ pub proof fn one_step_further(
     routes_join(scene, other, pose, root)
   }
 }
+
+// If no step leads out of some set of poses, no route does.
+pub proof fn no_way_out(
+  scene: Scene,
+  direction: Direction,
+  root: Pose,
+  pose: Pose,
+  is_inside: fn(Pose) -> Bool,
+) {
+  require is_inside(root), scene.is_joined(direction, root, pose)
+  require every near: Pose, far: Pose {
+    if is_inside(near) and scene.is_step_toward(direction, near, far) { is_inside(far) }
+  }
+
+  claim is_inside(pose)
+
+  if direction == :onward {
+    prove every route: Route {
+      if scene.is_route(root, pose, route.poses) { is_inside(pose) }
+    } by {
+      stays_inside(scene, root, pose, route.poses, is_inside)
+    }
+  } else {
+    prove every route: Route {
+      if scene.is_route(pose, root, route.poses) { is_inside(pose) }
+    } by {
+      stays_inside(scene, pose, root, route.poses, other => not is_inside(other))
+    }
+  }
+}
+
+proof fn stays_inside(
+  scene: Scene,
+  from: Pose,
+  to: Pose,
+  route: [Pose],
+  is_inside: fn(Pose) -> Bool,
+) {
+  require scene.is_route(from, to, route)
+  require every near: Pose, far: Pose {
+    if is_inside(near) and scene.is_legal_step(near, far) { is_inside(far) }
+  }
+
+  decreases route.size
+  claim if is_inside(from) { is_inside(to) }
+
+  if route.size > 1 {
+    stays_inside(scene, from, route[route.size - 2], route[..route.size - 1], is_inside)
+  }
+}
+
+// A leg can begin with any route that leads to its start.
+pub proof fn legs_extend(scene: Scene, direction: Direction, root: Pose, pose: Pose, shelf: Cell) {
+  require scene.is_joined(direction, root, pose), scene.has_leg(direction, pose, shelf)
+  claim scene.has_leg(direction, root, shelf)
+
+  prove every in_lane: Pose {
+    if scene.is_joined(direction, pose, in_lane) { scene.is_joined(direction, root, in_lane) }
+  } by {
+    if direction == :onward {
+      routes_join(scene, root, pose, in_lane)
+    } else {
+      routes_join(scene, in_lane, pose, root)
+    }
+  }
+}
