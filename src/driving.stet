@@ -85,6 +85,14 @@ pub fn step(floor: Floor, load: Load, direction: Direction, pose: Pose, heading:
   }
 }
 
+pub fn steps(floor: Floor, load: Load, direction: Direction, pose: Pose) -> List<Pose> {
+  claim every other: Pose {
+    result.has(other) == Scene(floor, load).is_step_toward(direction, pose, other)
+  }
+
+  Heading.all.filter_map(heading => step(floor, load, direction, pose, heading))
+}
+
 // The cells from which an empty robot can drive straight into this one.
 pub fn feeders(floor: Floor, cell: Cell) -> List<Cell> {
   Heading.all.filter_map(

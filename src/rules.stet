@@ -135,3 +135,11 @@ pub spec fn serves_every_shelf(floor: Floor) -> Bool {
     if floor.kind(cell) == :shelf { is_served(floor, cell) }
   }
 }
+
+// The pose is in a dead end or on a closed circuit: wherever it leads, that leads back to it.
+pub spec fn Scene.is_shut_in(self, pose: Pose) -> Bool {
+  opaque
+  every later: Pose {
+    if @has_route(pose, later) { @has_route(later, pose) }
+  }
+}

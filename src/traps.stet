@@ -3,12 +3,12 @@
 // Each robot has a home: an empty one's charger, or the place of the shelf that a loaded one
 // carries. A trap is a dead end or a closed circuit that some robot can get into, and can't get
 // home from. The lanes that only lead to it aren't part of it, so the mark is where the mend goes.
-import graph { Graph }
+import ./circuits
 import ./driving { Load }
 import ./floors { Floor }
 import ./grid { Cell, Heading, Pose }
 import ./legs
-import ./pose_graph { PoseGraph }
+import ./searches { Search }
 
 fn charger_at(floor: Floor, cell: Cell) -> List<Cell> {
   if floor.kind(cell) == :charger { [cell] } else { [] }
@@ -44,35 +44,34 @@ fn homes_left(floor: Floor, load: Load, pose: Pose) -> List<Cell> {
 // circuit where others are at home, the circuit isn't blamed. Otherwise one shelf that lacks its
 // way in would turn the whole floor into a trap.
 pub fn find(floor: Floor, load: Load, faulty_homes: Set<Cell>) -> List<List<Cell>> {
-  roads = PoseGraph(floor, load)
-  parts = roads.onward.strongly_connected_components()
-  senders = roads.poses.map(pose => homes_left(floor, load, pose))
-  is_reached = roads.onward.descendants(senders.map(homes => not homes.is_empty()))
-
-  var traps = Set<List<Cell>>()
-  for part in 0..parts.count {
-    nodes = parts.members(part)
-    has_exit =
-      nodes.any(node => roads.onward.successors(node).any(next => parts.labels[next] != part))
-    if has_exit or not is_reached[nodes[0]] { continue }
-
-    poses = nodes.sorted().map(node => roads.poses[node])
-    cells = Set.of(poses.map(pose => pose.cell)).keys()
-    homes = Set.of(poses.flat_map(pose => homes_entered(floor, load, pose)))
-    is_home_circuit = cells.size > 1 and not homes.is_empty()
-    catches_a_robot = any_upstream(roads.backward, nodes[0], node => {
-      senders[node].any(
-        home => not homes.has(home) and not (is_home_circuit and faulty_homes.has(home))
-      )
-    })
-
-    if catches_a_robot { traps.add(cells) }
-  }
-
-  traps.keys().sorted_by(cells => (cells[0].y, cells[0].x))
+  starts = grid.poses_at(floor.cells()).filter(pose => not homes_left(floor, load, pose).is_empty())
+  traps =
+    circuits.ends(floor, load, starts).filter_map(end => trap_at(floor, load, faulty_homes, end))
+  Set.of(traps).keys().sorted_by(cells => (cells[0].y, cells[0].x))
 }
 
-// Whether this node, or any that leads to it, passes the test.
-fn any_upstream(steps_back: Graph, node: Size, passes: fn(Int) -> Bool) -> Bool {
-  passes(node) or steps_back.shortest_path(node, passes) is not none
+// The cells of this dead end or closed circuit, if it's a trap.
+fn trap_at(floor: Floor, load: Load, faulty_homes: Set<Cell>, end: Pose) -> List<Cell>? {
+  poses = circuits.reachable(floor, load, [end])
+  homes = Set.of(poses.flat_map(pose => homes_entered(floor, load, pose)))
+  is_home_circuit = poses.any(pose => pose.cell != end.cell) and not homes.is_empty()
+  catches_a_robot = any_visitor(
+    floor,
+    load,
+    end,
+    home => not homes.has(home) and not (is_home_circuit and faulty_homes.has(home)),
+  )
+  if not catches_a_robot { return none }
+
+  Set.of(poses.map(pose => pose.cell)).keys().sorted_by(cell => (cell.y, cell.x))
+}
+
+// Whether a robot can get to this pose from a home that passes the test.
+fn any_visitor(floor: Floor, load: Load, pose: Pose, passes: fn(Cell) -> Bool) -> Bool {
+  var search = Search(floor, load, :backward, pose)
+  while search.next() is some(start) {
+    if homes_left(floor, load, start).any(home => passes(home)) { return true }
+  }
+
+  false
 }

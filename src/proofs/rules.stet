@@ -32,6 +32,14 @@ pub proof fn routes_join(scene: Scene, from: Pose, via: Pose, to: Pose) {
   }
 }
 
+pub proof fn all_routes_join(scene: Scene) {
+  claim every from: Pose, via: Pose, to: Pose {
+    if scene.has_route(from, via) and scene.has_route(via, to) { scene.has_route(from, to) }
+  } by {
+    routes_join(scene, from, via, to)
+  }
+}
+
 pub proof fn one_step_further(
   scene: Scene,
   direction: Direction,
