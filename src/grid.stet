@@ -29,6 +29,13 @@ pub fn Cell.is_beside(self, other: Cell) -> Bool {
 // The cell as the screen names it.
 pub fn Cell.label(self) -> Text { "{@x},{@y}" }
 
+// Returns each of the cells once.
+pub fn in_reading_order(cells: [Cell]) -> List<Cell> {
+  claim every cell: Cell { result.has(cell) == cells.has(cell) }
+
+  Set.of(cells).keys().sorted_by(cell => (cell.y, cell.x))
+}
+
 // Where a robot is, and which way it faces.
 pub data Pose { cell: Cell, heading: Heading }
 

@@ -136,10 +136,66 @@ pub spec fn serves_every_shelf(floor: Floor) -> Bool {
   }
 }
 
+// An empty robot's home is a charger, and a loaded one's is its shelf's place. The robot is at that
+// home, or can park there from this pose, or, backward, can have pulled out from there.
+pub spec fn Scene.is_by_home(self, direction: Direction, pose: Pose, home: Cell) -> Bool {
+  opaque
+  match @load {
+    :empty => pose.cell == home and @floor.kind(home) == :charger
+    :loaded => any parked: Pose { parked.cell == home and @can_dock(direction, pose, parked) }
+  }
+}
+
+pub spec fn Scene.can_drive_on(self, pose: Pose) -> Bool {
+  any next: Pose { next.heading == pose.heading and @is_legal_step(pose, next) }
+}
+
+// As it pulls out, a robot doesn't stop facing nowhere if it can turn on to a way out.
+pub spec fn Scene.sets_off(self, home: Cell, pose: Pose) -> Bool {
+  opaque
+  @is_by_home(:backward, pose, home)
+    and (@load == :empty
+      or @can_drive_on(pose)
+      or not @without(home).has_turning_room(pose.cell)
+      or every heading in Heading.all { not @can_drive_on(Pose(pose.cell, heading)) })
+}
+
+pub spec fn Scene.can_get_to(self, home: Cell, pose: Pose) -> Bool {
+  any start: Pose { @sets_off(home, start) and @has_route(start, pose) }
+}
+
+pub spec fn Scene.can_get_home(self, pose: Pose, home: Cell) -> Bool {
+  any end: Pose { @has_route(pose, end) and @is_by_home(:onward, end, home) }
+}
+
 // The pose is in a dead end or on a closed circuit: wherever it leads, that leads back to it.
 pub spec fn Scene.is_shut_in(self, pose: Pose) -> Bool {
   opaque
   every later: Pose {
     if @has_route(pose, later) { @has_route(later, pose) }
   }
+}
+
+pub spec fn Scene.is_trapped(self, home: Cell, pose: Pose) -> Bool {
+  @can_get_to(home, pose) and not @can_get_home(pose, home) and @is_shut_in(pose)
+}
+
+// From this pose a robot can drive to another cell, and to some robot's home.
+pub spec fn Scene.is_on_home_circuit(self, pose: Pose) -> Bool {
+  (any later: Pose { @has_route(pose, later) and later.cell != pose.cell })
+    and any home: Cell { @can_get_home(pose, home) }
+}
+
+// The robot from this home can get back there from wherever it can go.
+pub spec fn Scene.always_gets_home(self, home: Cell) -> Bool {
+  opaque
+  every pose: Pose {
+    if @can_get_to(home, pose) { @can_get_home(pose, home) }
+  }
+}
+
+// What a map that passes promises.
+pub spec fn is_sound(floor: Floor) -> Bool {
+  serves_every_shelf(floor)
+    and every load: Load, home: Cell { Scene(floor, load).always_gets_home(home) }
 }
