@@ -3,10 +3,10 @@
 import extra/tui { Frame, Style }
 import ./app { App }
 import ./driving
+import ./findings { Problem }
 import ./floors { Floor, Kind }
 import ./grid { Cell, Heading }
 import ./jobs { Waypoint }
-import ./reports { Problem }
 
 const faint = Style { dim: true }
 const highlighted = Style { reverse: true, bold: true }

@@ -1,37 +1,13 @@
 // Checks a whole map, and says whether it passes.
 import ./breakdowns
 import ./driving { Load }
+import ./findings { Finding, Problem, is_complete, is_marked }
 import ./floors { Floor, Kind }
-import ./grid { Cell, Heading, Pose }
-import ./rules { Scene, serves_every_shelf }
+import ./grid { Cell, Pose }
+import ./rules { Scene, is_sound }
 import ./traps
 import ./trips
 import ./waiting
-
-// A fault fails the map. The others are warnings.
-pub table Problem   | is_fault: Bool | message: Str {
-  no_shelf          | true           | "There's no shelf."
-  no_station        | true           | "There's no packing station."
-  no_charger        | true           | "There's no charger for robots to start from."
-  empty_trap        | true           | "Trap: an empty robot can get in and never leave."
-  loaded_trap       | true           | "Trap: a loaded robot can get in and never leave."
-  unfetched_shelf   | true           | "No robot can get to this shelf from a charger and back."
-  stranded_shelf    | true           | "This shelf can't be carried to a packing station and back."
-  idle_station      | true           | "No shelf can be carried to this station and back."
-  idle_charger      | true           | "No robot can get from this charger to a shelf and back."
-  unreachable_place | true           | "No robot can come to wait here and get back to its charger."
-  stray_queue       | true           | "This queue doesn't lead to a packing station or a charger."
-  cramped_turn      | false          | "This turning spot has no room to turn a shelf."
-  weak_for_station  | false          | "One breakdown here cuts off the station"
-  weak_for_charger  | false          | "One breakdown here cuts off the charger"
-}
-
-// `cut_off` is the station or charger that depends on these cells.
-pub data Finding { problem: Problem, cells: List<Cell> = [], cut_off: Cell? = none }
-
-pub fn Finding.message(self) -> Text {
-  if @cut_off is some(stop) { "{@problem.message} at {stop.label()}." } else { @problem.message }
-}
 
 pub type Report {
   pub readonly floor: Floor,
@@ -39,56 +15,119 @@ pub type Report {
   // For each marked cell, the position of the first finding that has it.
   marks: Map<Cell, Size>,
 }
-  claim @findings.any(finding => finding.problem.is_fault) or serves_every_shelf(@floor)
+  claim every finding in @findings { finding.is_true(@floor) }
+  claim every load: Load { is_complete(@findings, Scene(@floor, load)) }
+  claim every j in 0..@findings.size {
+    every i in 0..j { Int(@findings[i].problem) <= Int(@findings[j].problem) }
+  }
+  claim has_first_positions(@marks, @findings, 0)
+
+spec fn has_first_positions(marks: Map<Cell, Size>, found: [Finding], from: Size) -> Bool {
+  (every cell, first in marks { from <= first < found.size and found[first].cells.has(cell) })
+    and every at in from..found.size {
+      every cell in found[at].cells { marks.get(cell) is some(first) and first <= at }
+    }
+}
 
 pub fn Report.passes(self) -> Bool {
-  claim if result { serves_every_shelf(@floor) }
+  claim if result { is_sound(@floor) }
 
   not @findings.any(finding => finding.problem.is_fault)
 }
 
 // The most serious finding that has this cell.
-pub fn Report.finding_at(self, cell: Cell) -> read Finding? { @findings[try @marks.get(cell)] }
+pub fn Report.finding_at(self, cell: Cell) -> read Finding? {
+  claim if result is some(shown) { @findings.has(shown) and shown.cells.has(cell) }
+  claim every finding in @findings {
+    if finding.cells.has(cell) {
+      result is some(shown) and Int(shown.problem) <= Int(finding.problem)
+    }
+  }
+
+  @findings[try @marks.get(cell)]
+}
 
 // The findings are in the order of `Problem`, which has causes before their effects.
 pub fn check_floor(floor: Floor) -> Report {
   claim identical(result.floor, floor)
 
-  stops = stop_findings(floor, :loaded, :idle_station, :weak_for_station)
-    + stop_findings(floor, :empty, :idle_charger, :weak_for_charger)
-  idle_chargers =
-    stops.filter(finding => finding.problem == :idle_charger).flat_map(finding => finding.cells)
-  unfetched = unserved_shelves(floor, :empty)
-  stranded = unserved_shelves(floor, :loaded)
-
-  findings = missing_stamps(floor)
-    + trap_findings(floor, :empty, :empty_trap, idle_chargers)
-    + trap_findings(floor, :loaded, :loaded_trap, stranded)
-    + one_for_each(:unfetched_shelf, unfetched)
-    + one_for_each(:stranded_shelf, stranded)
-    + one_for_each(:unreachable_place, waiting.unreachable_places(floor))
-    + one_for_each(:stray_queue, waiting.stray_queues(floor))
-    + one_for_each(:cramped_turn, cramped_turning_spots(floor))
-    + stops
-  prove findings.any(finding => finding.problem.is_fault)
-    or (unfetched.is_empty() and stranded.is_empty())
-  sorted = findings.sorted_by(finding => Int(finding.problem))
+  (empty, loaded) = (route_findings(floor, :empty), route_findings(floor, :loaded))
+  sorted =
+    joined(joined(empty, loaded), stamp_findings(floor)).sorted_by(finding => Int(finding.problem))
+  proof findings.stays_complete(empty, sorted, Scene(floor, :empty))
+  proof findings.stays_complete(loaded, sorted, Scene(floor, :loaded))
   Report { floor, findings: sorted, marks: first_positions(sorted) }
 }
 
-fn first_positions(findings: [Finding]) -> Map<Cell, Size> {
+fn first_positions(found: [Finding]) -> Map<Cell, Size> {
+  claim has_first_positions(result, found, 0)
+
   var positions = Map<Cell, Size>()
-  for position, finding in reverse findings {
-    for cell in finding.cells { positions[cell] = position }
+  for position, finding in reverse found {
+    invariant has_first_positions(positions, found, position)
+
+    spec before = positions
+    for at, cell in finding.cells {
+      invariant every other: Cell {
+        positions.get(other)
+          == if finding.cells[..at].has(other) { position } else { before.get(other) }
+      }
+
+      positions[cell] = position
+    }
   }
 
   positions
 }
 
+fn route_findings(floor: Floor, load: Load) -> List<Finding> {
+  claim every finding in result { finding.is_true(floor) }
+  claim is_complete(result, Scene(floor, load))
+
+  stops = match load {
+    :empty => stop_findings(floor, load, :idle_charger, :weak_for_charger)
+    :loaded => stop_findings(floor, load, :idle_station, :weak_for_station)
+  }
+
+  known = joined(stops, shelf_findings(floor, load))
+  joined(known, trap_findings(floor, load, marked_cells(known, findings.home_problem(load))))
+}
+
+fn joined(first: [Finding], second: [Finding]) -> List<Finding> {
+  claim every finding: Finding {
+    result.has(finding) == (first.has(finding) or second.has(finding))
+  }
+
+  claim every problem: Problem, cell: Cell {
+    is_marked(result, problem, cell)
+      == (is_marked(first, problem, cell) or is_marked(second, problem, cell))
+  }
+
+  first + second
+}
+
+fn marked_cells(found: [Finding], problem: Problem) -> Set<Cell> {
+  claim every cell: Cell { result.has(cell) == is_marked(found, problem, cell) }
+
+  Set.of(found.filter(finding => finding.problem == problem).flat_map(finding => finding.cells))
+}
+
 fn one_for_each(problem: Problem, cells: [Cell]) -> List<Finding> {
-  claim cells.is_empty() or result.any(finding => finding.problem == problem)
+  claim every cell in cells { is_marked(result, problem, cell) }
+  claim every finding in result {
+    finding.problem == problem and every cell in finding.cells { cells.has(cell) }
+  }
 
   cells.map(cell => Finding { problem, cells: [cell] })
+}
+
+fn stamp_findings(floor: Floor) -> List<Finding> {
+  claim every finding in result { finding.is_true(floor) }
+
+  missing_stamps(floor)
+    + one_for_each(:unreachable_place, waiting.unreachable_places(floor))
+    + one_for_each(:stray_queue, waiting.stray_queues(floor))
+    + one_for_each(:cramped_turn, cramped_turning_spots(floor))
 }
 
 const needed_stamps: List<(Kind, Problem)> = [
@@ -103,24 +142,31 @@ fn missing_stamps(floor: Floor) -> List<Finding> {
     .map(((_, problem)) => Finding { problem })
 }
 
-fn unserved_shelves(floor: Floor, load: Load) -> List<Cell> {
-  claim every cell: Cell {
-    if floor.kind(cell) == :shelf {
-      result.has(cell) or Scene(floor, load).has_round_trip(cell, trips.stop_kind(load))
+fn shelf_findings(floor: Floor, load: Load) -> List<Finding> {
+  claim every finding in result { finding.is_true(floor) }
+  claim findings.has_every_unserved_shelf(result, Scene(floor, load))
+
+  served = trips.served_shelves(floor, load)
+  one_for_each(
+    findings.shelf_problem(load),
+    floor.cells_of(:shelf).filter(shelf => not served.has(shelf)),
+  )
+}
+
+fn trap_findings(floor: Floor, load: Load, faulty_homes: Set<Cell>) -> List<Finding> {
+  spec scene = Scene(floor, load)
+  claim every finding in result { finding.is_true(floor) }
+  claim every pose: Pose {
+    if traps.is_to_blame(scene, faulty_homes, pose) {
+      is_marked(result, findings.trap_problem(load), pose.cell)
     }
   }
 
-  served = trips.served_shelves(floor, load)
-  floor.cells_of(:shelf).filter(shelf => not served.has(shelf))
-}
+  claim findings.has_fault(result)
+    or every home: Cell { faulty_homes.has(home) or scene.always_gets_home(home) }
 
-fn trap_findings(
-  floor: Floor,
-  load: Load,
-  problem: Problem,
-  faulty_homes: [Cell],
-) -> List<Finding> {
-  traps.find(floor, load, Set.of(faulty_homes)).map(cells => Finding { problem, cells })
+  traps.find(floor, load, faulty_homes)
+    .map(cells => Finding { problem: findings.trap_problem(load), cells })
 }
 
 fn stop_findings(floor: Floor, load: Load, if_idle: Problem, if_weak: Problem) -> List<Finding> {

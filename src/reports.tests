@@ -1,3 +1,4 @@
+import ./grid { Heading }
 import ./model
 import ./plan
 import ./samples { drawn }
