@@ -19,15 +19,23 @@ pub spec fn follows_arrow(floor: Floor, from: Cell, heading: Heading, to: Cell) 
 }
 
 // One robot on a floor. `vacant` is the place of its own shelf, while it pulls out or parks there.
-pub spec data Scene { floor: Floor, load: Load, vacant: Cell? }
+// `stalled` is where another robot has broken down.
+pub spec data Scene { floor: Floor, load: Load, vacant: Cell?, stalled: Cell? }
 
-pub spec fn Scene.new(floor: Floor, load: Load) -> Scene { Scene { floor, load, vacant: none } }
+pub spec fn Scene.new(floor: Floor, load: Load) -> Scene {
+  Scene { floor, load, vacant: none, stalled: none }
+}
 
 pub spec fn Scene.without(self, shelf: Cell) -> Scene { Scene { ..self, vacant: shelf } }
 
-// A wall stops every robot. A shelf stops a loaded one, unless its place is vacant.
+pub spec fn Scene.with_stalled(self, stalled: Cell?) -> Scene { Scene { ..self, stalled } }
+
+// A wall or a stalled robot stops every robot. A shelf stops a loaded one, unless its place is
+// vacant.
 pub spec fn Scene.fits(self, cell: Cell) -> Bool {
-  @floor.kind(cell) != :wall and (@load == :empty or @floor.kind(cell) != :shelf or @vacant == cell)
+  @floor.kind(cell) != :wall
+    and @stalled != cell
+    and (@load == :empty or @floor.kind(cell) != :shelf or @vacant == cell)
 }
 
 pub spec fn Scene.has_turning_room(self, cell: Cell) -> Bool {

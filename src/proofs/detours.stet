@@ -1,0 +1,106 @@
+// Ties the search's quick test of a blocked step to the rules.
+part of detours
+
+spec fn is_next_to(cell: Cell, other: Cell) -> Bool {
+  (cell.x == other.x and (cell.y == other.y + 1 or cell.y == other.y - 1))
+    or (cell.y == other.y and (cell.x == other.x + 1 or cell.x == other.x - 1))
+}
+
+spec fn is_in_the_way(load: Load, from: Pose, to: Pose, stalled: Cell?) -> Bool {
+  cell = stalled else return false
+  cell == from.cell
+    or cell == to.cell
+    or (sweeps_sides(load, from, to) and is_next_to(from.cell, cell))
+}
+
+proof fn takes_turning_room(scene: Scene, cell: Cell, stalled: Cell?) {
+  require scene.stalled is none
+  claim scene.with_stalled(stalled).has_turning_room(cell)
+    == (scene.has_turning_room(cell)
+      and not (scene.load == :loaded and stalled is some(other) and is_next_to(cell, other)))
+}
+
+proof fn blocks_a_step(scene: Scene, direction: Direction, from: Pose, to: Pose, stalled: Cell?) {
+  require scene.stalled is none
+  claim scene.with_stalled(stalled).is_step_toward(direction, from, to)
+    == (scene.is_step_toward(direction, from, to)
+      and not is_in_the_way(scene.load, from, to, stalled))
+
+  takes_turning_room(scene, from.cell, stalled)
+}
+
+proof fn blocks_as_the_rules_do(scene: Scene, direction: Direction, from: Pose, stalled: Cell?) {
+  require scene.stalled is none
+  claim every to: Pose {
+    scene.with_stalled(stalled).is_step_toward(direction, from, to)
+      == (scene.is_step_toward(direction, from, to)
+        and not is_in_the_way(scene.load, from, to, stalled))
+  } by {
+    blocks_a_step(scene, direction, from, to, stalled)
+  }
+
+  claim every parked: Pose {
+    scene.with_stalled(stalled).can_dock(direction, from, parked)
+      == (scene.can_dock(direction, from, parked)
+        and not is_in_the_way(scene.load, from, parked, stalled))
+  } by {
+    lined_up = Pose(from.cell, parked.heading)
+    blocks_a_step(scene.without(parked.cell), direction, from, lined_up, stalled)
+    blocks_a_step(scene.without(parked.cell), direction, lined_up, parked, stalled)
+  }
+}
+
+// The tree has every node and shelf that's one step from this node.
+spec fn Tree.has_all_beyond(self, roads: PoseGraph, node: u32) -> Bool {
+  here = roads.nodes.get(node) else return false
+  scene = roads.scene().with_stalled(@stalled)
+  (every next in here.next {
+    if next < roads.nodes.size
+        and scene.is_step_toward(roads.direction, here.pose, roads.nodes[next].pose) {
+      @has(next)
+    }
+  })
+    and every under in here.parked {
+      if scene.can_dock(roads.direction, here.pose, under) { @docks.has(under.cell) }
+    }
+}
+
+spec fn Tree.has_pose(self, roads: PoseGraph, pose: Pose) -> Bool {
+  any node: u32 {
+    @has(node) and node < roads.nodes.size and roads.nodes[node].pose == pose
+  }
+}
+
+proof fn misses_no_shelf(tree: Tree, roads: PoseGraph) {
+  require tree.has(tree.root), tree.root < roads.nodes.size
+  require every node: u32 {
+    if tree.has(node) { tree.has_all_beyond(roads, node) }
+  }
+
+  claim every shelf: Cell {
+    if roads.scene()
+        .with_stalled(tree.stalled)
+        .has_leg(roads.direction, roads.nodes[tree.root].pose, shelf) {
+      tree.docks.has(shelf)
+    }
+  }
+
+  (scene, stop) = (roads.scene().with_stalled(tree.stalled), roads.nodes[tree.root].pose)
+  prove every near: Pose, far: Pose {
+    if tree.has_pose(roads, near) and scene.is_step_toward(roads.direction, near, far) {
+      tree.has_pose(roads, far)
+    }
+  } by {
+    blocks_a_step(roads.scene(), roads.direction, near, far, tree.stalled)
+  }
+
+  prove every in_lane: Pose, parked: Pose {
+    if scene.is_joined(roads.direction, stop, in_lane)
+        and scene.can_dock(roads.direction, in_lane, parked) {
+      tree.docks.has(parked.cell)
+    }
+  } by {
+    rules.no_way_out(scene, roads.direction, stop, in_lane, pose => tree.has_pose(roads, pose))
+    blocks_as_the_rules_do(roads.scene(), roads.direction, in_lane, tree.stalled)
+  }
+}
