@@ -138,13 +138,58 @@ fn sweeps_sides(load: Load, from: Pose, to: Pose) -> Bool {
   load == :loaded and from.heading != to.heading
 }
 
+// Whether a way gets past a breakdown at `other`, if it uses these cells and was found despite the
+// `stalled` robot.
+pub spec fn is_avoided(other: Cell?, used: Set<Cell>, stalled: Cell?) -> Bool {
+  cell = other else return true
+  cell == stalled or not used.has(cell)
+}
+
 // The cells that the way to this shelf drives over or sweeps.
 pub fn Tree.cells_used(self, roads: PoseGraph, shelf: Cell) -> Set<Cell> {
-  var node = @docks[shelf].0, cells = Set<Cell>()
-  add_cells_of_step(edit cells, roads.load, roads.nodes[node].pose, @docks[shelf].1)
+  proved require @is_legal(roads)
+  spec scene = roads.scene()
+  claim every cell: Cell? {
+    if is_avoided(cell, result, @stalled) {
+      scene.with_stalled(cell).has_leg(roads.direction, roads.nodes[@root].pose, shelf)
+    }
+  }
+
+  (in_lane, under) = @docks[shelf]
+  var node = in_lane, cells = Set<Cell>()
+  add_cells_of_step(edit cells, roads.load, roads.nodes[node].pose, under)
+  prove every cell: Cell? {
+    if is_avoided(cell, cells, @stalled) {
+      scene.with_stalled(cell).has_leg(roads.direction, roads.nodes[node].pose, shelf)
+    }
+  } by {
+    blocks_as_the_rules_do(scene, roads.direction, roads.nodes[node].pose, @stalled)
+    blocks_as_the_rules_do(scene, roads.direction, roads.nodes[node].pose, cell)
+    prove scene.with_stalled(cell).can_dock(roads.direction, roads.nodes[node].pose, under)
+    rules.staying_is_a_route(scene.with_stalled(cell), roads.nodes[node].pose)
+  }
+
   while node != @root {
+    invariant @has(node)
+    invariant every cell: Cell? {
+      if is_avoided(cell, cells, @stalled) {
+        scene.with_stalled(cell).has_leg(roads.direction, roads.nodes[node].pose, shelf)
+      }
+    }
+
     nearer = @nearer[node] else panic("the search links every node that it reaches")
-    add_cells_of_step(edit cells, roads.load, roads.nodes[nearer].pose, roads.nodes[node].pose)
+    (from, to) = (roads.nodes[nearer].pose, roads.nodes[node].pose)
+    add_cells_of_step(edit cells, roads.load, from, to)
+    prove every cell: Cell? {
+      if is_avoided(cell, cells, @stalled) {
+        scene.with_stalled(cell).has_leg(roads.direction, from, shelf)
+      }
+    } by {
+      blocks_a_step(scene, roads.direction, from, to, @stalled)
+      blocks_a_step(scene, roads.direction, from, to, cell)
+      rules.a_step_extends_a_leg(scene.with_stalled(cell), roads.direction, from, to, shelf)
+    }
+
     node = nearer
   }
 
@@ -152,6 +197,10 @@ pub fn Tree.cells_used(self, roads: PoseGraph, shelf: Cell) -> Set<Cell> {
 }
 
 fn add_cells_of_step(edit cells: Set<Cell>, load: Load, from: Pose, to: Pose) {
+  claim every cell: Cell {
+    if (old cells).has(cell) or is_in_the_way(load, from, to, cell) { cells.has(cell) }
+  }
+
   cells.extend([to.cell, from.cell])
   if sweeps_sides(load, from, to) {
     cells.extend(Heading.all.map(side => from.cell.toward(side)))

@@ -95,6 +95,8 @@ pub fn steps(floor: Floor, load: Load, direction: Direction, pose: Pose) -> List
 
 // The cells from which an empty robot can drive straight into this one.
 pub fn feeders(floor: Floor, cell: Cell) -> List<Cell> {
+  claim result.is_empty() == not rules.can_be_entered(floor, cell)
+
   Heading.all.filter_map(
     heading => step(floor, :empty, :backward, Pose(cell, heading), heading)?.cell
   )

@@ -33,6 +33,16 @@ pub table shelf_problem(load: Load) -> Problem {
   :loaded => :stranded_shelf
 }
 
+pub table idle_problem(load: Load) -> Problem {
+  :empty  => :idle_charger
+  :loaded => :idle_station
+}
+
+pub table weak_problem(load: Load) -> Problem {
+  :empty  => :weak_for_charger
+  :loaded => :weak_for_station
+}
+
 // What's wrong with a robot's home, if that has no round trip.
 pub table home_problem(load: Load) -> Problem {
   :empty  => :idle_charger
@@ -63,8 +73,13 @@ pub spec fn Finding.is_true(self, floor: Floor) -> Bool {
       :loaded_trap => is_trap(loaded, cell)
       :unfetched_shelf => floor.kind(cell) == :shelf and not empty.has_round_trip(cell, :charger)
       :stranded_shelf => floor.kind(cell) == :shelf and not loaded.has_round_trip(cell, :station)
+      :idle_station => floor.kind(cell) == :station and not loaded.is_in_use(cell)
+      :idle_charger => floor.kind(cell) == :charger and not empty.is_in_use(cell)
+      :weak_for_station =>
+        @cut_off is some(stop) and floor.kind(stop) == :station and loaded.cuts_off(cell, stop)
+      :weak_for_charger =>
+        @cut_off is some(stop) and floor.kind(stop) == :charger and empty.cuts_off(cell, stop)
       // These are only tested.
-      :idle_station | :idle_charger | :weak_for_station | :weak_for_charger => true
       :unreachable_place | :stray_queue | :cramped_turn => true
     }
   }
@@ -94,10 +109,36 @@ pub spec fn has_every_trap(found: [Finding], scene: Scene) -> Bool {
   }
 }
 
+// The finding says that the stop is idle, or else has every cell that would cut it off.
+pub spec fn Finding.covers(self, scene: Scene, stop: Cell) -> Bool {
+  opaque
+  if scene.is_in_use(stop) {
+    @problem == weak_problem(scene.load) and @cut_off == stop and every cell: Cell {
+      if scene.cuts_off(cell, stop) { @cells.has(cell) }
+    }
+  } else {
+    @problem == idle_problem(scene.load) and @cells.has(stop)
+  }
+}
+
+pub spec fn is_at_risk(scene: Scene, stop: Cell) -> Bool {
+  opaque
+  not scene.is_in_use(stop) or any cell: Cell { scene.cuts_off(cell, stop) }
+}
+
+pub spec fn has_every_stop_at_risk(found: [Finding], scene: Scene) -> Bool {
+  every stop: Cell {
+    if scene.floor.kind(stop) == stop_kind(scene.load) and is_at_risk(scene, stop) {
+      found.any(finding => finding.covers(scene, stop))
+    }
+  }
+}
+
 pub spec fn is_complete(found: [Finding], scene: Scene) -> Bool {
   opaque
   has_every_unserved_shelf(found, scene)
     and has_every_trap(found, scene)
+    and has_every_stop_at_risk(found, scene)
     and (has_fault(found) or every home: Cell { scene.always_gets_home(home) })
 }
 

@@ -84,12 +84,7 @@ fn route_findings(floor: Floor, load: Load) -> List<Finding> {
   claim every finding in result { finding.is_true(floor) }
   claim is_complete(result, Scene(floor, load))
 
-  stops = match load {
-    :empty => stop_findings(floor, load, :idle_charger, :weak_for_charger)
-    :loaded => stop_findings(floor, load, :idle_station, :weak_for_station)
-  }
-
-  known = joined(stops, shelf_findings(floor, load))
+  known = joined(stop_findings(floor, load), shelf_findings(floor, load))
   joined(known, trap_findings(floor, load, marked_cells(known, findings.home_problem(load))))
 }
 
@@ -169,12 +164,40 @@ fn trap_findings(floor: Floor, load: Load, faulty_homes: Set<Cell>) -> List<Find
     .map(cells => Finding { problem: findings.trap_problem(load), cells })
 }
 
-fn stop_findings(floor: Floor, load: Load, if_idle: Problem, if_weak: Problem) -> List<Finding> {
+fn stop_findings(floor: Floor, load: Load) -> List<Finding> {
+  claim every finding in result { finding.is_true(floor) }
+  claim findings.has_every_stop_at_risk(result, Scene(floor, load))
+
   survey = breakdowns.Survey(floor, load)
-  floor.cells_of(trips.stop_kind(load)).filter_map(stop => {
-    cells = survey.weak_cells(stop) else return Finding { problem: if_idle, cells: [stop] }
-    if cells.is_empty() { none } else { Finding { problem: if_weak, cells, cut_off: stop } }
-  })
+  stops = floor.cells_of(trips.stop_kind(load))
+  var found = List<Finding>()
+  for at, stop in stops {
+    invariant every done in stops[..at] {
+      if findings.is_at_risk(survey.scene(), done) {
+        found.any(finding => finding.covers(survey.scene(), done))
+      }
+    }
+
+    if stop_finding(survey, load, stop) is some(finding) { found.push(finding) }
+  }
+
+  found
+}
+
+fn stop_finding(survey: breakdowns.Survey, load: Load, stop: Cell) -> Finding? {
+  proved require survey.scene().load == load,
+    survey.scene().floor.kind(stop) == trips.stop_kind(load)
+  claim if result is some(finding) {
+    finding.is_true(survey.scene().floor) and finding.covers(survey.scene(), stop)
+  } else {
+    not findings.is_at_risk(survey.scene(), stop)
+  }
+
+  cells = survey.weak_cells(stop)
+    else return Finding { problem: findings.idle_problem(load), cells: [stop] }
+  if cells.is_empty() { return none }
+
+  Finding { problem: findings.weak_problem(load), cells, cut_off: stop }
 }
 
 fn cramped_turning_spots(floor: Floor) -> List<Cell> {

@@ -202,6 +202,27 @@ pub spec fn Scene.always_gets_home(self, home: Cell) -> Bool {
   }
 }
 
+// Some shelf has a round trip through this station or charger.
+pub spec fn Scene.is_in_use(self, stop: Cell) -> Bool {
+  opaque
+  any pose: Pose, shelf: Cell { pose.cell == stop and @has_trip_through(pose, shelf) }
+}
+
+pub spec fn can_be_entered(floor: Floor, cell: Cell) -> Bool {
+  opaque
+  any from: Pose {
+    Scene(floor, :empty).is_legal_step(from, Pose(cell, from.heading))
+  }
+}
+
+// A robot could break down in this cell, and would leave the stop with no round trip.
+pub spec fn Scene.cuts_off(self, cell: Cell, stop: Cell) -> Bool {
+  @is_in_use(stop)
+    and cell != stop
+    and can_be_entered(@floor, cell)
+    and not @with_stalled(cell).is_in_use(stop)
+}
+
 // What a map that passes promises.
 pub spec fn is_sound(floor: Floor) -> Bool {
   serves_every_shelf(floor)

@@ -124,3 +124,18 @@ pub proof fn legs_extend(scene: Scene, direction: Direction, root: Pose, pose: P
     }
   }
 }
+
+pub proof fn a_step_extends_a_leg(
+  scene: Scene,
+  direction: Direction,
+  pose: Pose,
+  next: Pose,
+  shelf: Cell,
+) {
+  require scene.is_step_toward(direction, pose, next), scene.has_leg(direction, next, shelf)
+  claim scene.has_leg(direction, pose, shelf)
+
+  staying_is_a_route(scene, pose)
+  one_step_further(scene, direction, pose, pose, next)
+  legs_extend(scene, direction, pose, next, shelf)
+}
