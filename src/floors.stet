@@ -22,6 +22,10 @@ pub type Floor {
   pub readonly height: Side,
   rows: List<Frozen<List<Tile>>>,
 } where rows.size == height, rows.all(row => row.value.size == width)
+  // No arrow points over the edge, where a map's file has no place for one.
+  claim every cell: Cell, heading: Heading {
+    if @has_arrow(cell, heading) { @has(cell.toward(heading)) }
+  }
 
 pub fn Floor.new(width: Side, height: Side) -> Floor {
   Floor { width, height, rows: List.filled(height, Frozen.of(List.filled(width, Tile {}))) }
@@ -73,6 +77,13 @@ pub fn Floor.cells_of(self, kind: Kind) -> List<Cell> {
 
 fn Floor.set_tile(edit self, cell: Cell, tile: Tile) {
   require @has(cell)
+  proved require every heading: Heading {
+    if tile.arrows[Int(heading)] { @has(cell.toward(heading)) }
+  }
+
+  claim every other: Cell {
+    @tile(other) == if other == cell { tile } else { (old self).tile(other) }
+  }
 
   @rows[cell.y].edit_value(row => { row[cell.x] = tile })
 }
@@ -107,4 +118,29 @@ pub fn Floor.resized(self, width: Side, height: Side) -> Floor {
   }
 
   floor
+}
+
+pub spec fn Floor.has_size_of(self, other: Floor) -> Bool {
+  @width == other.width and @height == other.height
+}
+
+pub spec fn Floor.agrees_at(self, other: Floor, cell: Cell) -> Bool {
+  @kind(cell) == other.kind(cell)
+    and @is_turning_spot(cell) == other.is_turning_spot(cell)
+    and every heading in Heading.all { @has_arrow(cell, heading) == other.has_arrow(cell, heading) }
+}
+
+pub proof fn equal_by_cells(floor: Floor, other: Floor) {
+  require floor.has_size_of(other),
+    every cell: Cell {
+      if floor.has(cell) { floor.agrees_at(other, cell) }
+    }
+
+  claim floor == other
+
+  prove every y in 0..floor.height { floor.rows[y] == other.rows[y] } by {
+    prove every x in 0..floor.width { floor.rows[y].value[x] == other.rows[y].value[x] } by {
+      prove floor.agrees_at(other, Cell(x, y))
+    }
+  }
 }

@@ -14,3 +14,10 @@ test "a stamp leaves the cell's paint, and earlier copies, alone" {
   expect floor.has_arrow(Cell(0, 0), :east) and floor.is_turning_spot(Cell(0, 0))
   expect not floor.has_arrow(Cell(1, 0), :west)
 }
+
+test "a smaller floor drops the arrows that would point over its edge" {
+  var floor = Floor(2, 2)
+  heading = each(Heading.east, :south)
+  floor.set_arrow(Cell(0, 0), heading, true)
+  expect floor.resized(1, 1) == Floor(1, 1) and floor.resized(3, 3).resized(2, 2) == floor
+}
