@@ -46,7 +46,11 @@ pub data App {
   save_error: Text? = none,
 }
 
-pub fn App.new(floor: Floor) -> App { App { draft: Draft(floor) } }
+pub fn App.new(floor: Floor) -> App {
+  claim not result.has_yes()
+
+  App { draft: Draft(floor) }
+}
 
 // The cursor stops at the edge of the floor.
 pub fn App.move_cursor(edit self, heading: Heading, distance: Int = 1) {
@@ -166,8 +170,18 @@ pub fn App.play_job(edit self) {
   @mode = :playing(Playback { job })
 }
 
+// The technician has said to export this map, whatever the check finds.
+pub spec fn App.has_yes(self) -> Bool { @mode is :exporting(true) }
+
+pub spec fn App.has_passed(self) -> Bool {
+  @report is some(report) and report.floor == @draft.floor and report.value.passes()
+}
+
 // Returns true once for each export that should go ahead.
 pub fn App.take_export(edit self) -> Bool {
+  claim result == ((old self).has_yes() or (old @mode is :exporting(_) and @has_passed()))
+  claim not @has_yes()
+
   :exporting(is_forced) = @mode else return false
   is_due = is_forced or (@current_report() is some(report) and report.value.passes())
   if is_due { @mode = :editing }

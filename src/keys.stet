@@ -40,8 +40,16 @@ table direction_of(key: Key) -> (Heading, Bool)? {
   else             => none
 }
 
+pub spec fn is_yes(event: Event) -> Bool { event is :key(:char('y'), :plain) }
+
 // Returns whether it took the event. Ctrl-C and the like are left for the terminal library.
 pub fn handle(edit app: App, event: Event) -> Bool {
+  // Only y at the export's question is a yes, and no key changes the map under one.
+  claim if app.has_yes() {
+    app.draft.floor == old app.draft.floor
+      and ((old app).has_yes() or (old app.mode is :exporting(_) and is_yes(event)))
+  }
+
   :key(pressed, mods) = event else return false
   key = plain_key(pressed, mods) else return false
   app.notice = none

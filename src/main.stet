@@ -10,7 +10,9 @@ import terminal
 import extra/term_ui as ui
 import ./app { App }
 import ./checker { Checks }
+import ./keys
 import ./map_file
+import ./rules
 import ./storage { Storage }
 import ./view
 
@@ -28,7 +30,22 @@ const save_interval = 500ms
 
 type State { app: App, files: Storage }
 
+// Nothing is written but the map and the export, and there's only one way to export.
+claim never uses files except [files.read, Storage.save, Storage.export]
+claim never uses Storage.export except [show_and_save]
+
 fn show_and_save(edit state: State) {
+  // What's exported is the map as it's painted now. Without a yes, that map has passed.
+  claim before Storage.export(_, floor) {
+    floor == old state.app.draft.floor
+      and ((old state.app).has_yes()
+        or (last App.take_export returned true and rules.is_sound(floor)))
+  }
+
+  claim if state.app.has_yes() {
+    any keys.handle(_, event) returned _ { keys.is_yes(event) }
+  }
+
   if Checks.latest() is some(report) { state.app.receive(report) }
   if state.app.take_export() { state.app.say(state.files.export(state.app.draft.floor)) }
 

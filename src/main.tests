@@ -138,6 +138,16 @@ test "a map that has just stopped passing is exported only after y" {
   expect Fs.files.has("moves.csv") == (answer == "y")
 }
 
+test "a yes is good for one export, and y by itself exports nothing" {
+  run_as_written()
+  write_map(" . > .   .\n")
+  Stdin.after(1s, "ey")
+  Stdin.after(2s, "lLye")
+  Stdin.after(3s, "nq")
+  expect main() == 0 and Fs.files["hall.txt"] == " . > . > .\n"
+  expect Fs.files["moves.csv"].count(byte => byte == '\n') == 1 + 1
+}
+
 test "an export never overwrites the map" {
   run_as_written()
   write_map(samples.small_loop)

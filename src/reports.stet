@@ -31,6 +31,7 @@ spec fn has_first_positions(marks: Map<Cell, Size>, found: [Finding], from: Size
 
 pub fn Report.passes(self) -> Bool {
   claim if result { is_sound(@floor) }
+  claim result == not findings.has_fault(@findings)
 
   not @findings.any(finding => finding.problem.is_fault)
 }

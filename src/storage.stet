@@ -51,6 +51,13 @@ pub fn Storage.save(edit self, floor: Floor) {
 
 // Returns what to tell the technician.
 pub fn Storage.export(self, floor: Floor) -> Text {
+  claim before io.save(path, contents, _) {
+    path == @export_path and contents == moves.to_csv(moves.allowed(floor))
+  }
+
+  claim before io.save(_, _, _) { last io.is_same_file(@path, @export_path) returned false }
+  claim never uses files except [files.read, io.save]
+
   allowed = moves.allowed(floor)
   {
     if io.is_same_file(@path, @export_path) { return "Not exported: that would overwrite the map." }

@@ -11,6 +11,10 @@ const step_time = 150ms
 const alarm = Style { color: :red, bold: true }
 
 pub fn show(edit app: App) {
+  claim if app.has_yes() and not (old app).has_yes() {
+    any keys.handle(_, event) returned _ { keys.is_yes(event) }
+  }
+
   ui.intercept_keys(event => keys.handle(edit app, event))
   ui.row(() => {
     ui.label("Robot Lane Painter", style: Style { bold: true }, width: :fill)
