@@ -9,7 +9,14 @@ fn new_floor() -> Floor { Floor(19, 8) }
 
 // `saved` is the floor in the file. `own_texts` has what was last read or written, and what any
 // failed saves since then may have left there. Anything else in the file is someone else's work.
-pub type Storage { path: Path, export_path: Path, pub readonly saved: Floor, own_texts: List<Text> }
+pub type Storage {
+  path: Path,
+  export_path: Path,
+  pub readonly saved: Floor,
+  own_texts: List<Text>,
+  // The last save failed, and may have replaced the file all the same.
+  is_in_doubt: Bool = false,
+}
 
 pub data Error { message: Text }
 
@@ -31,8 +38,14 @@ pub fn open(path: Path, export_path: Path) -> Storage {
 }
 
 pub fn Storage.save(edit self, floor: Floor) {
-  if floor == @saved and @own_texts.size <= 1 { return }
+  claim if succeeds { @saved == floor and not @is_in_doubt } else { @is_in_doubt }
 
+  // It skips the write only if the file is known to have had this floor.
+  claim if succeeds and (floor != old @saved or old @is_in_doubt) { io.update returned _ }
+
+  if floor == @saved and not @is_in_doubt { return }
+
+  @is_in_doubt = true
   text = map_file.encode(floor)
   @own_texts.push_unique(text)
   io.update(@path, found => {
@@ -47,6 +60,7 @@ pub fn Storage.save(edit self, floor: Floor) {
 
   @saved = floor
   @own_texts = [text]
+  @is_in_doubt = false
 }
 
 // Returns what to tell the technician.

@@ -1,4 +1,5 @@
 import system { FakeDisk }
+import ./grid { Cell }
 import ./samples { drawn }
 
 with Fs, Disk, FileInfo, FileControl = FakeDisk.new()
@@ -18,4 +19,15 @@ test "after any failures of the disk, the file is a whole map, and the next save
   last = each(" .\n", " C\n")
   files.save(drawn(last))
   expect Fs.files["hall.txt"] == last.bytes
+}
+
+test "undoing a new map's first change is saved, though saving that change seemed to fail" {
+  var files = open("hall.txt", "moves.csv"), painted = new_floor()
+  painted.stamp(Cell(0, 0), :shelf)
+  simulate(() => {
+    files.save(painted) catch _ {}
+  })
+
+  files.save(new_floor())
+  expect open("hall.txt", "moves.csv").saved == new_floor()
 }
