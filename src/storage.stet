@@ -63,6 +63,8 @@ pub fn Storage.save(edit self, floor: Floor) {
   @is_in_doubt = false
 }
 
+const would_overwrite = "Not exported: that would overwrite the map."
+
 // Returns what to tell the technician.
 pub fn Storage.export(self, floor: Floor) -> Text {
   claim before io.save(path, contents, _) {
@@ -70,13 +72,20 @@ pub fn Storage.export(self, floor: Floor) -> Text {
   }
 
   claim before io.save(_, _, _) { last io.is_same_file(@path, @export_path) returned false }
-  claim never uses files except [files.read, io.save]
+  claim before io.remove(path, _) { path == @export_path and io.save returned _ }
+  claim never uses files except [files.read, io.save, io.remove]
 
   allowed = moves.allowed(floor)
   {
-    if io.is_same_file(@path, @export_path) { return "Not exported: that would overwrite the map." }
+    if io.is_same_file(@path, @export_path) { return would_overwrite }
 
     io.save(@export_path, moves.to_csv(allowed))
+
+    // A new map has no file yet, so only now can it show that both paths name the same one.
+    if io.is_same_file(@path, @export_path) {
+      io.remove(@export_path)
+      return would_overwrite
+    }
   } catch e {
     return "Not exported: {e.unquoted()}"
   }

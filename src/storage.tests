@@ -31,3 +31,10 @@ test "undoing a new map's first change is saved, though saving that change seeme
   files.save(new_floor())
   expect open("hall.txt", "moves.csv").saved == new_floor()
 }
+
+test "an export doesn't take the place of a new map that has no file yet" {
+  var files = open("hall.txt", "./hall.txt")
+  expect files.export(files.saved) == "Not exported: that would overwrite the map."
+  files.save(drawn(" S"))
+  expect Fs.files["hall.txt"] == " S\n"
+}
