@@ -24,3 +24,15 @@ test "the export has a row for each arrow that doesn't meet a wall" {
 }
 
 test "a bare floor has no moves" { expect allowed(Floor(3, 2)).is_empty() }
+
+test "the CSV has each listed move once, with each value under its own heading" {
+  for floor in samples.assorted_floors(20) {
+    rows = allowed(floor).map(move => {
+      (from, to) = ("{move.from.x},{move.from.y}", "{move.to.x},{move.to.y}")
+      "{from},{to},{move.heading.name},{move.loaded.name},{move.loaded_turn.name}\n"
+    })
+
+    expect to_csv(allowed(floor))
+      == "from_x,from_y,to_x,to_y,heading,loaded,loaded_turn\n{rows.join("")}"
+  }
+}

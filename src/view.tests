@@ -100,6 +100,28 @@ test "traps and weak cells are marked, and explained under the cursor" {
     and weak.contains("* One breakdown here cuts off the station at 2,3.")
 }
 
+test "each cell shows its finding's sign and no other, at either zoom" {
+  is_zoomed_out = each(false, true)
+  (columns, rows) = if is_zoomed_out { (2, 1) } else { (4, 2) }
+  for floor in samples.assorted_floors(30) {
+    report = reports.check_floor(floor)
+    screen = screen_after(floor, if is_zoomed_out { "o" } else { "" })
+    lines = screen.lines().map(line => line.pad_end(80).char_list())
+    expect screen.contains("PASSES") == report.passes()
+    for cell in floor.cells() {
+      // The title and a ruler are above the floor, and the rows' numbers are on its left.
+      face = lines[2 + cell.y * rows][2 + cell.x * columns..][..columns]
+      signs = face.filter(symbol => symbol is 'X' | '!' | '?' | '*').map(symbol => "{symbol}")
+      expect signs.join("")
+        == if report.finding_at(cell) is some(finding) {
+          plan.mark_of(finding.problem).sign
+        } else {
+          ""
+        }
+    }
+  }
+}
+
 test "n and N go round the findings" {
   floor = floor_after(drawn(samples.small_loop), "jlt")
   first = screen_after(floor, each("n", "nnN", "nnnnn"))
