@@ -79,8 +79,10 @@ pub spec fn Finding.is_true(self, floor: Floor) -> Bool {
         @cut_off is some(stop) and floor.kind(stop) == :station and loaded.cuts_off(cell, stop)
       :weak_for_charger =>
         @cut_off is some(stop) and floor.kind(stop) == :charger and empty.cuts_off(cell, stop)
-      // These are only tested.
-      :unreachable_place | :stray_queue | :cramped_turn => true
+      // What's wrong with these places is only tested.
+      :unreachable_place => floor.kind(cell) is :bay | :queue
+      :stray_queue => floor.kind(cell) == :queue
+      :cramped_turn => floor.is_turning_spot(cell)
     }
   }
 }

@@ -41,30 +41,37 @@ spec fn may_follow(
 }
 
 spec fn is_legal(floor: Floor, shelf: Cell, job: [Waypoint]) -> Bool {
+  opaque
   every i in 1..job.size {
     may_follow(floor, shelf, job[i - 1], job[i], is_docking(job, i))
   }
 }
 
-// The job starts and ends at one charger, and has each of the stages in turn.
-spec fn is_whole(floor: Floor, job: [Waypoint]) -> Bool {
+// The job starts and ends at one charger, has each of the stages in turn, and brings a shelf to a
+// packing station.
+spec fn is_whole(floor: Floor, shelf: Cell, job: [Waypoint]) -> Bool {
+  opaque
   start = job.first() else return false
   end = job.last() else return false
   start.stage == :fetching
     and floor.kind(start.pose.cell) == :charger
+    and floor.kind(shelf) == :shelf
+    and job.any(stop => stop.stage == :delivering and floor.kind(stop.pose.cell) == :station)
     and end.stage == :leaving
     and end.pose.cell == start.pose.cell
     and every i in 1..job.size { 0 <= Int(job[i].stage) - Int(job[i - 1].stage) <= 1 }
 }
 
+spec fn is_round_trip(floor: Floor, load: Load, shelf: Cell, trip: Trip) -> Bool {
+  opaque
+  middle = trip.outward.last() else return false
+  floor.kind(middle.cell) == trips.stop_kind(load)
+    and trip.is_legal(Scene(floor, load), shelf, middle.cell)
+}
+
 // Tries the closest stops first, as the crow flies, so this may not be the shortest trip.
 fn nearby_trip(floor: Floor, load: Load, shelf: Cell) -> Trip? {
-  claim if result is some(trip) {
-    any stop: Cell {
-      floor.kind(stop) == trips.stop_kind(load) and trip.is_legal(Scene(floor, load), shelf, stop)
-    }
-  }
-
+  claim if result is some(trip) { is_round_trip(floor, load, shelf, trip) }
   claim (result is not none) == Scene(floor, load).has_round_trip(shelf, trips.stop_kind(load))
 
   // This is much quicker than searching from every stop in vain.
@@ -82,26 +89,29 @@ fn add_stage(edit job: List<Waypoint>, stage: Stage, route: [Pose]) {
   job.append(route.map(pose => Waypoint { stage, pose }))
 }
 
-pub fn plan(floor: Floor, shelf: Cell) -> List<Waypoint>? {
-  // The route respects heading, turning room and load at every step.
-  claim if result is some(job) { is_legal(floor, shelf, job) }
-
-  // It does the whole job: it lifts a shelf, brings it to a packing station and goes back.
-  claim if result is some(job) {
-    is_whole(floor, job)
-      and floor.kind(shelf) == :shelf
-      and job.any(stop => stop.stage == :delivering and floor.kind(stop.pose.cell) == :station)
+fn job_of(empty: Trip, loaded: Trip) -> List<Waypoint> {
+  claim every floor: Floor, shelf: Cell {
+    if is_round_trip(floor, :empty, shelf, empty) and is_round_trip(floor, :loaded, shelf, loaded) {
+      is_legal(floor, shelf, result) and is_whole(floor, shelf, result)
+    }
   }
 
-  // There's a job whenever the rules allow one.
-  claim (result is not none) == rules.is_served(floor, shelf)
-
-  empty = try nearby_trip(floor, :empty, shelf)
-  loaded = try nearby_trip(floor, :loaded, shelf)
   var job = List<Waypoint>()
   add_stage(edit job, :fetching, empty.homeward)
   add_stage(edit job, :delivering, loaded.outward)
   add_stage(edit job, :returning, loaded.homeward)
   add_stage(edit job, :leaving, empty.outward)
   job
+}
+
+pub fn plan(floor: Floor, shelf: Cell) -> List<Waypoint>? {
+  // The route respects heading, turning room and load at every step, and does the whole job.
+  claim if result is some(job) { is_legal(floor, shelf, job) and is_whole(floor, shelf, job) }
+
+  // There's a job whenever the rules allow one.
+  claim (result is not none) == rules.is_served(floor, shelf)
+
+  empty = try nearby_trip(floor, :empty, shelf)
+  loaded = try nearby_trip(floor, :loaded, shelf)
+  job_of(empty, loaded)
 }

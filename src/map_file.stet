@@ -44,8 +44,7 @@ fn line_of(floor: Floor, index: LineIndex) -> Text {
     invariant line.size == x * columns_per_cell
     invariant every column in 0..line.size { line[column] == pictured(floor, index, column) }
 
-    piece = piece_of(floor, index, x)
-    line.add(piece)
+    line.add(piece_of(floor, index, x))
   }
 
   line.trim_end()

@@ -1,5 +1,5 @@
-// What a legal route is, in the terms that the claims use. None of this runs in the program, and
-// it's kept apart from driving.stet so that one slip can't change both.
+// What a legal route, a trap and a breakdown are, in the terms that the claims use. None of this
+// runs in the program, and it's kept apart from the searches so that one slip can't change both.
 import ./driving { Direction, Load }
 import ./floors { Floor, Kind }
 import ./grid { Cell, Heading, Pose }

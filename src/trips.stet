@@ -15,6 +15,7 @@ pub table stop_kind(load: Load) -> Kind {
 pub data Trip { outward: List<Pose>, homeward: List<Pose> }
 
 pub spec fn Trip.is_legal(self, scene: Scene, shelf: Cell, stop: Cell) -> Bool {
+  opaque
   middle = @outward.last() else return false
   scene.floor.kind(shelf) == :shelf
     and middle.cell == stop
@@ -68,6 +69,13 @@ fn Tour.advance(edit self) {
   @shelves.extend(added.filter(shelf => @outward.docks.has(shelf) and @homeward.docks.has(shelf)))
 }
 
+fn Tour.trip(self, shelf: Cell) -> Trip {
+  require @shelves.has(shelf)
+  claim result.is_legal(Scene(@floor, @load), shelf, @stop.cell)
+
+  Trip { outward: @outward.route(shelf), homeward: @homeward.route(shelf) }
+}
+
 // Poses that are on a circuit with the stop, and so serve the same shelves.
 fn Tour.circuit(self) -> List<Pose> {
   claim result.has(@stop)
@@ -115,9 +123,7 @@ pub fn find(floor: Floor, load: Load, stop: Cell, shelf: Cell) -> Trip? {
     var tour = Tour(floor, load, Pose(stop, heading))
     while not tour.is_finished() and not tour.shelves.has(shelf) { tour.advance() }
     proof finds_just_its_trips(tour)
-    if tour.shelves.has(shelf) {
-      return Trip { outward: tour.outward.route(shelf), homeward: tour.homeward.route(shelf) }
-    }
+    if tour.shelves.has(shelf) { return tour.trip(shelf) }
   }
 
   none
