@@ -4,8 +4,9 @@ import ./floors { Floor }
 import ./grid { Heading, Pose }
 import ./rules { Scene }
 
-// A set of poses that no step in this direction leads out of.
-type Region { floor: Floor, load: Load, direction: Direction, poses: Set<Pose> = Set() }
+// Poses that no step in this direction leads out of, each with the root that it was reached from.
+type Region { floor: Floor, load: Load, direction: Direction, poses: Map<Pose, Pose> = Map() }
+  claim every pose, root in @poses { @scene().is_joined(@direction, root, pose) }
   claim every pose: Pose, other: Pose {
     if @poses.has(pose) and @scene().is_step_toward(@direction, pose, other) { @poses.has(other) }
   }
@@ -20,17 +21,22 @@ fn Region.spread_from(edit self, root: Pose) {
 
   proof rules.staying_is_a_route(@scene(), root)
   var waiting = List<Pose>()
-  if @poses.add(root) { waiting.push(root) }
+  if not @poses.has(root) {
+    @poses[root] = root
+    waiting.push(root)
+  }
+
   while waiting.pop() is some(pose) {
     invariant every near in waiting {
       @poses.has(near) and @scene().is_joined(@direction, root, near)
     }
 
-    invariant every near in @poses {
+    invariant every near, _ in @poses {
       (old @poses).has(near) or @scene().is_joined(@direction, root, near)
     }
 
-    invariant @poses.has(root) and every near in old @poses { @poses.has(near) }
+    invariant every near, start in @poses { @scene().is_joined(@direction, start, near) }
+    invariant @poses.has(root) and every near, _ in old @poses { @poses.has(near) }
     invariant every near: Pose, far: Pose {
       if @poses.has(near) and @scene().is_step_toward(@direction, near, far) {
         @poses.has(far) or waiting.has(near)
@@ -42,7 +48,15 @@ fn Region.spread_from(edit self, root: Pose) {
       rules.one_step_further(@scene(), @direction, root, pose, other)
     }
 
-    @poses.extend(added)
+    spec before = @poses
+    for at, other in added {
+      invariant every near: Pose {
+        @poses.get(near) == if added[..at].has(near) { root } else { before.get(near) }
+      }
+
+      @poses[other] = root
+    }
+
     waiting.extend(added)
   }
 
@@ -53,7 +67,9 @@ fn Region.spread_from(edit self, root: Pose) {
   }
 }
 
-pub fn reachable(floor: Floor, load: Load, starts: [Pose]) -> List<Pose> {
+// Each pose that a robot can get to, with one of the starts that lead there.
+pub fn reachable(floor: Floor, load: Load, starts: [Pose]) -> Map<Pose, Pose> {
+  claim every pose, start in result { Scene(floor, load).has_route(start, pose) }
   claim every pose: Pose {
     result.has(pose) == starts.any(start => Scene(floor, load).has_route(start, pose))
   }
@@ -67,7 +83,15 @@ pub fn reachable(floor: Floor, load: Load, starts: [Pose]) -> List<Pose> {
     region.spread_from(start)
   }
 
-  region.poses.keys()
+  region.poses
+}
+
+pub fn poses_beyond(floor: Floor, load: Load, start: Pose) -> List<Pose> {
+  claim every pose: Pose {
+    result.has(pose) == Scene(floor, load).has_route(start, pose)
+  }
+
+  reachable(floor, load, [start]).keys()
 }
 
 spec fn none_leads_to_a_later(scene: Scene, poses: [Pose]) -> Bool {
@@ -111,19 +135,18 @@ fn thinned(floor: Floor, load: Load, poses: [Pose]) -> List<Pose> {
   kept
 }
 
-// A pose in each dead end or closed circuit that a robot can get to from these starts.
-pub fn ends(floor: Floor, load: Load, starts: [Pose]) -> List<Pose> {
+// A pose in each dead end or closed circuit among those that robots can get to.
+pub fn ends(floor: Floor, load: Load, reached: [Pose]) -> List<Pose> {
   spec scene = Scene(floor, load)
-  claim every end in result { scene.is_shut_in(end) }
-  claim every start: Pose, pose: Pose {
-    if starts.has(start) and scene.has_route(start, pose) {
-      result.any(end => scene.has_route(pose, end))
-    }
+  proved require every pose: Pose, later: Pose {
+    if reached.has(pose) and scene.has_route(pose, later) { reached.has(later) }
   }
+
+  claim every end in result { reached.has(end) and scene.is_shut_in(end) }
+  claim every pose in reached { result.any(end => scene.has_route(pose, end)) }
 
   // After thinning in both orders, every pose still leads to an end, and no end leads to another.
   // So wherever an end leads, the way on goes back to it.
-  reached = reachable(floor, load, starts)
   candidates = thinned(floor, load, reached).reversed()
   found = thinned(floor, load, candidates)
   prove none_leads_to_a_later(scene, candidates)

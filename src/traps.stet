@@ -79,7 +79,14 @@ pub fn find(floor: Floor, load: Load, faulty_homes: Set<Cell>) -> List<List<Cell
     if scene.sets_off(home, start) { starts.has(start) }
   }
 
-  ends = circuits.ends(floor, load, starts)
+  reached = circuits.reachable(floor, load, starts)
+  prove every pose: Pose, later: Pose {
+    if reached.has(pose) and scene.has_route(pose, later) { reached.has(later) }
+  } by {
+    rules.all_routes_join(scene)
+  }
+
+  ends = circuits.ends(floor, load, reached.keys())
   proof ends_take_the_blame(scene, faulty_homes, ends)
 
   var traps = Set<List<Cell>>()
@@ -96,20 +103,25 @@ pub fn find(floor: Floor, load: Load, faulty_homes: Set<Cell>) -> List<List<Cell
       )
     }
 
-    if trap_at(floor, load, faulty_homes, end) is some(cells) { traps.add(cells) }
+    if trap_at(floor, load, faulty_homes, reached[end], end) is some(cells) { traps.add(cells) }
   }
 
   traps.keys().sorted_by(cells => (cells[0].y, cells[0].x))
 }
 
-// The cells of this dead end or closed circuit, if it's a trap.
-fn trap_at(floor: Floor, load: Load, faulty_homes: Set<Cell>, end: Pose) -> List<Cell>? {
-  proved require Scene(floor, load).is_shut_in(end)
+// The cells of this dead end or closed circuit, if it's a trap. `start` is a pose that leads to it.
+fn trap_at(
+  floor: Floor,
+  load: Load,
+  faulty_homes: Set<Cell>,
+  start: Pose,
+  end: Pose,
+) -> List<Cell>? {
+  proved require Scene(floor, load).has_route(start, end), Scene(floor, load).is_shut_in(end)
   claim (result is not none) == is_to_blame(Scene(floor, load), faulty_homes, end)
   claim if result is some(cells) { is_cells_beyond(Scene(floor, load), end, cells) }
 
-  poses = circuits.reachable(floor, load, [end])
-  prove every pose: Pose { poses.has(pose) == Scene(floor, load).has_route(end, pose) }
+  poses = circuits.poses_beyond(floor, load, end)
   homes = Set.of(poses.flat_map(pose => homes_by(floor, load, :onward, pose)))
   prove every home: Cell {
     homes.has(home) == Scene(floor, load).can_get_home(end, home)
@@ -120,6 +132,7 @@ fn trap_at(floor: Floor, load: Load, faulty_homes: Set<Cell>, end: Pose) -> List
   catches_a_robot = any_visitor(
     floor,
     load,
+    start,
     end,
     home => not homes.has(home) and not (is_home_circuit and faulty_homes.has(home)),
   )
@@ -131,8 +144,18 @@ fn trap_at(floor: Floor, load: Load, faulty_homes: Set<Cell>, end: Pose) -> List
 }
 
 // Whether a robot can get to this pose from a home that passes the test.
-fn any_visitor(floor: Floor, load: Load, pose: Pose, passes: fn(Cell) -> Bool) -> Bool {
+fn any_visitor(
+  floor: Floor,
+  load: Load,
+  known_start: Pose,
+  pose: Pose,
+  passes: fn(Cell) -> Bool,
+) -> Bool {
+  proved require Scene(floor, load).has_route(known_start, pose)
   claim result == any home: Cell { Scene(floor, load).can_get_to(home, pose) and passes(home) }
+
+  // This saves a long search from each of thousands of dead ends.
+  if homes_left(floor, load, known_start).any(home => passes(home)) { return true }
 
   var search = Search(floor, load, :backward, pose)
   while search.next() is some(start) {
