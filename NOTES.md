@@ -10,19 +10,22 @@
 ## Rules that must always hold
 1. A map passes only if every shelf can be carried to a packing station and back, and an empty robot can get to that shelf from a charger and back.
 2. A route never has a robot drive sideways, against an arrow or into a wall, carry one shelf into another, or turn a shelf where there's no room.
-3. Each exported move joins adjacent cells and follows the painted direction, and no allowed move is left out.
-4. Every place that a robot could enter and never leave is marked.
+3. Each exported move joins adjacent cells and follows the painted direction, and no allowed move is left out or listed twice.
+4. Every place that a robot could enter and never leave is marked. On a map that passes, a robot can get home from wherever it can go.
 5. Every cell where one breakdown would cut off a station is marked.
 6. What I painted isn't lost, and a file that isn't my map isn't overwritten by it.
 
 ## Other rules
 - A map with no shelf, no packing station or no charger fails.
 - A dead end is marked only once some robot can get to it, from a charger or with a shelf.
+- A loaded robot doesn't turn in its own shelf's place, even if that's a turning spot. As it pulls out it turns to face a way out if it can, so facing nowhere partway through that turn isn't a trap.
 - If a shelf or a charger has no round trip, and its robot would end up on a circuit where others are at home, it's marked and the circuit isn't.
 - A broken-down robot may be carrying a shelf, so it takes the room from a turning spot beside it. A station's own cell isn't marked as cutting it off.
 - Robots are checked one at a time. Jams, and meeting head-on in a two-way lane, aren't looked for.
 - A cell with several findings shows the most serious.
 - A map that fails, or is still being checked, is exported only after a yes.
+- `loaded_turn` goes by the cell where a move ends, so it's `own_shelf` even where that shelf's arrow only lets it pull out.
+- An export to the map's own file is refused, even before that file has been created.
 - Painting against a lane with the one-way pen reverses it. A stamp keeps the cell's arrows and turning spot.
 - The route that's played uses the closest station and charger that work, as the crow flies, so it may not be the shortest.
 - A new map is 19 by 8, and its file is created at the first change.

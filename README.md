@@ -42,11 +42,36 @@ A robot drives forward along an arrow, or turns where it stands. An empty one st
 An empty robot may make every move and turn after it. `loaded` says which loaded robots may make it, and `loaded_turn` says which may turn at its end: those with `any_shelf`, those with their `own_shelf` as they pull it out or park it there, or none (`no_shelf`).
 
 ## What's proved, and what's tested
-These are proved, with a legal step defined in src/rules.stet:
-- A map passes only if every shelf has a legal loaded round trip to a packing station, and a legal empty one to a charger.
-- The route that's planned for `r` respects heading, turning room and load at every step.
-- Each move that's listed for export joins adjacent cells, follows a painted arrow and meets no wall, and no such move is left out. Its `loaded` is right, and its `loaded_turn` is `any_shelf` exactly where any shelf has room.
+src/rules.stet defines a legal step, a round trip, a trap and a breakdown, and src/findings.stet says what a report has to mark. These are proved for every floor.
 
-The rest is only tested. That no round trip is missed, and the marks for traps and breakdowns, are compared with a plain model on generated floors. Examples cover queues and bays, the other two values of `loaded_turn`, the text of the CSV and the map file, saving, and the keys and screens.
+**The check**
+- A map passes only if every shelf has a loaded round trip to a packing station, and an empty one to a charger.
+- On a map that passes, a robot can get back to its charger, or to its shelf's place, from wherever it can go.
+- Every trap is marked, with one exception: on a circuit where others are at home, the mark may be on the lost robot's own shelf or charger, if that has no round trip. Nothing else is marked as a trap.
+- A shelf, a station or a charger is marked as having no round trip exactly when it has none.
+- For each station or charger that has one, the cells that are marked as cutting it off are exactly the other cells that an arrow lets a robot into, and where a breakdown would leave it none.
+- A cell's finding is its most serious one.
 
-The check runs in the background. It took 0.1 s on a floor of 60 by 40, 4 s on one of 200 by 100 with 9,650 shelves, and about a minute on one of 400 by 200.
+**The route for `r`**
+- There's one exactly when the shelf has both round trips.
+- It leaves a charger, lifts the shelf, brings it to a packing station and back to its place, and ends at the same charger.
+- It respects heading, turning room and load at every step. The vacant place counts only in pulling out and parking. Turning on the spot just before lifting the shelf, or after setting it down, isn't shown as a step.
+
+**The export**
+- Each listed move joins adjacent cells, follows a painted arrow and meets no wall. No such move is left out or listed twice.
+- `loaded` is right. `loaded_turn` is `any_shelf` exactly where any shelf has room, and `own_shelf` exactly where the one shelf in the way is joined to that cell by an arrow, and has room once it's lifted.
+- The moves are those of the map as it's painted now. Without a yes, that very map has passed. Of the keys, only `y` at the question gives a yes, and it's good for one export.
+
+**The map file**
+- The text that's written for a floor reads back as the same floor.
+- Only saving and exporting change any file.
+
+**Where the proofs stop.** They're about calls that return, so they don't rule out a panic or a search that never ends. They follow one robot at a time, and take it that one which pulls out turns to face a way out if it can. They read the floor through src/floors.stet, as the program does.
+
+**Only tested**
+- Whole reports are compared with a plain model on generated floors: each finding, the verdict and each cell's sign. That's a second opinion on the rules, and with some examples it's the only check on queues, bays, cramped turning spots and missing stamps. So it's only tested that a good map passes.
+- That the screen shows the report's verdict and signs, that the last edit gets its report, and the text of the CSV.
+- That the map's text gets to the disk, even a failing one, and that a file which isn't this map is left alone.
+- Painting, undo, resizing and the other keys.
+
+The check runs in the background. It took 0.1 to 0.2 s on a floor of 60 by 40, 4 to 8 s on one of 200 by 100 with 9,650 shelves, and 60 to 90 s on one of 400 by 200.
