@@ -75,13 +75,7 @@ pub fn reachable(floor: Floor, load: Load, starts: [Pose]) -> Map<Pose, Pose> {
   }
 
   var region = Region { floor, load, direction: :onward }
-  for at, start in starts {
-    invariant every pose: Pose {
-      region.poses.has(pose) == starts[..at].any(done => Scene(floor, load).has_route(done, pose))
-    }
-
-    region.spread_from(start)
-  }
+  for start in starts { region.spread_from(start) }
 
   region.poses
 }
@@ -120,10 +114,7 @@ fn thinned(floor: Floor, load: Load, poses: [Pose]) -> List<Pose> {
       upstream.poses.has(other) == kept.any(end => scene.has_route(other, end))
     }
 
-    invariant every done in poses[..at] { upstream.poses.has(done) }
     invariant every end in kept { poses[..at].has(end) }
-    invariant none_leads_to_an_earlier(scene, kept)
-    invariant if none_leads_to_a_later(scene, poses) { none_leads_to_a_later(scene, kept) }
 
     if upstream.poses.has(pose) { continue }
 
@@ -152,21 +143,10 @@ pub fn ends(floor: Floor, load: Load, reached: [Pose]) -> List<Pose> {
   prove none_leads_to_a_later(scene, candidates)
   prove every pose in reached { found.any(end => scene.has_route(pose, end)) } by {
     rules.all_routes_join(scene)
-    prove candidates.any(candidate => scene.has_route(pose, candidate))
-  }
-
-  prove every end in found {
-    every other in found {
-      if scene.has_route(end, other) { end == other }
-    }
   }
 
   prove every end: Pose, later: Pose {
     if found.has(end) and scene.has_route(end, later) { scene.has_route(later, end) }
-  } by {
-    rules.all_routes_join(scene)
-    prove reached.has(end)
-    prove reached.has(later)
   }
 
   found

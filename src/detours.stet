@@ -56,7 +56,6 @@ pub fn explore(roads: PoseGraph, stop: Pose, stalled: Cell?) -> Tree {
   tree.nearer[root] = root
   waiting.push_back(root)
   while waiting.pop_front() is some(node) {
-    invariant tree.is_legal(roads)
     invariant every other in waiting { tree.has(other) }
     invariant every other: u32 {
       if tree.has(other) {
@@ -170,7 +169,6 @@ pub fn Tree.cells_used(self, roads: PoseGraph, shelf: Cell) -> Set<Cell> {
   }
 
   while node != @root {
-    invariant @has(node)
     invariant every cell: Cell? {
       if is_avoided(cell, cells, @stalled) {
         scene.with_stalled(cell).has_leg(roads.direction, roads.nodes[node].pose, shelf)

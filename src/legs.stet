@@ -122,9 +122,6 @@ pub fn Leg.route(self, shelf: Cell) -> List<Pose> {
 pub proof fn can_be_driven(leg: Leg, shelf: Cell) {
   require leg.docks.has(shelf)
   claim leg.search.scene().has_leg(leg.search.direction, leg.search.root, shelf)
-
-  prove leg.search.scene()
-    .is_joined(leg.search.direction, leg.search.root, leg.docks[shelf].in_lane)
 }
 
 pub proof fn misses_no_shelf(leg: Leg, shelf: Cell) {

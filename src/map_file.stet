@@ -70,7 +70,6 @@ pub fn encode(floor: Floor) -> Text {
   var text = ""
   for index in 0..floor.height * 2 - 1 {
     invariant ends_a_line(text) and text.line_list().size == index
-    invariant every done in 0..index { shows(text.line_list()[done], floor, done) }
 
     line = line_of(floor, index)
     proof adds_a_line(text, line)
@@ -131,7 +130,6 @@ fn read_line(edit floor: Floor, line: Str, index: LineIndex) -> Bool {
   }
 
   for x in 0..floor.width {
-    invariant floor.has_size_of(old floor)
     invariant every drawn: Floor {
       if has_same_lines(old floor, drawn, index) and shows(line, drawn, index) {
         has_same_lines(floor, drawn, index)
@@ -139,7 +137,6 @@ fn read_line(edit floor: Floor, line: Str, index: LineIndex) -> Bool {
       }
     }
 
-    proof shows_each_piece(line, index, x)
     if not read_piece(edit floor, line, index, x) { return false }
   }
 
@@ -167,10 +164,6 @@ fn trimmed_lines(text: Str) -> List<Str> {
     }
   } by {
     prove shows(text.line_list()[0], drawn, 0)
-    prove not text.line_list()[0].starts_with("\u{feff}")
-    prove every index, line in lines { line == text.line_list()[index] } by {
-      prove shows(text.line_list()[index], drawn, index)
-    }
 
     has_full_width(lines[lines.size - 1], drawn, lines.size - 1)
   }
@@ -197,7 +190,6 @@ pub fn decode(text: Str) -> Floor {
 
   var floor = Floor(width, lines.size.ceil_div(2))
   for index, line in lines {
-    invariant floor.height == lines.size.ceil_div(2)
     invariant every drawn: Floor {
       if is_picture(text.line_list(), drawn) { has_same_lines(floor, drawn, index) }
     }

@@ -76,7 +76,6 @@ pub fn allowed(floor: Floor) -> List<Move> {
   var moves = List<Move>()
   for at, from in cells {
     invariant every move in moves { cells[..at].has(move.from) }
-    invariant moves.all_distinct(move => (move.from, move.to))
     invariant every cell in cells[..at] {
       every heading: Heading { covers(moves, floor, cell, heading) }
     }

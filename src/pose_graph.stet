@@ -48,8 +48,6 @@ pub fn node_of(floor: Floor, pose: Pose) -> u32 {
   claim result < floor.width * floor.height * 4 and pose_of(floor, result) == pose
 
   position = pose.cell.y * floor.width + pose.cell.x
-  prove position < floor.width * floor.height
-  prove position / floor.width == pose.cell.y and position % floor.width == pose.cell.x
   u32(position * 4 + Int(pose.heading))
 }
 

@@ -96,6 +96,8 @@ proof fn finds_just_its_trips(tour: Tour) {
     Scene(tour.floor, tour.load).has_trip_through(tour.stop, shelf)
   } by {
     legs.can_be_driven(tour.outward, shelf)
+
+    // A trip needs the way back too.
     legs.can_be_driven(tour.homeward, shelf)
   }
 

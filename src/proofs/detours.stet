@@ -13,20 +13,11 @@ spec fn is_in_the_way(load: Load, from: Pose, to: Pose, stalled: Cell?) -> Bool 
     or (sweeps_sides(load, from, to) and is_next_to(from.cell, cell))
 }
 
-proof fn takes_turning_room(scene: Scene, cell: Cell, stalled: Cell?) {
-  require scene.stalled is none
-  claim scene.with_stalled(stalled).has_turning_room(cell)
-    == (scene.has_turning_room(cell)
-      and not (scene.load == :loaded and stalled is some(other) and is_next_to(cell, other)))
-}
-
 proof fn blocks_a_step(scene: Scene, direction: Direction, from: Pose, to: Pose, stalled: Cell?) {
   require scene.stalled is none
   claim scene.with_stalled(stalled).is_step_toward(direction, from, to)
     == (scene.is_step_toward(direction, from, to)
       and not is_in_the_way(scene.load, from, to, stalled))
-
-  takes_turning_room(scene, from.cell, stalled)
 }
 
 proof fn blocks_as_the_rules_do(scene: Scene, direction: Direction, from: Pose, stalled: Cell?) {
@@ -35,18 +26,12 @@ proof fn blocks_as_the_rules_do(scene: Scene, direction: Direction, from: Pose, 
     scene.with_stalled(stalled).is_step_toward(direction, from, to)
       == (scene.is_step_toward(direction, from, to)
         and not is_in_the_way(scene.load, from, to, stalled))
-  } by {
-    blocks_a_step(scene, direction, from, to, stalled)
   }
 
   claim every parked: Pose {
     scene.with_stalled(stalled).can_dock(direction, from, parked)
       == (scene.can_dock(direction, from, parked)
         and not is_in_the_way(scene.load, from, parked, stalled))
-  } by {
-    lined_up = Pose(from.cell, parked.heading)
-    blocks_a_step(scene.without(parked.cell), direction, from, lined_up, stalled)
-    blocks_a_step(scene.without(parked.cell), direction, lined_up, parked, stalled)
   }
 }
 

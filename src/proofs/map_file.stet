@@ -88,13 +88,8 @@ proof fn adds_a_line(text: [u8], line: [u8]) {
   decreases text.size
   claim (text + line + "\n").line_list() == text.line_list() + [line]
 
-  longer = text + line + "\n"
-  if text.size == 0 {
-    prove longer.find_or_end('\n') == line.size
-  } else {
+  if text.size > 0 {
     end = text.find_or_end('\n')
-    prove end < text.size and longer.find_or_end('\n') == end
-    prove longer[end + 1..] == text[end + 1..] + line + "\n"
     adds_a_line(text[end + 1..], line)
   }
 }
@@ -102,11 +97,6 @@ proof fn adds_a_line(text: [u8], line: [u8]) {
 proof fn shows_each_piece(line: [u8], index: LineIndex, x: Size) {
   claim every floor: Floor {
     if shows(line, floor, index) and x < floor.width { shows_piece(line, floor, index, x) }
-  } by {
-    column = x * columns_per_cell
-    prove padded(line, column) == pictured(floor, index, column)
-    prove padded(line, column + 1) == pictured(floor, index, column + 1)
-    prove padded(line, column + 3) == pictured(floor, index, column + 3)
   }
 }
 
@@ -116,7 +106,6 @@ proof fn has_full_width(line: [u8], floor: Floor, index: LineIndex) {
   claim (floor.width - 1) * columns_per_cell < line.size <= floor.width * columns_per_cell
 
   shows_each_piece(line, index, floor.width - 1)
-  prove piece_symbol(floor, index, floor.width - 1, 1) != blank
 }
 
 proof fn has_one_spelling(floor: Floor, index: LineIndex, written: [u8], line: [u8]) {
@@ -148,6 +137,8 @@ proof fn equal_by_lines(floor: Floor, other: Floor) {
     if floor.has(cell) { floor.agrees_at(other, cell) }
   } by {
     prove has_same_piece(floor, other, cell.y * 2, cell.x)
+
+    // Its arrows to the west, north and south are drawn in the pieces on those sides.
     prove cell.x == 0 or has_same_piece(floor, other, cell.y * 2, cell.x - 1)
     prove cell.y == 0 or has_same_piece(floor, other, cell.y * 2 - 1, cell.x)
     prove cell.y == floor.height - 1 or has_same_piece(floor, other, cell.y * 2 + 1, cell.x)

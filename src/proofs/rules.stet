@@ -50,6 +50,7 @@ pub proof fn one_step_further(
   require scene.is_joined(direction, root, pose), scene.is_step_toward(direction, pose, other)
   claim scene.is_joined(direction, root, other)
 
+  // The step goes after the route, or, backward, before it.
   if direction == :onward {
     a_step_is_a_route(scene, pose, other)
     routes_join(scene, root, pose, other)
@@ -114,6 +115,7 @@ pub proof fn legs_extend(scene: Scene, direction: Direction, root: Pose, pose: P
   require scene.is_joined(direction, root, pose), scene.has_leg(direction, pose, shelf)
   claim scene.has_leg(direction, root, shelf)
 
+  // The leg keeps its dock, and the two routes join in driving order.
   prove every in_lane: Pose {
     if scene.is_joined(direction, pose, in_lane) { scene.is_joined(direction, root, in_lane) }
   } by {
@@ -137,5 +139,7 @@ pub proof fn a_step_extends_a_leg(
 
   staying_is_a_route(scene, pose)
   one_step_further(scene, direction, pose, pose, next)
+
+  // The step is a route, which the leg can begin with.
   legs_extend(scene, direction, pose, next, shelf)
 }

@@ -17,14 +17,6 @@ proof fn blame_goes_round(scene: Scene, faulty_homes: Set<Cell>, pose: Pose, lat
   claim is_to_blame(scene, faulty_homes, later) and scene.has_route(later, pose)
 
   rules.all_routes_join(scene)
-  prove scene.is_shut_in(pose)
-  prove scene.has_route(later, pose)
-  prove scene.is_shut_in(later)
-  prove every home: Cell {
-    if scene.is_trapped(home, pose) { scene.is_trapped(home, later) }
-  }
-
-  prove if scene.is_on_home_circuit(later) { scene.is_on_home_circuit(pose) }
 }
 
 proof fn ends_take_the_blame(scene: Scene, faulty_homes: Set<Cell>, ends: [Pose]) {
