@@ -144,3 +144,20 @@ test "a shelf with no way back in is marked, and the loop that its robot is left
   expect not problems(floor).has(:loaded_trap) and not report.passes()
   expect report.findings.has(Finding { problem: :stranded_shelf, cells: [Cell(2, 0)] })
 }
+
+test "the only corridor to a station's wing cuts it off, though no shelf is carried along it" {
+  report = check_floor(drawn("""
+     .   .   S   .   .   #   .   .   S   .   .
+             |                       |
+     .  (.)>(.)>(.)  .   #   .  (.)>(.)>(.)  .
+         ^       v               ^       v
+     C = .   .   . = . = . = . = .   .   .   .
+         ^       v               ^       v
+     .  (.)< P <(.)  .   #   .  (.)< P <(.)  .
+
+     .   .   .   .   .   #   .   .   .   .   .
+    """))
+  expect report.passes()
+  expect report.finding_at(Cell(each(4, 5, 6), 2))?.message()
+    == "One breakdown here cuts off the station at 8,3."
+}
