@@ -106,6 +106,12 @@ pub fn is_served(floor: Floor, is_loaded: Bool, stop: Cell) -> Bool {
   floor.cells_of(:shelf).any(shelf => has_trip(floor, is_loaded, shelf, [stop]))
 }
 
+fn has_job(floor: Floor, station: Cell) -> Bool {
+  floor.cells_of(:shelf).any(shelf => {
+    has_trip(floor, true, shelf, [station]) and has_trip(floor, false, shelf, homes(floor, false))
+  })
+}
+
 pub fn cuts_off(floor: Floor, is_loaded: Bool, stalled: Cell, stop: Cell) -> Bool {
   can_get_there = floor.cells().any(
     cell => floor.kind(cell) != :wall and Heading.all.any(heading => {
@@ -114,7 +120,8 @@ pub fn cuts_off(floor: Floor, is_loaded: Bool, stalled: Cell, stop: Cell) -> Boo
   )
   var blocked = copy floor
   blocked.stamp(stalled, :wall)
-  can_get_there and stalled != stop and not is_served(blocked, is_loaded, stop)
+  loses_its_jobs = is_loaded and has_job(floor, stop) and not has_job(blocked, stop)
+  can_get_there and stalled != stop and (loses_its_jobs or not is_served(blocked, is_loaded, stop))
 }
 
 pub fn can_wait_at(floor: Floor, place: Cell) -> Bool {

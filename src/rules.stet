@@ -208,6 +208,17 @@ pub spec fn Scene.is_in_use(self, stop: Cell) -> Bool {
   any pose: Pose, shelf: Cell { pose.cell == stop and @has_trip_through(pose, shelf) }
 }
 
+// A whole job can be done at this station: there's a shelf that a robot can fetch from a charger,
+// and carry there and back.
+pub spec fn Scene.has_job(self, station: Cell) -> Bool {
+  opaque
+  @load == :loaded and any pose: Pose, shelf: Cell {
+    pose.cell == station
+      and @has_trip_through(pose, shelf)
+      and Scene { ..self, load: :empty }.has_round_trip(shelf, :charger)
+  }
+}
+
 pub spec fn can_be_entered(floor: Floor, cell: Cell) -> Bool {
   opaque
   any from: Pose {
@@ -215,12 +226,14 @@ pub spec fn can_be_entered(floor: Floor, cell: Cell) -> Bool {
   }
 }
 
-// A robot could break down in this cell, and would leave the stop with no round trip.
+// A robot could break down in this cell, and would leave the stop with no round trip, or would
+// leave a station with no job because no robot could fetch its shelves.
 pub spec fn Scene.cuts_off(self, cell: Cell, stop: Cell) -> Bool {
   @is_in_use(stop)
     and cell != stop
     and can_be_entered(@floor, cell)
-    and not @with_stalled(cell).is_in_use(stop)
+    and (not @with_stalled(cell).is_in_use(stop)
+      or (@has_job(stop) and not @with_stalled(cell).has_job(stop)))
 }
 
 // What a map that passes promises.
