@@ -21,6 +21,7 @@
 - A loaded robot doesn't turn in its own shelf's place, even if that's a turning spot. As it pulls out it turns to face a way out if it can, so facing nowhere partway through that turn isn't a trap.
 - If a shelf or a charger has no round trip, and its robot would end up on a circuit where others are at home, it's marked and the circuit isn't.
 - A broken-down robot may be carrying a shelf, so it takes the room from a turning spot beside it. A station's own cell isn't marked as cutting it off.
+- A station is also cut off if no robot can get from a charger to any of its shelves and back. So a map's only charger is marked. If a station has no such shelf to begin with, just its loaded trips are checked.
 - Robots are checked one at a time. Jams, and meeting head-on in a two-way lane, aren't looked for.
 - A cell with several findings shows the most serious.
 - A map that fails, or is still being checked, is exported only after a yes.

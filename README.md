@@ -30,7 +30,7 @@ A robot drives forward along an arrow, or turns where it stands. An empty one st
 |-|-|-|
 | `X` | A trap: a dead end or a closed circuit that a robot can enter, and from which it can't get back to its charger, or to its shelf's place | yes |
 | `!` | A shelf, station, charger, bay or queue with no round trip, or a queue that leads to no station or charger | yes |
-| `*` | One breakdown here would leave a station or a charger with no round trip to any shelf | no |
+| `*` | One breakdown here would leave a station or a charger with no round trip to any shelf, or keep robots from fetching any of a station's shelves | no |
 | `?` | A turning spot with no room to turn | no |
 
 ## The export
@@ -49,7 +49,7 @@ src/rules.stet defines a legal step, a round trip, a trap and a breakdown, and s
 - On a map that passes, a robot can get back to its charger, or to its shelf's place, from wherever it can go.
 - Every trap is marked, with one exception: on a circuit where others are at home, the mark may be on the lost robot's own shelf or charger, if that has no round trip. Nothing else is marked as a trap.
 - A shelf, a station or a charger is marked as having no round trip exactly when it has none.
-- For each station or charger that has one, the cells that are marked as cutting it off are exactly the other cells that an arrow lets a robot into, and where a breakdown would leave it none.
+- For each station or charger that has one, the cells that are marked as cutting it off are exactly the other cells that an arrow lets a robot into, and where a breakdown would leave it none. If robots can fetch one of a station's shelves, they also include the cells where a breakdown would leave it no shelf that can be both fetched and carried.
 - A cell's finding is its most serious one.
 
 **The route for `r`**

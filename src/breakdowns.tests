@@ -25,11 +25,29 @@ test "a robot that stalls beside a turning spot takes its room" {
   var floor = drawn(samples.small_loop)
   (station, beside) = (Cell(2, 3), Cell(4, 1))
   expect weak_cells(floor, :loaded, station) is some(weak)
-    and weak.size == 8
+    and weak.size == 9
     and not weak.has(beside)
 
   floor.set_arrow(Cell(3, 1), :east, true)
-  expect weak_cells(floor, :loaded, station) is some(weak) and weak.size == 9 and weak.has(beside)
+  expect weak_cells(floor, :loaded, station) is some(weak) and weak.size == 10 and weak.has(beside)
+}
+
+test "a station needs a charger's cell only if there's no other, on any circuit" {
+  var floor = drawn(samples.small_loop)
+  (station, charger) = (Cell(2, 3), Cell(0, 2))
+
+  // This one is the closest, but it isn't joined to the loop.
+  floor.stamp(Cell(2, 4), :charger)
+  expect weak_cells(floor, :loaded, station) is some(weak) and weak.has(charger)
+
+  floor.stamp(Cell(3, 2), :charger)
+  expect weak_cells(floor, :loaded, station) is some(weak) and not weak.has(charger)
+}
+
+test "a station's own loop is checked even before there's a charger" {
+  var floor = drawn(samples.small_loop)
+  floor.stamp(Cell(0, 2), :plain)
+  expect weak_cells(floor, :loaded, Cell(2, 3))?.size == 8
 }
 
 test "weak cells agree with the model, which tries a breakdown on every cell" {

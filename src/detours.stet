@@ -39,11 +39,20 @@ pub spec fn Tree.is_legal(self, roads: PoseGraph) -> Bool {
     }
 }
 
+// The tree is a finished search from this stop.
+pub spec fn Tree.is_whole(self, roads: PoseGraph, stop: Pose, stalled: Cell?) -> Bool {
+  @is_legal(roads) and @is_closed(roads) and roads.nodes[@root].pose == stop and @stalled == stalled
+}
+
+pub fn Tree.reaches(self, roads: PoseGraph, pose: Pose) -> Bool {
+  claim if result { @has_pose(roads, pose) }
+
+  @nearer[pose_graph.node_of(roads.floor, pose)] is not none
+}
+
 pub fn explore(roads: PoseGraph, stop: Pose, stalled: Cell?) -> Tree {
   proved require stalled != stop.cell
-  claim result.is_legal(roads)
-    and roads.nodes[result.root].pose == stop
-    and result.stalled == stalled
+  claim result.is_whole(roads, stop, stalled)
   claim every shelf: Cell {
     if roads.scene().with_stalled(stalled).has_leg(roads.direction, stop, shelf) {
       result.docks.has(shelf)

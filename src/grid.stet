@@ -26,6 +26,10 @@ pub fn Cell.is_beside(self, other: Cell) -> Bool {
   (@x - other.x).abs() + (@y - other.y).abs() == 1
 }
 
+pub fn Cell.distance_squared(self, other: Cell) -> Int {
+  (@x - other.x).pow(2) + (@y - other.y).pow(2)
+}
+
 // The cell as the screen names it.
 pub fn Cell.label(self) -> Text { "{@x},{@y}" }
 

@@ -78,7 +78,7 @@ fn nearby_trip(floor: Floor, load: Load, shelf: Cell) -> Trip? {
   if not trips.served_shelves(floor, load).has(shelf) { return none }
 
   stops = floor.cells_of(trips.stop_kind(load))
-  for stop in stops.sorted_by(cell => (cell.x - shelf.x).pow(2) + (cell.y - shelf.y).pow(2)) {
+  for stop in stops.sorted_by(cell => cell.distance_squared(shelf)) {
     if trips.find(floor, load, stop, shelf) is some(trip) { return trip }
   }
 

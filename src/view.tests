@@ -180,7 +180,7 @@ test "after any keys, on any screen, the map can be saved and all of it undone" 
 
 test "zoomed out, a cell shows its mark and its ways out" {
   screen = screen_after(drawn(samples.small_loop), "o")
-  expect screen.contains("1  ·*→*→*↓ ·\n2  C*↖ ·*↓ ·\n3  ·*↑*P*← ·")
+  expect screen.contains("1  ·*→*→*↓ ·\n2 *C*↖ ·*↓ ·\n3  ·*↑*P*← ·")
 }
 
 test "the help and the hints fit a screen of 80 by 24, and the key that closes it does no more" {

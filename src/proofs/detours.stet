@@ -50,27 +50,29 @@ spec fn Tree.has_all_beyond(self, roads: PoseGraph, node: u32) -> Bool {
     }
 }
 
-spec fn Tree.has_pose(self, roads: PoseGraph, pose: Pose) -> Bool {
+pub spec fn Tree.is_closed(self, roads: PoseGraph) -> Bool {
+  opaque
+  every node: u32 {
+    if @has(node) { @has_all_beyond(roads, node) }
+  }
+}
+
+pub spec fn Tree.has_pose(self, roads: PoseGraph, pose: Pose) -> Bool {
   any node: u32 {
     @has(node) and node < roads.nodes.size and roads.nodes[node].pose == pose
   }
 }
 
-proof fn misses_no_shelf(tree: Tree, roads: PoseGraph) {
-  require tree.has(tree.root), tree.root < roads.nodes.size
-  require every node: u32 {
-    if tree.has(node) { tree.has_all_beyond(roads, node) }
-  }
-
-  claim every shelf: Cell {
-    if roads.scene()
-        .with_stalled(tree.stalled)
-        .has_leg(roads.direction, roads.nodes[tree.root].pose, shelf) {
+pub proof fn misses_no_shelf(tree: Tree, roads: PoseGraph) {
+  require tree.is_closed(roads)
+  claim every pose: Pose, shelf: Cell {
+    if tree.has_pose(roads, pose)
+        and roads.scene().with_stalled(tree.stalled).has_leg(roads.direction, pose, shelf) {
       tree.docks.has(shelf)
     }
   }
 
-  (scene, stop) = (roads.scene().with_stalled(tree.stalled), roads.nodes[tree.root].pose)
+  scene = roads.scene().with_stalled(tree.stalled)
   prove every near: Pose, far: Pose {
     if tree.has_pose(roads, near) and scene.is_step_toward(roads.direction, near, far) {
       tree.has_pose(roads, far)
@@ -79,8 +81,9 @@ proof fn misses_no_shelf(tree: Tree, roads: PoseGraph) {
     blocks_a_step(roads.scene(), roads.direction, near, far, tree.stalled)
   }
 
-  prove every in_lane: Pose, parked: Pose {
-    if scene.is_joined(roads.direction, stop, in_lane)
+  prove every stop: Pose, in_lane: Pose, parked: Pose {
+    if tree.has_pose(roads, stop)
+        and scene.is_joined(roads.direction, stop, in_lane)
         and scene.can_dock(roads.direction, in_lane, parked) {
       tree.docks.has(parked.cell)
     }
