@@ -197,3 +197,9 @@ test "the example does what README.md says" {
   expect screen_after(floor, each("", "jltz")).contains("PASSES")
   expect screen_after(floor, "jlt").contains("X Trap: a loaded robot")
 }
+
+test "a turning spot with no room doesn't hide that a breakdown there cuts off the station" {
+  screen = screen_after(drawn(samples.small_loop), "jjllllwht")
+  expect screen.contains("PASSES") and screen.contains("(*) ▒▒▒")
+  expect screen.contains("One breakdown here cuts off the station at 2,3.")
+}
