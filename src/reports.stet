@@ -45,6 +45,16 @@ pub fn Report.finding_at(self, cell: Cell) -> read Finding? {
     }
   }
 
+  // Nothing but a fault hides that a breakdown here would cut off a stop.
+  claim every load: Load, stop: Cell {
+    if @floor.kind(stop) == trips.stop_kind(load) and Scene(@floor, load).cuts_off(cell, stop) {
+      result is some(shown)
+        and (shown.problem.is_fault
+          or shown.problem == :weak_for_station
+          or shown.problem == findings.weak_problem(load))
+    }
+  }
+
   @findings[try @marks.get(cell)]
 }
 
