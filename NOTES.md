@@ -23,7 +23,7 @@
 - A broken-down robot may be carrying a shelf, so it takes the room from a turning spot beside it. A station's own cell isn't marked as cutting it off.
 - A station is also cut off if no robot can get from a charger to any of its shelves and back. So a map's only charger is marked. If a station has no such shelf to begin with, just its loaded trips are checked.
 - Robots are checked one at a time. Jams, and meeting head-on in a two-way lane, aren't looked for.
-- A cell with several findings shows the most serious.
+- A cell with several findings shows the most serious: `X`, then `!`, `*` and `?`.
 - A map that fails, or is still being checked, is exported only after a yes.
 - `loaded_turn` goes by the cell where a move ends, so it's `own_shelf` even where that shelf's arrow only lets it pull out.
 - An export to the map's own file is refused, even before that file has been created.

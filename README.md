@@ -50,7 +50,7 @@ src/rules.stet defines a legal step, a round trip, a trap and a breakdown, and s
 - Every trap is marked, with one exception: on a circuit where others are at home, the mark may be on the lost robot's own shelf or charger, if that has no round trip. Nothing else is marked as a trap.
 - A shelf, a station or a charger is marked as having no round trip exactly when it has none.
 - For each station or charger that has one, the cells that are marked as cutting it off are exactly the other cells that an arrow lets a robot into, and where a breakdown would leave it none. If robots can fetch one of a station's shelves, they also include the cells where a breakdown would leave it no shelf that can be both fetched and carried.
-- A cell's finding is its most serious one.
+- A cell's finding is its first in the order of src/findings.stet. Only a fault can hide that a breakdown there cuts off a station.
 
 **The route for `r`**
 - There's one exactly when the shelf has both round trips.

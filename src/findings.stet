@@ -18,9 +18,9 @@ pub table Problem   | is_fault: Bool | message: Str {
   idle_charger      | true           | "No robot can get from this charger to a shelf and back."
   unreachable_place | true           | "No robot can come to wait here and get back to its charger."
   stray_queue       | true           | "This queue doesn't lead to a packing station or a charger."
-  cramped_turn      | false          | "This turning spot has no room to turn a shelf."
   weak_for_station  | false          | "One breakdown here cuts off the station"
   weak_for_charger  | false          | "One breakdown here cuts off the charger"
+  cramped_turn      | false          | "This turning spot has no room to turn a shelf."
 }
 
 pub table trap_problem(load: Load) -> Problem {

@@ -41,8 +41,8 @@ test "a new shelf beside a corner takes its turning room" {
     :stranded_shelf,
     :stranded_shelf,
     :idle_station,
-    :cramped_turn,
     :weak_for_charger,
+    :cramped_turn,
   ]
 }
 
@@ -104,7 +104,7 @@ fn model_flags(floor: Floor) -> Map<Text, List<Flag>> {
     weak += flags(if is_loaded { :weak_for_station } else { :weak_for_charger }, cells, stop)
   }
 
-  Map.of_pairs([("X", trapped), ("!", faulty), ("?", flags(:cramped_turn, cramped)), ("*", weak)])
+  Map.of_pairs([("X", trapped), ("!", faulty), ("*", weak), ("?", flags(:cramped_turn, cramped))])
 }
 
 test "a whole report agrees with the model: its findings, its verdict and each cell's mark" {
