@@ -36,3 +36,15 @@ test "the CSV has each listed move once, with each value under its own heading" 
       == "from_x,from_y,to_x,to_y,heading,loaded,loaded_turn\n{rows.join("")}"
   }
 }
+
+test "a robot that drives past its shelf's way out may not turn there" {
+  rows = to_csv(allowed(drawn("""
+     .   .   .
+         v
+     S >(.)> .
+
+     .   .   .
+    """)))
+  expect rows.contains("\n0,1,1,1,east,own_shelf,own_shelf\n")
+  expect rows.contains("\n1,0,1,1,south,any_shelf,no_shelf\n")
+}
