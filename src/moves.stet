@@ -9,14 +9,13 @@ import ./rules { Scene, follows_arrow }
 // it, and `loaded_turn` says which may turn at its end.
 pub data Move { from: Cell, to: Cell, heading: Heading, loaded: Carriers, loaded_turn: Carriers }
 
-// A shelf stands on this side of the cell, is pulled out or parked through it, and has room to turn
-// there once it's lifted.
-spec fn turns_own_shelf(floor: Floor, cell: Cell, side: Heading) -> Bool {
-  shelf = cell.toward(side)
-  floor.kind(shelf) == :shelf
-    and (follows_arrow(floor, cell, side, shelf)
-      or follows_arrow(floor, shelf, side.opposite(), cell))
-    and Scene(floor, :loaded).without(shelf).has_turning_room(cell)
+// By the rules, a turn at the end of this move is part of pulling a shelf out, or of parking it.
+spec fn Move.ends_in_docking_turn(self, scene: Scene) -> Bool {
+  any other: Pose {
+    other.heading != @heading
+      and (scene.can_dock(:backward, other, Pose(@from, @heading))
+        or scene.can_dock(:onward, Pose(@to, @heading), other))
+  }
 }
 
 spec fn Move.is_allowed(self, floor: Floor) -> Bool {
@@ -27,8 +26,7 @@ spec fn Move.is_allowed(self, floor: Floor) -> Bool {
     and (@loaded == :any_shelf) == (shelves == 0)
     and (@loaded == :own_shelf) == (shelves == 1)
     and (@loaded_turn == :any_shelf) == Scene(floor, :loaded).has_turning_room(@to)
-    and (@loaded_turn == :own_shelf)
-      == any side in Heading.all { turns_own_shelf(floor, @to, side) }
+    and (@loaded_turn == :own_shelf) == @ends_in_docking_turn(Scene(floor, :loaded))
 }
 
 // If an empty robot may drive this way, the move is among these.
