@@ -25,7 +25,6 @@
 - Robots are checked one at a time. Jams, and meeting head-on in a two-way lane, aren't looked for.
 - A cell with several findings shows the most serious: `X`, then `!`, `*` and `?`.
 - A map that fails, or is still being checked, is exported only after a yes.
-- `loaded_turn` goes by the cell where a move ends, so it's `own_shelf` even where that shelf's arrow only lets it pull out.
 - An export to the map's own file is refused, even before that file has been created.
 - Painting against a lane with the one-way pen reverses it. A stamp keeps the cell's arrows and turning spot.
 - The route that's played uses the closest station and charger that work, as the crow flies, so it may not be the shortest.

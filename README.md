@@ -39,7 +39,7 @@ A robot drives forward along an arrow, or turns where it stands. An empty one st
     from_x,from_y,to_x,to_y,heading,loaded,loaded_turn
     3,0,3,1,south,own_shelf,own_shelf
 
-An empty robot may make every move and turn after it. `loaded` says which loaded robots may make it, and `loaded_turn` says which may turn at its end: those with `any_shelf`, those with their `own_shelf` as they pull it out or park it there, or none (`no_shelf`).
+An empty robot may make every move and turn after it. `loaded` says which loaded robots may make it, and `loaded_turn` says which may turn at its end: those with `any_shelf`, those with their `own_shelf` as they pull it out or park it there, or none (`no_shelf`). So unless the move comes out of the shelf's place, an `own_shelf` turn is only to face that place and drive in.
 
 ## What's proved, and what's tested
 src/rules.stet defines a legal step, a round trip, a trap and a breakdown, and src/findings.stet says what a report has to mark. These are proved for every floor.
@@ -59,7 +59,7 @@ src/rules.stet defines a legal step, a round trip, a trap and a breakdown, and s
 
 **The export**
 - Each listed move joins adjacent cells, follows a painted arrow and meets no wall. No such move is left out or listed twice.
-- `loaded` is right. `loaded_turn` is `any_shelf` exactly where any shelf has room, and `own_shelf` exactly where the one shelf in the way is joined to that cell by an arrow, and has room once it's lifted.
+- `loaded` is right. `loaded_turn` is `any_shelf` exactly where any shelf has room, and `own_shelf` exactly where a turn after that move is part of pulling a shelf out or of parking it.
 - The moves are those of the map as it's painted now. Without a yes, that very map has passed. Of the keys, only `y` at the question gives a yes, and it's good for one export.
 
 **The map file**

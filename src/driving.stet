@@ -43,16 +43,28 @@ pub fn who_can_drive(floor: Floor, from: Pose) -> Carriers {
   if ends.any(shelf => can_drive(floor, :loaded, from, shelf)) { :own_shelf } else { :no_shelf }
 }
 
-pub fn who_can_turn(floor: Floor, cell: Cell) -> Carriers {
+// Who may turn once they've driven one cell on from this pose.
+pub fn who_can_turn_after(floor: Floor, from: Pose) -> Carriers {
+  cell = from.cell.toward(from.heading)
   if can_turn(floor, :loaded, cell) { return :any_shelf }
 
-  for side in Heading.all {
+  pulls_out = can_turn(floor, :loaded, cell, from.cell)
+  turns_to_park = Heading.all.any(side => {
+    side != from.heading
+      and floor.has_arrow(cell, side)
+      and can_turn(floor, :loaded, cell, cell.toward(side))
+  })
+
+  if pulls_out or turns_to_park { :own_shelf } else { :no_shelf }
+}
+
+// Either any shelf has room to turn here, or one that pulls out or parks here has.
+pub fn can_turn_some_shelf(floor: Floor, cell: Cell) -> Bool {
+  can_turn(floor, :loaded, cell) or Heading.all.any(side => {
     shelf = cell.toward(side)
     is_joined = floor.has_arrow(cell, side) or floor.has_arrow(shelf, side.opposite())
-    if is_joined and can_turn(floor, :loaded, cell, shelf) { return :own_shelf }
-  }
-
-  :no_shelf
+    is_joined and can_turn(floor, :loaded, cell, shelf)
+  })
 }
 
 // Whether to follow a robot on to where it can go, or back to where it can have come from.

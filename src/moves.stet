@@ -45,12 +45,27 @@ fn move_from(floor: Floor, from: Cell, heading: Heading) -> Move? {
   if not driving.can_drive(floor, :empty, pose) { return none }
 
   to = from.toward(heading)
+
+  // A robot that has room to pull out and turn has room to turn right round.
+  spec scene = Scene(floor, :loaded)
+  prove if not driving.can_turn(floor, :loaded, to) and driving.can_turn(floor, :loaded, to, from) {
+    scene.can_dock(:backward, Pose(to, heading.opposite()), pose)
+  }
+
+  prove every side in Heading.all {
+    if not driving.can_turn(floor, :loaded, to)
+        and floor.has_arrow(to, side)
+        and driving.can_turn(floor, :loaded, to, to.toward(side)) {
+      scene.can_dock(:onward, Pose(to, heading), Pose(to.toward(side), side))
+    }
+  }
+
   Move {
     from,
     to,
     heading,
     loaded: driving.who_can_drive(floor, pose),
-    loaded_turn: driving.who_can_turn(floor, to),
+    loaded_turn: driving.who_can_turn_after(floor, pose),
   }
 }
 

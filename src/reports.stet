@@ -213,5 +213,5 @@ fn stop_finding(survey: breakdowns.Survey, load: Load, stop: Cell) -> Finding? {
 
 fn cramped_turning_spots(floor: Floor) -> List<Cell> {
   floor.cells()
-    .filter(cell => floor.is_turning_spot(cell) and driving.who_can_turn(floor, cell) == :no_shelf)
+    .filter(cell => floor.is_turning_spot(cell) and not driving.can_turn_some_shelf(floor, cell))
 }
