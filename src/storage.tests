@@ -1,3 +1,4 @@
+import file_details
 import system { FakeDisk }
 import ./grid { Cell }
 import ./samples { drawn }
@@ -34,6 +35,14 @@ test "undoing a new map's first change is saved, though saving that change seeme
 
 test "an export doesn't take the place of a new map that has no file yet" {
   var files = open("hall.txt", "./hall.txt")
+  expect files.export(files.saved) == "Not exported: that would overwrite the map."
+  files.save(drawn(" S"))
+  expect Fs.files["hall.txt"] == " S\n"
+}
+
+test "an export through a link doesn't take the place of a new map" {
+  file_details.make_symlink("hall.txt", "moves.csv")
+  var files = open("hall.txt", "moves.csv")
   expect files.export(files.saved) == "Not exported: that would overwrite the map."
   files.save(drawn(" S"))
   expect Fs.files["hall.txt"] == " S\n"
