@@ -47,3 +47,20 @@ test "an export through a link doesn't take the place of a new map" {
   files.save(drawn(" S"))
   expect Fs.files["hall.txt"] == " S\n"
 }
+
+test "an export to any name for the map is refused, and leaves every file as it was" {
+  Fs.ignores_case = true
+  io.make_folders("fleet")
+  file_details.make_symlink("hall.txt", "link")
+  file_details.make_symlink("../link", "fleet/link")
+  file_details.make_symlink(".", "here")
+  if each(false, true) { io.save("hall.txt", " S\n") }
+
+  names: List<Path> = [
+    "hall.txt", "HALL.TXT", "fleet/../hall.txt", "here/hall.txt", "link", "fleet/link",
+  ]
+  files = open(names[each(0..names.size)], names[each(0..names.size)])
+  before = (copy Fs.files, io.list_names("."), io.list_names("fleet"))
+  expect files.export(files.saved) == "Not exported: that would overwrite the map."
+  expect (Fs.files, io.list_names("."), io.list_names("fleet")) == before
+}
