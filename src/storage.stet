@@ -1,4 +1,5 @@
 // Keeps the map's file up to date, and writes the export.
+import file_details
 import io
 import ./floors { Floor }
 import ./map_file
@@ -72,7 +73,12 @@ pub fn Storage.export(self, floor: Floor) -> Text {
   }
 
   claim before io.save(_, _, _) { last io.is_same_file(@path, @export_path) returned false }
-  claim before io.remove(path, _) { path == @export_path and io.save returned _ }
+  claim before io.remove(path, _) {
+    io.save returned _ and any file_details.resolve_link(link) returned target {
+      link == @export_path and target == path
+    }
+  }
+
   claim never uses files except [files.read, io.save, io.remove]
 
   allowed = moves.allowed(floor)
@@ -83,7 +89,7 @@ pub fn Storage.export(self, floor: Floor) -> Text {
 
     // A new map has no file yet, so only now can it show that both paths name the same one.
     if io.is_same_file(@path, @export_path) {
-      io.remove(@export_path)
+      io.remove(file_details.resolve_link(@export_path))
       return would_overwrite
     }
   } catch e {
