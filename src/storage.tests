@@ -64,3 +64,13 @@ test "an export to any name for the map is refused, and leaves every file as it 
   expect files.export(files.saved) == "Not exported: that would overwrite the map."
   expect (Fs.files, io.list_names("."), io.list_names("fleet")) == before
 }
+
+test "another editor's map isn't overwritten, though this one was once refused the same map" {
+  io.save("hall.txt", " .\n")
+  var files = open("hall.txt", "moves.csv")
+  io.save("hall.txt", " P\n")
+  expect files.save(drawn(" S")) fails _
+  io.save("hall.txt", " S\n")
+  expect files.save(drawn(" C")) fails Error { message: "another program has changed hall.txt" }
+  expect Fs.files["hall.txt"] == " S\n"
+}
