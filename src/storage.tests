@@ -1,4 +1,5 @@
 import file_details
+import random
 import system { FakeDisk }
 import ./grid { Cell }
 import ./samples { drawn }
@@ -73,4 +74,25 @@ test "another editor's map isn't overwritten, though this one was once refused t
   io.save("hall.txt", " S\n")
   expect files.save(drawn(" C")) fails Error { message: "another program has changed hall.txt" }
   expect Fs.files["hall.txt"] == " S\n"
+}
+
+test "among editors that take turns, a save works only on a file that's as its editor left it" {
+  texts: List<Text> = [" .\n", " S\n", " P\n", " C\n"]
+  var rng = random.new(u64(each(0..20)))
+  io.save("hall.txt", texts[0])
+  var editors = List.filled(3, open("hall.txt", "moves.csv")), left = List.filled(3, texts[0])
+  for _ in 0..30 {
+    (who, text) = (rng.below(3), texts[rng.below(texts.size)])
+    if text == left[who] { continue }
+
+    found = io.read_text("hall.txt")
+    if found == left[who] or found == text {
+      editors[who].save(drawn(text))
+      expect Fs.files["hall.txt"] == text.bytes
+      left[who] = text
+    } else {
+      expect editors[who].save(drawn(text)) fails _
+      expect Fs.files["hall.txt"] == found.bytes
+    }
+  }
 }
