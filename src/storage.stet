@@ -48,12 +48,14 @@ pub fn Storage.save(edit self, floor: Floor) {
 
   @is_in_doubt = true
   text = map_file.encode(floor)
-  @own_texts.push_unique(text)
   io.update(@path, found => {
-    if found is some(bytes) and not @own_texts.any(own => own.bytes == bytes) {
+    if found is some(bytes)
+        and bytes != text.bytes
+        and not @own_texts.any(own => own.bytes == bytes) {
       fail Error { message: "another program has changed {@path.display()}" }
     }
 
+    @own_texts.push_unique(text)
     copy text.bytes
   }) catch io.Error(e) {
     fail Error { message: "{e.unquoted()}" }
