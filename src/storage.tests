@@ -1,6 +1,7 @@
 import file_details
 import random
 import system { FakeDisk }
+import tasks
 import ./grid { Cell }
 import ./samples { drawn }
 
@@ -95,4 +96,27 @@ test "among editors that take turns, a save works only on a file that's as its e
       expect Fs.files["hall.txt"] == found.bytes
     }
   }
+}
+
+test "saves that keep failing don't each keep a copy of the map" {
+  run_as_written()
+  io.save("hall.txt", " .\n")
+  match each(0..3) {
+    0 => Fs.free_bytes = 0
+    1 => file_details.chmod("hall.txt", 0o444)
+    else => Fs.syncs_before_failure = 0
+  }
+
+  // The map's text is 10 KB.
+  failures = tasks.isolated(limits: tasks.Limits { memory: 1 << 20 }, () => {
+    var files = open("hall.txt", "moves.csv"), floor = Floor(60, 40), count = 0
+    for cell in floor.cells()[..200] {
+      floor.stamp(cell, :shelf)
+      files.save(floor) catch _ { count += 1 }
+    }
+
+    count
+  })
+
+  expect failures == 200
 }
