@@ -1,6 +1,7 @@
 // Keeps the map's file up to date, and writes the export.
 import file_details
 import io
+import sha256 { sha256 }
 import ./floors { Floor }
 import ./map_file
 import ./moves
@@ -8,13 +9,13 @@ import ./moves
 // This just fills a terminal of 80 by 24.
 fn new_floor() -> Floor { Floor(19, 8) }
 
-// `saved` is the floor in the file. `own_texts` has what was last read or written, and what any
-// failed saves since then may have left there. Anything else in the file is someone else's work.
+// `saved` is the floor in the file. `own_hashes` has a hash of what was last read or written, and
+// of what any failed saves since then may have left there. Anything else is someone else's work.
 pub type Storage {
   path: Path,
   export_path: Path,
   pub readonly saved: Floor,
-  own_texts: List<Text>,
+  own_hashes: List<[u8; 32]>,
   // The last save failed, and may have replaced the file all the same.
   is_in_doubt: Bool = false,
 }
@@ -25,7 +26,7 @@ pub data Error { message: Text }
 pub fn open(path: Path, export_path: Path) -> Storage {
   text = io.read_text(path) catch e {
     if e.reason is :missing {
-      return Storage { path, export_path, saved: new_floor(), own_texts: [] }
+      return Storage { path, export_path, saved: new_floor(), own_hashes: [] }
     }
 
     fail Error { message: "{e.unquoted()}" }
@@ -35,7 +36,7 @@ pub fn open(path: Path, export_path: Path) -> Storage {
     fail Error { message: "{path.display()}: line {bad.number} isn't part of a map" }
   }
 
-  Storage { path, export_path, saved, own_texts: [text] }
+  Storage { path, export_path, saved, own_hashes: [sha256(text)] }
 }
 
 pub fn Storage.save(edit self, floor: Floor) {
@@ -49,20 +50,18 @@ pub fn Storage.save(edit self, floor: Floor) {
   @is_in_doubt = true
   text = map_file.encode(floor)
   io.update(@path, found => {
-    if found is some(bytes)
-        and bytes != text.bytes
-        and not @own_texts.any(own => own.bytes == bytes) {
+    if found is some(bytes) and bytes != text.bytes and not @own_hashes.has(sha256(bytes)) {
       fail Error { message: "another program has changed {@path.display()}" }
     }
 
-    @own_texts.push_unique(text)
+    @own_hashes.push_unique(sha256(text))
     copy text.bytes
   }) catch io.Error(e) {
     fail Error { message: "{e.unquoted()}" }
   }
 
   @saved = floor
-  @own_texts = [text]
+  @own_hashes = [sha256(text)]
   @is_in_doubt = false
 }
 
