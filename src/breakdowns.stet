@@ -43,12 +43,7 @@ pub fn Survey.weak_cells(self, stop: Cell) -> List<Cell>? {
     every cell: Cell { cells.has(cell) == @scene().cuts_off(cell, stop) }
   }
 
-  prove every stalled: Cell? {
-    if @scene().with_stalled(stalled).has_job(stop) {
-      @scene().with_stalled(stalled).is_in_use(stop)
-    }
-  }
-
+  // A job includes a trip, so it needs every cell that the trips do.
   @needed_cells(:job, stop) else @needed_cells(:trip, stop)
 }
 
