@@ -4,6 +4,12 @@
 - **How much room does a loaded robot need to turn?** The spec says only "certain places". Here it needs a painted turning spot with no wall, shelf or edge of the floor on any of its four sides, since a square that spins sweeps those four cells and not the diagonal ones. Driving straight, it fits in one cell.
 - **Can a robot reverse?** Here it can't. It drives only the way it faces.
 - **Should a cell where one breakdown cuts off a station fail the map?** Here it's a warning, since nearly every queue is such a place. Traps do fail it.
+- **May a loaded robot turn any way it likes beside its own shelf's vacant place?** Here, coming down a lane, it turns there only to park. If the fleet reads `own_shelf` as any turn, a robot could take a side lane that the check never followed, and be trapped on a map that passes.
+- **Must a loaded robot be able to use each queue and waiting bay?** Here only an empty one has to. So a station's queue that no loaded robot can turn into still passes.
+- **Should a dead end that no robot can get to fail the map?** Here it's marked only once a robot can get to it, from a charger or with a shelf. Its moves are still exported, so a robot that's put there by hand would be stuck.
+- **What if the map's file is deleted or replaced after her last change?** Here that's noticed only at the next change, so quitting says nothing. It could be written back or printed, at the cost of false alarms when she renames it or a colleague carries on with it.
+- **Should an export refuse to replace a file that isn't an export?** Here it replaces anything but the open map, even another map that `--moves` names by mistake.
+- **Should redo have a key other than `y`?** The export's question closes by itself once the map passes, so a `y` that comes just too late redoes an undone change.
 - **What format does the fleet's software read?** None is given, so the moves are exported as CSV.
 - **Should the screen be in Polish?** The spec is in English, and so is the screen. No key needs Alt, which a Polish keyboard uses for letters.
 
@@ -17,7 +23,6 @@
 
 ## Other rules
 - A map with no shelf, no packing station or no charger fails.
-- A dead end is marked only once some robot can get to it, from a charger or with a shelf.
 - A loaded robot doesn't turn in its own shelf's place, even if that's a turning spot. As it pulls out it turns to face a way out if it can, so facing nowhere partway through that turn isn't a trap.
 - If a shelf or a charger has no round trip, and its robot would end up on a circuit where others are at home, it's marked and the circuit isn't.
 - A broken-down robot may be carrying a shelf, so it takes the room from a turning spot beside it. A station's own cell isn't marked as cutting it off.
@@ -25,7 +30,7 @@
 - Robots are checked one at a time. Jams, and meeting head-on in a two-way lane, aren't looked for.
 - A cell with several findings shows the most serious: `X`, then `!`, `*` and `?`.
 - A map that fails, or is still being checked, is exported only after a yes.
-- An export to the map's own file is refused, even before that file has been created.
+- An export to the map's own file, by any name or link, is refused, even before that file has been created.
 - Painting against a lane with the one-way pen reverses it. A stamp keeps the cell's arrows and turning spot.
 - The route that's played uses the closest station and charger that work, as the crow flies, so it may not be the shortest.
 - A new map is 19 by 8, and its file is created at the first change.

@@ -71,7 +71,7 @@ src/rules.stet defines a legal step, a round trip, a trap and a breakdown, and s
 **Only tested**
 - Whole reports are compared with a plain model on generated floors: each finding, the verdict and each cell's sign. That's a second opinion on the rules, and with some examples it's the only check on queues, bays, cramped turning spots and missing stamps. So it's only tested that a good map passes.
 - That the screen shows the report's verdict and signs, that the last edit gets its report, and the text of the CSV.
-- That the map's text gets to the disk, even a failing one, and that a file which isn't this map is left alone.
+- That the map's text gets to the disk, even a failing one, that a file which isn't this map is left alone, and that an export never takes the map's place.
 - Painting, undo, resizing and the other keys.
 
-The check runs in the background. It took 0.1 to 0.2 s on a floor of 60 by 40, 4 to 8 s on one of 200 by 100 with 9,650 shelves, and 60 to 90 s on one of 400 by 200.
+The check runs in the background. It took under 0.3 s on a floor of 60 by 40, 5 to 8 s on one of 200 by 100 with 9,650 shelves, and about 70 s on one of 400 by 200. It searches the floor again for each cell that might cut off each station or charger, so 216 chargers in place of 24 took 90 s at 200 by 100.
