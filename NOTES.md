@@ -1,17 +1,9 @@
 # Notes
 
 ## Open questions
-- **How much room does a loaded robot need to turn?** The spec says only "certain places". Here it needs a painted turning spot with no wall, shelf or edge of the floor on any of its four sides, since a square that spins sweeps those four cells and not the diagonal ones. Driving straight, it fits in one cell.
-- **Can a robot reverse?** Here it can't. It drives only the way it faces.
-- **Should a cell where one breakdown cuts off a station fail the map?** Here it's a warning, since nearly every queue is such a place. Traps do fail it.
-- **May a loaded robot turn any way it likes beside its own shelf's vacant place?** Here, coming down a lane, it turns there only to park. If the fleet reads `own_shelf` as any turn, a robot could take a side lane that the check never followed, and be trapped on a map that passes.
 - **Must a loaded robot be able to use each queue and waiting bay?** Here only an empty one has to. So a station's queue that no loaded robot can turn into still passes.
-- **Should a dead end that no robot can get to fail the map?** Here it's marked only once a robot can get to it, from a charger or with a shelf. Its moves are still exported, so a robot that's put there by hand would be stuck.
-- **What if the map's file is deleted or replaced after her last change?** Here that's noticed only at the next change, so quitting says nothing. It could be written back or printed, at the cost of false alarms when she renames it or a colleague carries on with it.
 - **Should an export refuse to replace a file that isn't an export?** Here it replaces anything but the open map, even another map that `--moves` names by mistake.
 - **Should redo have a key other than `y`?** The export's question closes by itself once the map passes, so a `y` that comes just too late redoes an undone change.
-- **What format does the fleet's software read?** None is given, so the moves are exported as CSV.
-- **Should the screen be in Polish?** The spec is in English, and so is the screen. No key needs Alt, which a Polish keyboard uses for letters.
 
 ## Rules that must always hold
 1. A map passes only if every shelf can be carried to a packing station and back, and an empty robot can get to that shelf from a charger and back.
@@ -22,6 +14,17 @@
 6. What I painted isn't lost, and a file that isn't my map isn't overwritten by it.
 
 ## Other rules
+The owner has settled these:
+- A loaded robot turns only on a painted turning spot with no wall, shelf or edge of the floor on any of its four sides. The diagonal cells don't matter. Driving straight, it fits in one cell.
+- Robots don't reverse.
+- A cell where one breakdown cuts off a station is a warning, and doesn't fail the map.
+- An `own_shelf` turn is only for pulling out or parking, as README.md says.
+- A dead end that no robot can get to isn't marked, and its moves are exported.
+- A map file that's deleted or replaced is noticed at the next change, and not on quitting.
+- The export is CSV, and the screen is in English.
+
+These are the program's own choices:
+- No key needs Alt, which a Polish keyboard uses for letters.
 - A map with no shelf, no packing station or no charger fails.
 - A loaded robot doesn't turn in its own shelf's place, even if that's a turning spot. As it pulls out it turns to face a way out if it can, so facing nowhere partway through that turn isn't a trap.
 - If a shelf or a charger has no round trip, and its robot would end up on a circuit where others are at home, it's marked and the circuit isn't.
