@@ -96,3 +96,16 @@ pub const small_loop = """
 
    .   .   .   .   .
   """
+
+// No loaded robot can turn into the queue, since 3,1 isn't a turning spot.
+pub const queue_loop = """
+   .   .   .   .   .   .   .
+
+   .  (.)> . > . > . >(.)  .
+       ^       v       v
+   C = .   .   Q   .   .   .
+       ^       v       v
+   S =(.)< . <(P)< . <(.)  .
+
+   .   .   .   .   .   .   .
+  """

@@ -203,3 +203,10 @@ test "a turning spot with no room doesn't hide that a breakdown there cuts off t
   expect screen.contains("PASSES") and screen.contains("(*) ▒▒▒")
   expect screen.contains("One breakdown here cuts off the station at 2,3.")
 }
+
+test "a station's queue that no loaded robot can turn into fails the map" {
+  screen = screen_after(drawn(samples.queue_loop), "jjlll")
+  expect screen.contains("FAILS: 1 fault,") and screen.contains("!Q")
+  expect screen.contains("! No shelf can be carried through this queue to a station and back.")
+  expect screen_after(drawn(samples.queue_loop), "jlllt").contains("PASSES")
+}
