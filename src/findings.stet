@@ -2,7 +2,7 @@
 import ./driving { Load }
 import ./floors { Floor }
 import ./grid { Cell, Pose }
-import ./rules { Scene }
+import ./rules { Scene, is_station_queue, is_usable_queue }
 import ./trips { stop_kind }
 
 // A fault fails the map. The others are warnings.
@@ -18,6 +18,7 @@ pub table Problem   | is_fault: Bool | message: Str {
   idle_charger      | true           | "No robot can get from this charger to a shelf and back."
   unreachable_place | true           | "No robot can come to wait here and get back to its charger."
   stray_queue       | true           | "This queue doesn't lead to a packing station or a charger."
+  unusable_queue    | true           | "No shelf can be carried through this queue to a station and back."
   weak_for_station  | false          | "One breakdown here cuts off the station"
   weak_for_charger  | false          | "One breakdown here cuts off the charger"
   cramped_turn      | false          | "This turning spot has no room to turn a shelf."
@@ -75,6 +76,7 @@ pub spec fn Finding.is_true(self, floor: Floor) -> Bool {
       :stranded_shelf => floor.kind(cell) == :shelf and not loaded.has_round_trip(cell, :station)
       :idle_station => floor.kind(cell) == :station and not loaded.is_in_use(cell)
       :idle_charger => floor.kind(cell) == :charger and not empty.is_in_use(cell)
+      :unusable_queue => is_station_queue(floor, cell) and not is_usable_queue(floor, cell)
       :weak_for_station =>
         @cut_off is some(stop) and floor.kind(stop) == :station and loaded.cuts_off(cell, stop)
       :weak_for_charger =>
@@ -97,6 +99,14 @@ pub spec fn has_every_unserved_shelf(found: [Finding], scene: Scene) -> Bool {
   every cell: Cell {
     if scene.floor.kind(cell) == :shelf and not scene.has_round_trip(cell, stop_kind(scene.load)) {
       is_marked(found, shelf_problem(scene.load), cell)
+    }
+  }
+}
+
+pub spec fn has_every_unusable_queue(found: [Finding], floor: Floor) -> Bool {
+  every cell: Cell {
+    if is_station_queue(floor, cell) and not is_usable_queue(floor, cell) {
+      is_marked(found, :unusable_queue, cell)
     }
   }
 }

@@ -1,6 +1,6 @@
 // A slow, plain model of the rules in README.md, which follows one robot at a time. It reads the
 // floor, and calls nothing else of the program's.
-import ./floors { Floor }
+import ./floors { Floor, Kind }
 import ./grid { Cell, Heading, Pose }
 
 fn ahead(cell: Cell, heading: Heading) -> Cell {
@@ -128,10 +128,10 @@ pub fn can_wait_at(floor: Floor, place: Cell) -> Bool {
   floor.cells_of(:charger).any(charger => has_trip(floor, false, charger, [place]))
 }
 
-pub fn queue_leads_to_a_stop(floor: Floor, queue: Cell) -> Bool {
+pub fn queue_leads_to(floor: Floor, queue: Cell, goals: [Kind]) -> Bool {
   var passed = Set<Cell>(), waiting: List<Cell> = [queue]
   while waiting.pop() is some(cell) {
-    if floor.kind(cell) is :station | :charger { return true }
+    if goals.has(floor.kind(cell)) { return true }
     if floor.kind(cell) != :queue or not passed.add(cell) { continue }
 
     for heading in Heading.all {
@@ -140,6 +140,29 @@ pub fn queue_leads_to_a_stop(floor: Floor, queue: Cell) -> Bool {
   }
 
   false
+}
+
+// The poses in which a loaded robot can come into a station, keeping to the queue from these.
+fn queue_arrivals(floor: Floor, starts: [Pose]) -> List<Pose> {
+  var reached = Set<Pose>(), waiting = copy starts
+  while waiting.pop() is some(pose) {
+    if not reached.add(pose) or floor.kind(pose.cell) != :queue { continue }
+
+    if floor.has_arrow(pose.cell, pose.heading) {
+      waiting.push(Pose(ahead(pose.cell, pose.heading), pose.heading))
+    }
+
+    if can_spin_shelf(floor, pose.cell, 0) { waiting.extend(all_ways(pose.cell)) }
+  }
+
+  reached.keys().filter(pose => floor.kind(pose.cell) == :station)
+}
+
+pub fn can_carry_through(floor: Floor, queue: Cell) -> Bool {
+  floor.cells_of(:shelf).any(shelf => {
+    in_queue = range_of(floor, true, shelf).filter(pose => pose.cell == queue)
+    queue_arrivals(floor, in_queue).any(pose => gets_home(floor, true, pose, shelf))
+  })
 }
 
 // Either any shelf has room to turn here, or one that pulls out or parks here has.

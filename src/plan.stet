@@ -34,7 +34,7 @@ pub fn Mark.style(self) -> Style { Style { color: :black, background: @color } }
 pub table mark_of(problem: Problem) -> Mark {
   :empty_trap or :loaded_trap            => :trap
   :no_shelf or :no_station or :no_charger or :unfetched_shelf or :stranded_shelf => :fault
-  :idle_station or :idle_charger or :unreachable_place or :stray_queue => :fault
+  :idle_station or :idle_charger or :unreachable_place or :stray_queue or :unusable_queue => :fault
   :cramped_turn                          => :cramped
   :weak_for_station or :weak_for_charger => :weak
 }

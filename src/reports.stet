@@ -17,6 +17,7 @@ pub type Report {
 }
   claim every finding in @findings { finding.is_true(@floor) }
   claim every load: Load { is_complete(@findings, Scene(@floor, load)) }
+  claim findings.has_every_unusable_queue(@findings, @floor)
   claim every j in 0..@findings.size {
     every i in 0..j { Int(@findings[i].problem) <= Int(@findings[j].problem) }
   }
@@ -42,6 +43,13 @@ pub fn Report.finding_at(self, cell: Cell) -> read Finding? {
   claim every finding in @findings {
     if finding.cells.has(cell) {
       result is some(shown) and Int(shown.problem) <= Int(finding.problem)
+    }
+  }
+
+  // A queue cell that has another fault as well shows that one.
+  claim every finding in @findings {
+    if finding.cells.has(cell) and finding.problem.is_fault and finding.problem != :unusable_queue {
+      result is some(shown) and shown.problem != :unusable_queue
     }
   }
 

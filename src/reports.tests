@@ -74,6 +74,12 @@ fn flags(problem: Problem, cells: [Cell], cut_off: Cell? = none) -> List<Flag> {
   cells.map(cell => Flag { problem, cell, cut_off })
 }
 
+fn model_unusable_queues(floor: Floor) -> List<Cell> {
+  floor.cells_of(:queue).filter(queue => {
+    model.queue_leads_to(floor, queue, [:station]) and not model.can_carry_through(floor, queue)
+  })
+}
+
 // What the model finds, under each of the signs in README.md, the most serious first.
 fn model_flags(floor: Floor) -> Map<Text, List<Flag>> {
   (shelves, queues) = (floor.cells_of(:shelf), floor.cells_of(:queue))
@@ -83,6 +89,7 @@ fn model_flags(floor: Floor) -> Map<Text, List<Flag>> {
   idle_stations = stations.filter(stop => not model.is_served(floor, true, stop))
   idle_chargers = chargers.filter(stop => not model.is_served(floor, false, stop))
   unreachable = (floor.cells_of(:bay) + queues).filter(place => not model.can_wait_at(floor, place))
+  stray = queues.filter(queue => not model.queue_leads_to(floor, queue, [:station, :charger]))
   cramped = floor.cells()
     .filter(cell => floor.is_turning_spot(cell) and not model.can_turn_some_shelf(floor, cell))
 
@@ -93,7 +100,8 @@ fn model_flags(floor: Floor) -> Map<Text, List<Flag>> {
     + flags(:idle_station, idle_stations)
     + flags(:idle_charger, idle_chargers)
     + flags(:unreachable_place, unreachable)
-    + flags(:stray_queue, queues.filter(queue => not model.queue_leads_to_a_stop(floor, queue)))
+    + flags(:stray_queue, stray)
+    + flags(:unusable_queue, model_unusable_queues(floor))
 
   var weak = List<Flag>()
   for stop in stations + chargers {
@@ -160,4 +168,17 @@ test "the only corridor to a station's wing cuts it off, though no shelf is carr
   expect report.passes()
   expect report.finding_at(Cell(each(4, 5, 6), 2))?.message()
     == "One breakdown here cuts off the station at 8,3."
+}
+
+test "on floors full of queues, just those that the model can carry no shelf through are marked" {
+  var usable = 0, unusable = 0
+  for seed, plain in samples.assorted_floors(200) {
+    floor = samples.with_queues(plain, u64(seed))
+    marked = marked_cells(check_floor(floor).findings, :unusable_queue)
+    expect marked == Set.of(model_unusable_queues(floor))
+    usable += floor.cells_of(:queue).count(queue => model.can_carry_through(floor, queue))
+    unusable += marked.size
+  }
+
+  expect usable >= 100 and unusable >= 100
 }

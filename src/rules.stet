@@ -236,8 +236,45 @@ pub spec fn Scene.cuts_off(self, cell: Cell, stop: Cell) -> Bool {
       or (@has_job(stop) and not @with_stalled(cell).has_job(stop)))
 }
 
+// A robot in this pose can go on through queue cells alone, and arrive at a packing station in the
+// pose `stop`.
+pub spec fn Scene.queues_into(self, pose: Pose, stop: Pose) -> Bool {
+  opaque
+  any route: Route { @is_queue_route(pose, stop, route.poses) }
+}
+
+spec fn Scene.is_queue_route(self, from: Pose, stop: Pose, route: [Pose]) -> Bool {
+  @is_route(from, stop, route)
+    and @floor.kind(stop.cell) == :station
+    and every i in 0..route.size - 1 { @floor.kind(route[i].cell) == :queue }
+}
+
+// Arrows lead from this queue cell to a packing station through queue cells alone. An empty robot
+// can follow any such arrows.
+pub spec fn is_station_queue(floor: Floor, cell: Cell) -> Bool {
+  opaque
+  floor.kind(cell) == :queue and any pose: Pose, stop: Pose {
+    pose.cell == cell and Scene(floor, :empty).queues_into(pose, stop)
+  }
+}
+
+// Some one shelf can be carried to this cell, on along the queue into a station, and back.
+pub spec fn is_usable_queue(floor: Floor, cell: Cell) -> Bool {
+  opaque
+  scene = Scene(floor, :loaded)
+  any shelf: Cell, pose: Pose, stop: Pose {
+    pose.cell == cell
+      and scene.has_leg(:backward, pose, shelf)
+      and scene.queues_into(pose, stop)
+      and scene.has_leg(:onward, stop, shelf)
+  }
+}
+
 // What a map that passes promises.
 pub spec fn is_sound(floor: Floor) -> Bool {
   serves_every_shelf(floor)
-    and every load: Load, home: Cell { Scene(floor, load).always_gets_home(home) }
+    and (every load: Load, home: Cell { Scene(floor, load).always_gets_home(home) })
+    and every cell: Cell {
+      if is_station_queue(floor, cell) { is_usable_queue(floor, cell) }
+    }
 }

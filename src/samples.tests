@@ -53,6 +53,16 @@ pub fn assorted_floors(count: Size) -> List<Floor> {
   })
 }
 
+// Queues take the place of about half of the plain cells, so that they bend, fork and cross.
+pub fn with_queues(take floor: Floor, seed: u64) -> Floor {
+  var rng = random.new(seed)
+  for cell in floor.cells_of(:plain) {
+    if rng.below(2) == 0 { floor.stamp(cell, :queue) }
+  }
+
+  floor
+}
+
 fn with_slips(take floor: Floor, seed: u64) -> Floor {
   var rng = random.new(seed)
   for _ in 0..=rng.below(5) {
