@@ -1,7 +1,6 @@
 # Notes
 
 ## Open questions
-- **Must a loaded robot be able to use each queue and waiting bay?** Here only an empty one has to. So a station's queue that no loaded robot can turn into still passes.
 - **Should an export refuse to replace a file that isn't an export?** Here it replaces anything but the open map, even another map that `--moves` names by mistake.
 - **Should redo have a key other than `y`?** The export's question closes by itself once the map passes, so a `y` that comes just too late redoes an undone change.
 
@@ -12,6 +11,7 @@
 4. Every place that a robot could enter and never leave is marked. On a map that passes, a robot can get home from wherever it can go.
 5. Every cell where one breakdown would cut off a station is marked.
 6. What I painted isn't lost, and a file that isn't my map isn't overwritten by it.
+7. On a map that passes, every cell of a station's queue can be used to bring a shelf along that queue to a station and back.
 
 ## Other rules
 The owner has settled these:
@@ -32,6 +32,7 @@ These are the program's own choices:
 - A station is also cut off if no robot can get from a charger to any of its shelves and back. So a map's only charger is marked. If a station has no such shelf to begin with, just its loaded trips are checked.
 - Robots are checked one at a time. Jams, and meeting head-on in a two-way lane, aren't looked for.
 - A cell with several findings shows the most serious: `X`, then `!`, `*` and `?`.
+- Each queue cell that no shelf can be carried through counts as one fault. If it has another fault as well, it shows that one, and both are counted and visited by `n`.
 - A map that fails, or is still being checked, is exported only after a yes.
 - An export to the map's own file, by any name or link, is refused, even before that file has been created.
 - Painting against a lane with the one-way pen reverses it. A stamp keeps the cell's arrows and turning spot.

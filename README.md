@@ -26,10 +26,12 @@ That map passes. Press `j`, `l` and `t` to take away the turning spot at 1,1 and
 ## How robots move
 A robot drives forward along an arrow, or turns where it stands. An empty one starts at a charger, turns anywhere and drives under shelves. A loaded one can't go where another shelf stands, and turns only on a turning spot, `(·)`, with no wall, shelf or edge on its four sides. Its own shelf's vacant place counts as room while it pulls out or parks. So a shelf usually needs a two-way arrow to a turning spot, in an aisle two cells wide.
 
+A queue cell belongs to a station if arrows lead from it to a packing station through queue cells alone, even if they also lead to a charger. It needs some one shelf that can be carried from its place to that cell, on through queue cells alone into a station, and back to its place. Waiting bays, and queues that lead only to a charger, just have to suit an empty robot.
+
 | Mark | Meaning | Fails the map |
 |-|-|-|
 | `X` | A trap: a dead end or a closed circuit that a robot can enter, and from which it can't get back to its charger, or to its shelf's place | yes |
-| `!` | A shelf, station, charger, bay or queue with no round trip, or a queue that leads to no station or charger | yes |
+| `!` | A shelf, station, charger, bay or queue with no round trip, a queue that leads to no station or charger, or a station's queue that no shelf can be carried through | yes |
 | `*` | One breakdown here would leave a station or a charger with no round trip to any shelf, or keep robots from fetching any of a station's shelves | no |
 | `?` | A turning spot with no room to turn | no |
 
@@ -47,6 +49,7 @@ src/rules.stet defines a legal step, a round trip, a trap and a breakdown, and s
 **The check**
 - A map passes only if every shelf has a loaded round trip to a packing station, and an empty one to a charger.
 - On a map that passes, a robot can get back to its charger, or to its shelf's place, from wherever it can go.
+- On a map that passes, every cell of a station's queue can be used to bring a shelf along that queue to a station and back. Exactly the cells that can't are reported for it, and one that has another fault as well shows that one.
 - Every trap is marked, with one exception: on a circuit where others are at home, the mark may be on the lost robot's own shelf or charger, if that has no round trip. Nothing else is marked as a trap.
 - A shelf, a station or a charger is marked as having no round trip exactly when it has none.
 - For each station or charger that has one, the cells that are marked as cutting it off are exactly the other cells that an arrow lets a robot into, and where a breakdown would leave it none. If robots can fetch one of a station's shelves, they also include the cells where a breakdown would leave it no shelf that can be both fetched and carried.
@@ -69,7 +72,7 @@ src/rules.stet defines a legal step, a round trip, a trap and a breakdown, and s
 **Where the proofs stop.** They're about calls that return, so they don't rule out a panic or a search that never ends. They follow one robot at a time, and take it that one which pulls out turns to face a way out if it can. They read the floor through src/floors.stet, as the program does.
 
 **Only tested**
-- Whole reports are compared with a plain model on generated floors: each finding, the verdict and each cell's sign. That's a second opinion on the rules, and with some examples it's the only check on queues, bays, cramped turning spots and missing stamps. So it's only tested that a good map passes.
+- Whole reports are compared with a plain model on generated floors: each finding, the verdict and each cell's sign. That's a second opinion on the rules, and with some examples it's the only check on an empty robot's way to a queue or a bay, on queues that lead nowhere, and on cramped turning spots and missing stamps. So it's only tested that a good map passes.
 - That the screen shows the report's verdict and signs, that the last edit gets its report, and the text of the CSV.
 - That the map's text gets to the disk, even a failing one, that a file which isn't this map is left alone, and that an export never takes the map's place.
 - Painting, undo, resizing and the other keys.

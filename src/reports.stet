@@ -4,6 +4,7 @@ import ./driving { Load }
 import ./findings { Finding, Problem, is_complete, is_marked }
 import ./floors { Floor, Kind }
 import ./grid { Cell, Pose }
+import ./queues
 import ./rules { Scene, is_sound }
 import ./traps
 import ./trips
@@ -137,10 +138,12 @@ fn one_for_each(problem: Problem, cells: [Cell]) -> List<Finding> {
 
 fn stamp_findings(floor: Floor) -> List<Finding> {
   claim every finding in result { finding.is_true(floor) }
+  claim findings.has_every_unusable_queue(result, floor)
 
   missing_stamps(floor)
     + one_for_each(:unreachable_place, waiting.unreachable_places(floor))
     + one_for_each(:stray_queue, waiting.stray_queues(floor))
+    + one_for_each(:unusable_queue, queues.unusable_cells(floor))
     + one_for_each(:cramped_turn, cramped_turning_spots(floor))
 }
 

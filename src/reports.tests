@@ -182,3 +182,51 @@ test "on floors full of queues, just those that the model can carry no shelf thr
 
   expect usable >= 100 and unusable >= 100
 }
+
+fn faults(floor: Floor) -> List<Flag> {
+  check_floor(floor).findings
+    .filter(finding => finding.problem.is_fault)
+    .flat_map(finding => flags(finding.problem, finding.cells))
+}
+
+test "carrying a shelf over a queue, and to the station by another lane, doesn't count" {
+  var floor = drawn(samples.queue_loop)
+  expect faults(floor) == flags(:unusable_queue, [Cell(3, 2)])
+  for x in [2, 3] { floor.stamp(Cell(x, 1), :queue) }
+  expect faults(floor) == flags(:unusable_queue, [Cell(2, 1), Cell(3, 1), Cell(3, 2)])
+  floor.set_turning_spot(Cell(3, 1), true)
+  expect check_floor(floor).passes()
+}
+
+test "a queue fails if the shelf can't get back from the station that way" {
+  var floor = drawn(samples.queue_loop)
+  floor.set_turning_spot(Cell(3, 1), true)
+  floor.set_turning_spot(Cell(3, 3), false)
+  expect faults(floor) == flags(:loaded_trap, [Cell(3, 3)]) + flags(:unusable_queue, [Cell(3, 2)])
+}
+
+test "no loaded robot has to use a bay, or a queue that leads only to a charger" {
+  var floor = drawn(samples.queue_loop)
+  floor.stamp(Cell(3, 2), :bay)
+  expect check_floor(floor).passes()
+  floor.stamp(Cell(3, 2), :charger)
+  floor.stamp(Cell(4, 2), :queue)
+  floor.set_arrow(Cell(4, 1), :south, true)
+  floor.set_arrow(Cell(4, 2), :west, true)
+  expect check_floor(floor).passes()
+}
+
+test "a queue that leads to a charger as well is still the station's" {
+  var floor = drawn(samples.queue_loop)
+  floor.stamp(Cell(4, 2), :charger)
+  floor.set_arrow(Cell(3, 2), :east, true)
+  floor.set_arrow(Cell(4, 2), :west, true)
+  expect faults(floor) == flags(:unusable_queue, [Cell(3, 2)])
+}
+
+test "a queue cell that has another fault as well shows that one" {
+  var floor = drawn(samples.queue_loop)
+  floor.set_arrow(Cell(3, 1), :south, false)
+  expect faults(floor).map(flag => flag.problem) == [:unreachable_place, :unusable_queue]
+  expect check_floor(floor).finding_at(Cell(3, 2))?.problem == :unreachable_place
+}

@@ -258,15 +258,15 @@ pub spec fn is_station_queue(floor: Floor, cell: Cell) -> Bool {
   }
 }
 
-// Some one shelf can be carried to this cell, on along the queue into a station, and back.
+// The shelf can be carried from its place to this pose, on along the queue to the stop, and back.
+pub spec fn Scene.has_trip_by_queue(self, pose: Pose, stop: Pose, shelf: Cell) -> Bool {
+  @has_leg(:backward, pose, shelf) and @queues_into(pose, stop) and @has_leg(:onward, stop, shelf)
+}
+
 pub spec fn is_usable_queue(floor: Floor, cell: Cell) -> Bool {
   opaque
-  scene = Scene(floor, :loaded)
-  any shelf: Cell, pose: Pose, stop: Pose {
-    pose.cell == cell
-      and scene.has_leg(:backward, pose, shelf)
-      and scene.queues_into(pose, stop)
-      and scene.has_leg(:onward, stop, shelf)
+  any pose: Pose, stop: Pose, shelf: Cell {
+    pose.cell == cell and Scene(floor, :loaded).has_trip_by_queue(pose, stop, shelf)
   }
 }
 

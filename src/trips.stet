@@ -80,12 +80,12 @@ fn Tour.trip(self, shelf: Cell) -> Trip {
 fn Tour.circuit(self) -> List<Pose> {
   claim result.has(@stop)
   claim every pose: Pose, shelf: Cell {
-    if result.has(pose) and Scene(@floor, @load).has_trip_through(pose, shelf) {
-      Scene(@floor, @load).has_trip_through(@stop, shelf)
+    if result.has(pose) {
+      Scene(@floor, @load).has_trip_through(pose, shelf)
+        == Scene(@floor, @load).has_trip_through(@stop, shelf)
     }
   } by {
-    rules.legs_extend(@outward.search.scene(), :backward, @stop, pose, shelf)
-    rules.legs_extend(@homeward.search.scene(), :onward, @stop, pose, shelf)
+    rules.a_circuit_shares_its_trips(Scene(@floor, @load), @stop, pose, shelf)
   }
 
   @outward.search.found.keys().filter(pose => @homeward.search.found.has(pose))
@@ -131,6 +131,24 @@ pub fn find(floor: Floor, load: Load, stop: Cell, shelf: Cell) -> Trip? {
   none
 }
 
+// Poses that all lead to one another, and the shelves that have a round trip through them.
+pub data Circuit { poses: List<Pose>, shelves: Set<Cell> }
+
+pub spec fn Circuit.is_in(self, scene: Scene) -> Bool {
+  every pose: Pose, shelf: Cell {
+    if @poses.has(pose) { @shelves.has(shelf) == scene.has_trip_through(pose, shelf) }
+  }
+}
+
+pub fn circuit_through(floor: Floor, load: Load, stop: Pose) -> Circuit {
+  claim result.poses.has(stop) and result.is_in(Scene(floor, load))
+
+  var tour = Tour(floor, load, stop)
+  while not tour.is_finished() { tour.advance() }
+  proof finds_just_its_trips(tour)
+  Circuit { poses: tour.circuit(), shelves: tour.shelves }
+}
+
 // The shelves that have a round trip through any stop.
 pub fn served_shelves(floor: Floor, load: Load) -> Set<Cell> {
   claim every shelf: Cell {
@@ -149,11 +167,9 @@ pub fn served_shelves(floor: Floor, load: Load) -> Set<Cell> {
 
     if toured.has(stop) { continue }
 
-    var tour = Tour(floor, load, stop)
-    while not tour.is_finished() { tour.advance() }
-    proof finds_just_its_trips(tour)
-    served.add_all(tour.shelves)
-    toured.extend(tour.circuit())
+    circuit = circuit_through(floor, load, stop)
+    served.add_all(circuit.shelves)
+    toured.extend(circuit.poses)
   }
 
   served

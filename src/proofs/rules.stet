@@ -127,6 +127,18 @@ pub proof fn legs_extend(scene: Scene, direction: Direction, root: Pose, pose: P
   }
 }
 
+pub proof fn a_circuit_shares_its_trips(scene: Scene, one: Pose, other: Pose, shelf: Cell) {
+  require scene.has_route(one, other), scene.has_route(other, one)
+  claim scene.has_trip_through(one, shelf) == scene.has_trip_through(other, shelf)
+
+  prove every direction: Direction {
+    scene.has_leg(direction, one, shelf) == scene.has_leg(direction, other, shelf)
+  } by {
+    if scene.has_leg(direction, one, shelf) { legs_extend(scene, direction, other, one, shelf) }
+    if scene.has_leg(direction, other, shelf) { legs_extend(scene, direction, one, other, shelf) }
+  }
+}
+
 pub proof fn a_step_extends_a_leg(
   scene: Scene,
   direction: Direction,
@@ -142,4 +154,60 @@ pub proof fn a_step_extends_a_leg(
 
   // The step is a route, which the leg can begin with.
   legs_extend(scene, direction, pose, next, shelf)
+}
+
+proof fn queue_shown_by(scene: Scene, from: Pose, stop: Pose, route: Route) {
+  require scene.is_queue_route(from, stop, route.poses)
+  claim scene.queues_into(from, stop)
+}
+
+pub proof fn a_station_ends_a_queue(scene: Scene, stop: Pose) {
+  require scene.floor.kind(stop.cell) == :station
+  claim scene.queues_into(stop, stop)
+
+  queue_shown_by(scene, stop, stop, Route { poses: [stop] })
+}
+
+pub proof fn a_step_extends_a_queue(scene: Scene, behind: Pose, pose: Pose, stop: Pose) {
+  require scene.floor.kind(behind.cell) == :queue, scene.is_legal_step(behind, pose)
+  require scene.queues_into(pose, stop)
+  claim scene.queues_into(behind, stop)
+
+  prove every route: Route {
+    if scene.is_queue_route(pose, stop, route.poses) { scene.queues_into(behind, stop) }
+  } by {
+    queue_shown_by(scene, behind, stop, Route { poses: [behind] + route.poses })
+  }
+}
+
+// If no step from a queue cell leads into some set of poses, no queue does.
+pub proof fn no_queue_leads_in(scene: Scene, pose: Pose, stop: Pose, is_inside: fn(Pose) -> Bool) {
+  require is_inside(stop), scene.queues_into(pose, stop)
+  require every behind: Pose, ahead: Pose {
+    if is_inside(ahead)
+        and scene.floor.kind(behind.cell) == :queue
+        and scene.is_legal_step(behind, ahead) {
+      is_inside(behind)
+    }
+  }
+
+  claim is_inside(pose)
+
+  prove every route: Route {
+    if scene.is_queue_route(pose, stop, route.poses) { is_inside(pose) }
+  } by {
+    holds_from_the_start(route.poses, is_inside)
+  }
+}
+
+proof fn holds_from_the_start(route: [Pose], holds: fn(Pose) -> Bool) {
+  require route.size > 0, holds(route[route.size - 1])
+  require every i in 1..route.size {
+    if holds(route[i]) { holds(route[i - 1]) }
+  }
+
+  decreases route.size
+  claim holds(route[0])
+
+  if route.size > 1 { holds_from_the_start(route[..route.size - 1], holds) }
 }
