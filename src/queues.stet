@@ -80,8 +80,7 @@ fn usable_on(floor: Floor, circuit: trips.Circuit) -> List<Cell> {
 
   carried = carried_to(floor, circuit.shelves.keys())
   stops = circuit.poses.filter(pose => floor.kind(pose.cell) == :station)
-  lined = lined_up(floor, :loaded, stops)
-  queuing = lined.filter(pose => carried.has(pose))
+  queuing = lined_up(floor, :loaded, stops).filter(pose => carried.has(pose))
   prove every pose: Pose, stop: Pose, shelf: Cell {
     if circuit.poses.has(stop) {
       scene.has_trip_by_queue(pose, stop, shelf)
@@ -94,28 +93,13 @@ fn usable_on(floor: Floor, circuit: trips.Circuit) -> List<Cell> {
     a_queue_extends_a_leg(scene, pose, stop, shelf)
   }
 
-  prove every pose: Pose, stop: Pose, shelf: Cell {
-    if stops.has(stop)
-        and scene.queues_into(pose, stop)
-        and circuit.shelves.has(shelf)
-        and scene.has_leg(:backward, pose, shelf) {
-      is_usable_queue(floor, pose.cell)
-    }
-  } by {
-    prove scene.has_trip_by_queue(pose, stop, shelf)
-  }
-
-  prove every pose in queuing { is_usable_queue(floor, pose.cell) } by {
-    prove carried.has(pose)
-    prove stops.any(stop => scene.queues_into(pose, stop))
-  }
+  prove every pose in queuing { is_usable_queue(floor, pose.cell) } by { prove carried.has(pose) }
 
   prove every pose: Pose, stop: Pose, shelf: Cell {
     if circuit.poses.has(stop) and scene.has_trip_by_queue(pose, stop, shelf) { queuing.has(pose) }
   } by {
     prove stops.has(stop) and circuit.shelves.has(shelf)
     prove carried.has(pose)
-    prove lined.has(pose)
   }
 
   queuing.map(pose => pose.cell)
@@ -135,18 +119,10 @@ fn carried_to(floor: Floor, shelves: [Cell]) -> Set<Pose> {
     }
   }
 
-  prove every start in starts {
-    shelves.any(shelf => scene.is_by_home(:backward, start, shelf))
-  }
-
   reached = circuits.reachable(floor, :loaded, starts)
   prove every shelf: Cell, pose: Pose {
     if shelves.has(shelf) and scene.has_leg(:backward, pose, shelf) { reached.has(pose) }
   } by {
-    prove any start: Pose {
-      scene.is_by_home(:backward, start, shelf) and scene.has_route(start, pose)
-    }
-
     prove every start: Pose {
       if scene.is_by_home(:backward, start, shelf) { starts.has(start) }
     }

@@ -31,10 +31,6 @@ proof fn a_queue_has_a_last_step(scene: Scene, pose: Pose, stop: Pose) {
   require scene.floor.kind(pose.cell) == :queue, scene.queues_into(pose, stop)
   claim scene.floor.kind(stop.cell) == :station
   claim any behind: Pose { is_queued_behind(scene, behind, stop) }
-
-  if every behind: Pose { not is_queued_behind(scene, behind, stop) } {
-    rules.no_queue_leads_in(scene, pose, stop, other => other == stop)
-  }
 }
 
 proof fn a_queue_extends_a_leg(scene: Scene, pose: Pose, stop: Pose, shelf: Cell) {

@@ -192,22 +192,4 @@ pub proof fn no_queue_leads_in(scene: Scene, pose: Pose, stop: Pose, is_inside: 
   }
 
   claim is_inside(pose)
-
-  prove every route: Route {
-    if scene.is_queue_route(pose, stop, route.poses) { is_inside(pose) }
-  } by {
-    holds_from_the_start(route.poses, is_inside)
-  }
-}
-
-proof fn holds_from_the_start(route: [Pose], holds: fn(Pose) -> Bool) {
-  require route.size > 0, holds(route[route.size - 1])
-  require every i in 1..route.size {
-    if holds(route[i]) { holds(route[i - 1]) }
-  }
-
-  decreases route.size
-  claim holds(route[0])
-
-  if route.size > 1 { holds_from_the_start(route[..route.size - 1], holds) }
 }
