@@ -3,6 +3,7 @@ import sockets { FakeSignals }
 import system { FakeDisk, FakeEnv, FakeLog, FakeStdin, FakeStdout }
 import tasks
 import unix { FakeTerminal }
+import ./moves
 import ./samples
 
 with Env = FakeEnv { vars: Map(), arguments: ["hall.txt"] },
@@ -156,6 +157,31 @@ test "an export never overwrites the map" {
   Stdin.after(2s, "q")
   expect main() == 0 and Stdout.out.contains("that would overwrite the map")
   expect Fs.files["hall.txt"] == samples.small_loop
+}
+
+test "an export leaves another map, or any other file, alone, even after a yes" {
+  run_as_written()
+  write_map(samples.example())
+  others: List<List<u8>> = [copy samples.queue_loop.bytes, copy "sku,count".bytes, [0xff, 0]]
+  other = others[each(0..others.size)]
+  Fs.files["b.txt"] = other
+  Env.arguments = ["hall.txt", "--moves", "b.txt"]
+  Stdin.after(1s, each("e", "jltey"))
+  Stdin.after(2s, "q")
+  expect main() == 0 and Fs.files["b.txt"] == other
+  expect Stdout.out.contains("Not exported: b.txt isn't an export.")
+}
+
+test "an export creates its file, or replaces an empty one or an earlier export" {
+  run_as_written()
+  write_map(samples.example())
+  earlier = moves.to_csv(moves.allowed(samples.drawn(samples.queue_loop)))
+  if each(false, true) { io.save("b.txt", each("", earlier, "\u{feff}{earlier}")) }
+  Env.arguments = ["hall.txt", "--moves", "b.txt"]
+  Stdin.after(1s, "e")
+  Stdin.after(2s, "q")
+  expect main() == 0 and Stdout.out.contains("Exported 154 moves to b.txt.")
+  expect Fs.files["b.txt"].count(byte => byte == '\n') == 1 + 154
 }
 
 test "an export that fails says so" {

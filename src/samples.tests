@@ -119,3 +119,7 @@ pub const queue_loop = """
 
    .   .   .   .   .   .   .
   """
+
+const example_file: [u8] = embed "../examples/hall.txt"
+
+pub fn example() -> Text { example_file.utf8() else panic("it's text") }

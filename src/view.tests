@@ -190,10 +190,8 @@ test "the help and the hints fit a screen of 80 by 24, and the key that closes i
   expect row_after("?sls") == " .   S   ."
 }
 
-const example: [u8] = embed "../examples/hall.txt"
-
 test "the example does what README.md says" {
-  floor = drawn(example.utf8() else panic("it's text"))
+  floor = drawn(samples.example())
   expect screen_after(floor, each("", "jltz")).contains("PASSES")
   expect screen_after(floor, "jlt").contains("X Trap: a loaded robot")
 }
