@@ -120,3 +120,67 @@ test "saves that keep failing don't each keep a copy of the map" {
 
   expect failures == 200
 }
+
+const one_move =
+  "from_x,from_y,to_x,to_y,heading,loaded,loaded_turn\n0,0,1,0,east,any_shelf,no_shelf\n"
+
+const not_an_export = "Not exported: moves.csv isn't an export."
+
+test "each export replaces just an empty file or an earlier export, through any link" (
+  tail: List<u8>,
+) {
+  run_as_written()
+  target: Path = if each(false, true) { "other.txt" } else { "moves.csv" }
+  if target.display() != "moves.csv" { file_details.make_symlink("other.txt", "moves.csv") }
+  files = open("hall.txt", "moves.csv")
+  starts = ["", "from_x,from_y", "from_x,from_y,", "FROM_X,FROM_Y,", "from_x;from_y;", " S > P\n"]
+  for lead in ["", "\u{feff}", "\u{feff}\u{feff}", "\n"] {
+    for found in starts.flat_map(start => [concat([lead, start]), concat([lead, start, tail])]) {
+      io.save(target, found)
+      may_go = found.is_empty()
+        or found.starts_with("from_x,from_y,")
+        or found.starts_with("\u{feff}from_x,from_y,")
+      said = files.export(drawn(" . > ."))
+      if may_go {
+        expect said == "Exported 1 move to moves.csv." and io.read(target) == one_move.bytes
+      } else {
+        expect said == not_an_export and io.read(target) == found
+      }
+    }
+  }
+}
+
+test "an export leaves a file that can't be read alone, and gives the reason" {
+  found = each("", "from_x,from_y,", " S\n")
+  io.save("moves.csv", found)
+  file_details.chmod("moves.csv", 0o200)
+  expect open("hall.txt", "moves.csv").export(drawn(" . > ."))
+    == "Not exported: moves.csv: access is denied"
+  expect Fs.files["moves.csv"] == found.bytes
+}
+
+test "no failure of the disk lets an export replace another file" {
+  io.save("moves.csv", "sku,count")
+  files = open("hall.txt", "moves.csv")
+  simulate(() => {
+    expect files.export(drawn(" . > .")).starts_with("Not exported: moves.csv")
+  })
+
+  expect Fs.files["moves.csv"] == "sku,count"
+}
+
+test "an export doesn't replace a map that another editor creates at the same time" {
+  exporter = open("a.txt", "b.txt")
+  var painter = open("b.txt", "moves.csv")
+  simulate(only: [], () => {
+    (is_saved, said) = tasks.all(
+      () => {
+        painter.save(drawn(" S")) catch _ { return false }
+        true
+      },
+      () => exporter.export(drawn(" . > .")),
+    )
+    expect said.starts_with("Not exported") == is_saved
+    expect io.read_text("b.txt") == if is_saved { " S\n" } else { one_move }
+  })
+}
