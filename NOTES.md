@@ -1,7 +1,6 @@
 # Notes
 
 ## Open questions
-- **Should an export refuse to replace a file that isn't an export?** Here it replaces anything but the open map, even another map that `--moves` names by mistake.
 - **Should redo have a key other than `y`?** The export's question closes by itself once the map passes, so a `y` that comes just too late redoes an undone change.
 
 ## Rules that must always hold
@@ -12,6 +11,7 @@
 5. Every cell where one breakdown would cut off a station is marked.
 6. What I painted isn't lost, and a file that isn't my map isn't overwritten by it.
 7. On a map that passes, every cell of a station's queue can be used to bring a shelf along that queue to a station and back.
+8. An export never destroys anything but an earlier export.
 
 ## Other rules
 The owner has settled these:
@@ -35,6 +35,8 @@ These are the program's own choices:
 - Each queue cell that no shelf can be carried through counts as one fault. If it has another fault as well, it shows that one, and both are counted and visited by `n`.
 - A map that fails, or is still being checked, is exported only after a yes.
 - An export to the map's own file, by any name or link, is refused, even before that file has been created.
+- An export's byte-order mark is UTF-8's. A file in UTF-16, one that holds only the mark, a pipe or a device "isn't an export".
+- A file that changes during an export is left alone, and the screen says so.
 - Painting against a lane with the one-way pen reverses it. A stamp keeps the cell's arrows and turning spot.
 - The route that's played uses the closest station and charger that work, as the crow flies, so it may not be the shortest.
 - A new map is 19 by 8, and its file is created at the first change.

@@ -43,6 +43,8 @@ A queue cell belongs to a station if arrows lead from it to a packing station th
 
 An empty robot may make every move and turn after it. `loaded` says which loaded robots may make it, and `loaded_turn` says which may turn at its end: those with `any_shelf`, those with their `own_shelf` as they pull it out or park it there, or none (`no_shelf`). So unless the move comes out of the shelf's place, an `own_shelf` turn is only to face that place and drive in.
 
+An export creates its file, or replaces one that's empty or is an earlier export, which begins `from_x,from_y,` after any byte-order mark. Any other file, or one that can't be read, is left as it is, even after a yes, and the screen says why.
+
 ## What's proved, and what's tested
 src/rules.stet defines a legal step, a round trip, a trap and a breakdown, and src/findings.stet says what a report has to mark. These are proved for every floor.
 
@@ -64,6 +66,7 @@ src/rules.stet defines a legal step, a round trip, a trap and a breakdown, and s
 - Each listed move joins adjacent cells, follows a painted arrow and meets no wall. No such move is left out or listed twice.
 - `loaded` is right. `loaded_turn` is `any_shelf` exactly where any shelf has room, and `own_shelf` exactly where a turn after that move is part of pulling a shelf out or of parking it.
 - The moves are those of the map as it's painted now. Without a yes, that very map has passed. Of the keys, only `y` at the question gives a yes, and it's good for one export.
+- An export only writes on condition that its file is still missing, empty or an earlier export. Holding to that condition is left to Stet's library, and a write by another program in the instant before the file is replaced can be missed.
 
 **The map file**
 - The text that's written for a floor reads back as the same floor.
@@ -75,6 +78,7 @@ src/rules.stet defines a legal step, a round trip, a trap and a breakdown, and s
 - Whole reports are compared with a plain model on generated floors: each finding, the verdict and each cell's sign. That's a second opinion on the rules, and with some examples it's the only check on an empty robot's way to a queue or a bay, on queues that lead nowhere, and on cramped turning spots and missing stamps. So it's only tested that a good map passes.
 - That the screen shows the report's verdict and signs, that the last edit gets its report, and the text of the CSV.
 - That the map's text gets to the disk, even a failing one, that a file which isn't this map is left alone, and that an export never takes the map's place.
+- That an export leaves other files on the disk as they were, through links, on a failing disk and while another editor saves, and that it goes ahead when it may.
 - Painting, undo, resizing and the other keys.
 
 The check runs in the background. It took under 0.3 s on a floor of 60 by 40, 5 to 8 s on one of 200 by 100 with 9,650 shelves, and about 70 s on one of 400 by 200. It searches the floor again for each cell that might cut off each station or charger, so 216 chargers in place of 24 took 90 s at 200 by 100.

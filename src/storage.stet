@@ -1,4 +1,5 @@
 // Keeps the map's file up to date, and writes the export.
+import file_changes { Snapshot }
 import file_details
 import io
 import sha256 { sha256 }
@@ -67,26 +68,68 @@ pub fn Storage.save(edit self, floor: Floor) {
 
 const would_overwrite = "Not exported: that would overwrite the map."
 
+const byte_order_mark = "\u{feff}"
+const export_start = "from_x,from_y,"
+
+spec fn is_empty_or_export(contents: [u8]) -> Bool {
+  contents.is_empty()
+    or "from_x,from_y,".bytes.is_prefix_of(contents)
+    or "\u{feff}from_x,from_y,".bytes.is_prefix_of(contents)
+}
+
+fn may_replace(contents: [u8]) -> Bool {
+  claim result == is_empty_or_export(contents)
+
+  contents.is_empty()
+    or (contents.strip_prefix(byte_order_mark) else contents).starts_with(export_start)
+}
+
+// Looks only at the file's kind and first bytes, since reading a pipe, a device or a huge file
+// whole could hang the editor or use up its memory.
+fn is_other_file(path: Path) -> Bool {
+  found = io.stat(path) else return false
+  if found.kind is not :file | :folder { return true }
+
+  var input = io.reader(path)
+  _ = input.fill(byte_order_mark.size + export_start.size)
+  not may_replace(input.buffered())
+}
+
 // Returns what to tell the technician.
 pub fn Storage.export(self, floor: Floor) -> Text {
-  claim before io.save(path, contents, _) {
+  claim before Snapshot.replace_if_unchanged(_, path, contents, _) {
     path == @export_path and contents == moves.to_csv(moves.allowed(floor))
   }
 
-  claim before io.save(_, _, _) { last io.is_same_file(@path, @export_path) returned false }
-  claim before io.remove(path, _) {
-    io.save returned _ and any file_details.resolve_link(link) returned target {
-      link == @export_path and target == path
-    }
+  // The write goes ahead only if the file is still missing, empty or an earlier export.
+  claim before Snapshot.replace_if_unchanged(earlier, _, _, _) {
+    if earlier.bytes is some(contents) { is_empty_or_export(contents) }
   }
 
-  claim never uses files except [files.read, io.save, io.remove]
+  claim before Snapshot.replace_if_unchanged(_, _, _, _) {
+    last io.is_same_file(@path, @export_path) returned false
+  }
+
+  claim before io.remove(path, _) {
+    Snapshot.replace_if_unchanged returned _
+      and any file_details.resolve_link(link) returned target {
+        link == @export_path and target == path
+      }
+  }
+
+  claim never uses files except [files.read, Snapshot.replace_if_unchanged, io.remove]
 
   allowed = moves.allowed(floor)
+  not_an_export = "Not exported: {@export_path.display()} isn't an export."
   {
     if io.is_same_file(@path, @export_path) { return would_overwrite }
+    if is_other_file(@export_path) { return not_an_export }
 
-    io.save(@export_path, moves.to_csv(allowed))
+    // Another program may have written the file since that first look.
+    earlier = file_changes.snapshot(@export_path)
+    if earlier.bytes is some(contents) and not may_replace(contents) { return not_an_export }
+
+    earlier.replace_if_unchanged(@export_path, moves.to_csv(allowed))
 
     // A new map has no file yet, so only now can it show that both paths name the same one.
     if io.is_same_file(@path, @export_path) {

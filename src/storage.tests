@@ -163,7 +163,7 @@ test "no failure of the disk lets an export replace another file" {
   io.save("moves.csv", "sku,count")
   files = open("hall.txt", "moves.csv")
   simulate(() => {
-    expect files.export(drawn(" . > .")).starts_with("Not exported: moves.csv")
+    expect files.export(drawn(" . > .")).starts_with("Not exported: ")
   })
 
   expect Fs.files["moves.csv"] == "sku,count"
@@ -183,4 +183,23 @@ test "an export doesn't replace a map that another editor creates at the same ti
     expect said.starts_with("Not exported") == is_saved
     expect io.read_text("b.txt") == if is_saved { " S\n" } else { one_move }
   })
+}
+
+test "an export refuses a large file without reading it all" {
+  run_as_written()
+  io.open_to_write("moves.csv").resize(4 << 20)
+  said = tasks.isolated(limits: tasks.Limits { memory: 1 << 20 }, () => {
+    open("hall.txt", "moves.csv").export(drawn(" . > ."))
+  })
+
+  expect said == not_an_export
+}
+
+test "an export leaves a device or a folder alone" {
+  Fs.files["/dev/printer"] = []
+  io.make_folders("fleet")
+  expect open("hall.txt", "/dev/printer").export(drawn(" . > ."))
+    == "Not exported: /dev/printer isn't an export."
+  expect Fs.files["/dev/printer"].is_empty()
+  expect open("hall.txt", "fleet").export(drawn(" . > .")) == "Not exported: fleet: it's a folder"
 }
