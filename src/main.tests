@@ -3,6 +3,7 @@ import sockets { FakeSignals }
 import system { FakeDisk, FakeEnv, FakeLog, FakeStdin, FakeStdout }
 import tasks
 import unix { FakeTerminal }
+import ./grid { Cell }
 import ./moves
 import ./samples
 
@@ -147,6 +148,22 @@ test "a yes is good for one export, and y by itself exports nothing" {
   Stdin.after(3s, "nq")
   expect main() == 0 and Fs.files["hall.txt"] == " . > . > .\n"
   expect Fs.files["moves.csv"].count(byte => byte == '\n') == 1 + 1
+}
+
+test "a y straight after e doesn't redo, however late it is, but one more does" {
+  run_as_written()
+  write_map(samples.example())
+  (pause, typed) = (each(0ms, 1s), each("jltzey", "jltzeyy"))
+  for at, key in typed.char_list() { Stdin.after(1s + pause * at, "{key}") }
+  Stdin.after(9s, "q")
+  expect main() == 0 and Fs.files["moves.csv"].count(byte => byte == '\n') == 1 + 154
+
+  var expected = samples.drawn(samples.example())
+  if typed == "jltzeyy" { expected.set_turning_spot(Cell(1, 1), false) }
+  expect io.read_text("hall.txt") == map_file.encode(expected)
+  if typed == "jltzey" {
+    expect Stdout.out.contains("Exported 154 moves to moves.csv.")
+  }
 }
 
 test "an export never overwrites the map" {
