@@ -208,3 +208,28 @@ test "a station's queue that no loaded robot can turn into fails the map" {
   expect screen.contains("! No shelf can be carried through this queue to a station and back.")
   expect screen_after(drawn(samples.queue_loop), "jlllt").contains("PASSES")
 }
+
+test "whatever keys came before, a y straight after e changes neither the map nor the message" (
+  choices: List<u8>,
+) {
+  var app = App(drawn(samples.small_loop))
+  earlier = choices.first_items(6).map(choice => "{Char(any_key[Int(choice) % any_key.size])}")
+  _ = press(edit app, "sz{earlier.join("")}{each("", "?", "e")}e")
+
+  // This is what main does if the check finishes before the y. A change of focus isn't a key.
+  if each(false, true) and app.take_export() { app.say("Exported.") }
+  (floor, notice) = (copy app.draft.floor, copy app.notice)
+  was_asking = app.mode is :exporting(_)
+  _ = press(edit app, each("y", "\x1b[O\x1b[Iy"))
+  expect app.draft.floor == floor and app.notice == notice
+  expect (app.mode is :exporting(true)) == was_asking
+}
+
+test "after an export, any other key works as usual, and so does a later y" {
+  var app = App(drawn(samples.small_loop))
+  _ = press(edit app, "sze")
+  expect app.take_export()
+  app.say("Exported.")
+  screen = press(edit app, "{each("y", "k", escape, "\x01")}y")
+  expect screen.contains("0,0 shelf") and not screen.contains("Exported.")
+}
