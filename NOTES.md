@@ -1,7 +1,7 @@
 # Notes
 
 ## Open questions
-- **Should redo have a key other than `y`?** The export's question closes by itself once the map passes, so a `y` that comes just too late redoes an undone change.
+- **Should a key that leaves the export's question open, such as Ctrl-L, count as the next key after `e`?** Here every key counts. So if the question then closes by itself, a `y` redoes.
 
 ## Rules that must always hold
 1. A map passes only if every shelf can be carried to a packing station and back, and an empty robot can get to that shelf from a charger and back.
@@ -12,6 +12,7 @@
 6. What I painted isn't lost, and a file that isn't my map isn't overwritten by it.
 7. On a map that passes, every cell of a station's queue can be used to bring a shelf along that queue to a station and back.
 8. An export never destroys anything but an earlier export.
+9. Answering the export's question never changes the map.
 
 ## Other rules
 The owner has settled these:
@@ -34,6 +35,7 @@ These are the program's own choices:
 - A cell with several findings shows the most serious: `X`, then `!`, `*` and `?`.
 - Each queue cell that no shelf can be carried through counts as one fault. If it has another fault as well, it shows that one, and both are counted and visited by `n`.
 - A map that fails, or is still being checked, is exported only after a yes.
+- A `y` straight after `e` doesn't redo even if that `e` only closed the help or the question.
 - An export to the map's own file, by any name or link, is refused, even before that file has been created.
 - An export's byte-order mark is UTF-8's. A file in UTF-16, one that holds only the mark, a pipe or a device "isn't an export".
 - A file that changes during an export is left alone, and the screen says so.

@@ -45,6 +45,8 @@ An empty robot may make every move and turn after it. `loaded` says which loaded
 
 An export creates its file, or replaces one that's empty or is an earlier export, which begins `from_x,from_y,` after any byte-order mark. Any other file, or one that can't be read, is left as it is, even after a yes, and the screen says why.
 
+If the map fails or is still being checked, `e` asks first, and `y` is the yes. A `y` that's the very next key after `e` never redoes. If the question isn't open, it does nothing, and the export's message stays on the screen.
+
 ## What's proved, and what's tested
 src/rules.stet defines a legal step, a round trip, a trap and a breakdown, and src/findings.stet says what a report has to mark. These are proved for every floor.
 
@@ -66,6 +68,7 @@ src/rules.stet defines a legal step, a round trip, a trap and a breakdown, and s
 - Each listed move joins adjacent cells, follows a painted arrow and meets no wall. No such move is left out or listed twice.
 - `loaded` is right. `loaded_turn` is `any_shelf` exactly where any shelf has room, and `own_shelf` exactly where a turn after that move is part of pulling a shelf out or of parking it.
 - The moves are those of the map as it's painted now. Without a yes, that very map has passed. Of the keys, only `y` at the question gives a yes, and it's good for one export.
+- No key at the question changes the map, and nor does a `y` that's the very next key after `e`.
 - An export only writes on condition that its file is still missing, empty or an earlier export. Holding to that condition is left to Stet's library, and a write by another program in the instant before the file is replaced can be missed.
 
 **The map file**

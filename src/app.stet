@@ -41,7 +41,9 @@ pub data App {
   report: Frozen<Report>? = none,
   // The position of the finding that was last jumped to.
   visited: Size? = none,
-  // This is shown until the next key.
+  // A y now is meant for the export's question, which may have closed or never been asked.
+  last_key_was_e: Bool = false,
+  // This is shown until the next key, other than such a y.
   notice: Text? = none,
   save_error: Text? = none,
 }

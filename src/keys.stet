@@ -50,8 +50,21 @@ pub fn handle(edit app: App, event: Event) -> Bool {
       and ((old app).has_yes() or (old app.mode is :exporting(_) and is_yes(event)))
   }
 
+  // No answer changes the map, and a yes that comes too late does nothing at all.
+  claim if old app.mode is :exporting(_) { app.draft.floor == old app.draft.floor }
+  claim if old app.last_key_was_e and is_yes(event) {
+    app.draft.floor == old app.draft.floor
+      and if old app.mode is :editing { identical(app, App { ..old app, last_key_was_e: false }) }
+  }
+
+  claim app.last_key_was_e
+    == if event is :key(_, _) { event is :key(:char('e'), :plain) } else { old app.last_key_was_e }
+
   :key(pressed, mods) = event else return false
+  follows_e = replace(edit app.last_key_was_e, event is :key(:char('e'), :plain))
   key = plain_key(pressed, mods) else return false
+  if follows_e and key == :char('y') and app.mode is :editing { return true }
+
   app.notice = none
   match app.mode {
     :editing => while_editing(edit app, key)
