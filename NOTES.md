@@ -1,7 +1,7 @@
 # Notes
 
 ## Open questions
-- **Should a key that leaves the export's question open, such as Ctrl-L, count as the next key after `e`?** Here every key counts. So if the question then closes by itself, a `y` redoes.
+None.
 
 ## Rules that must always hold
 1. A map passes only if every shelf can be carried to a packing station and back, and an empty robot can get to that shelf from a charger and back.
@@ -13,11 +13,21 @@
 7. On a map that passes, every cell of a station's queue can be used to bring a shelf along that queue to a station and back.
 8. An export never destroys anything but an earlier export.
 9. Answering the export's question never changes the map.
+10. No round trip that's counted, route that's played or move that's exported takes a shelf into or out of an empty-only or narrow cell, or turns one beside a narrow cell.
+11. Marking a cell never changes where an empty robot may go.
+12. A map comes back from its file with every marking as I painted it.
 
 ## Other rules
 The owner has settled these:
-- A loaded robot turns only on a painted turning spot with no wall, shelf or edge of the floor on any of its four sides. The diagonal cells don't matter. Driving straight, it fits in one cell.
+- A loaded robot turns only on a painted turning spot with no wall, shelf, narrow cell or edge of the floor on any of its four sides. The diagonal cells don't matter. Driving straight, it fits in one cell.
 - Robots don't reverse.
+- A cell of any kind can have one marking: turning spot, empty only or narrow. Adding one replaces the other. Stamping and resizing keep it, and `x` clears it.
+- An empty-only cell takes no room from a turning spot, unless it's also a wall or a shelf.
+- An empty-only or narrow shelf can't be pulled out or parked, so its place never counts as room. Such a shelf, packing station or cell of a station's queue fails the map. Chargers, waiting bays, and queues that lead only to a charger still work.
+- A robot that breaks down in an empty-only or narrow cell is an empty one. It blocks that cell, but takes no room from a turning spot beside it.
+- A move that starts or ends in an empty-only or narrow cell is exported with `no_shelf` for both `loaded` and `loaded_turn`.
+- Zoomed out, an empty-only or narrow cell has its opening bracket before its symbol, unless a finding's sign is there. A wall looks like a wall, whatever its marking.
+- Every key counts as the next key after `e`, even one such as Ctrl-L that leaves the question open. So if the question then closes by itself, a `y` redoes.
 - A cell where one breakdown cuts off a station is a warning, and doesn't fail the map.
 - An `own_shelf` turn is only for pulling out or parking, as README.md says.
 - A dead end that no robot can get to isn't marked, and its moves are exported.
@@ -29,7 +39,7 @@ These are the program's own choices:
 - A map with no shelf, no packing station or no charger fails.
 - A loaded robot doesn't turn in its own shelf's place, even if that's a turning spot. As it pulls out it turns to face a way out if it can, so facing nowhere partway through that turn isn't a trap.
 - If a shelf or a charger has no round trip, and its robot would end up on a circuit where others are at home, it's marked and the circuit isn't.
-- A broken-down robot may be carrying a shelf, so it takes the room from a turning spot beside it. A station's own cell isn't marked as cutting it off.
+- Wherever loaded robots are allowed, a broken-down robot may be carrying a shelf, so it takes the room from a turning spot beside it. A station's own cell isn't marked as cutting it off.
 - A station is also cut off if no robot can get from a charger to any of its shelves and back. So a map's only charger is marked. If a station has no such shelf to begin with, just its loaded trips are checked.
 - Robots are checked one at a time. Jams, and meeting head-on in a two-way lane, aren't looked for.
 - A cell with several findings shows the most serious: `X`, then `!`, `*` and `?`.
@@ -39,7 +49,7 @@ These are the program's own choices:
 - An export to the map's own file, by any name or link, is refused, even before that file has been created.
 - An export's byte-order mark is UTF-8's. A file in UTF-16, one that holds only the mark, a pipe or a device "isn't an export".
 - A file that changes during an export is left alone, and the screen says so.
-- Painting against a lane with the one-way pen reverses it. A stamp keeps the cell's arrows and turning spot.
+- Painting against a lane with the one-way pen reverses it. A stamp keeps the cell's arrows.
 - The route that's played uses the closest station and charger that work, as the crow flies, so it may not be the shortest.
 - A new map is 19 by 8, and its file is created at the first change.
 - A map file that another program has changed isn't overwritten. A map that can't be saved says so on the screen, and is printed on exit, with exit code 1.
