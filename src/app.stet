@@ -1,7 +1,7 @@
 // The state of the editor, and what the technician can do to it. Nothing here knows the screen.
 import ./brushes { Brush, Pen }
 import ./drafts { Draft }
-import ./floors { Floor }
+import ./floors { Floor, Marking }
 import ./grid { Cell, Heading }
 import ./jobs { Waypoint }
 import ./reports { Report }
@@ -85,8 +85,10 @@ pub fn App.paint(edit self, heading: Heading) {
   if @anchor is none { @move_cursor(heading) }
 }
 
-pub fn App.toggle_turning_spots(edit self) {
-  @apply(:turning_spot(not @selection().all(cell => @draft.floor.is_turning_spot(cell))))
+// The marking is removed if every selected cell has it, and otherwise they all get it.
+pub fn App.toggle_marking(edit self, marking: Marking) {
+  is_on = @selection().all(cell => @draft.floor.marking(cell) == marking)
+  @apply(:mark(if is_on { :bare } else { marking }))
 }
 
 pub fn App.undo(edit self) {

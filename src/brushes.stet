@@ -1,5 +1,5 @@
 // What one key can do to one cell.
-import ./floors { Floor, Kind }
+import ./floors { Floor, Kind, Marking }
 import ./grid { Cell, Heading }
 
 // Which arrows a stroke leaves between two cells. So a one-way stroke against a lane reverses it.
@@ -9,16 +9,16 @@ pub table Pen | forward: Bool | back: Bool | title: Str {
   eraser      | false         | false      | "eraser"
 }
 
-pub type Brush = stamp(Kind) | turning_spot(Bool) | stroke(Pen, Heading) | clear
+pub type Brush = stamp(Kind) | mark(Marking) | stroke(Pen, Heading) | clear
 
 pub fn Brush.apply(self, edit floor: Floor, cell: Cell) {
   match self {
     :stamp(kind) => floor.stamp(cell, kind)
-    :turning_spot(is_on) => floor.set_turning_spot(cell, is_on)
+    :mark(marking) => floor.set_marking(cell, marking)
     :stroke(pen, heading) => stroke(edit floor, cell, pen, heading)
     :clear => {
       floor.stamp(cell, :plain)
-      floor.set_turning_spot(cell, false)
+      floor.set_marking(cell, :bare)
       for heading in Heading.all { stroke(edit floor, cell, :eraser, heading) }
     }
   }

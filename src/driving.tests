@@ -4,7 +4,7 @@ const middle = Cell(1, 1)
 
 fn turning_spot() -> Floor {
   var floor = Floor(3, 3)
-  floor.set_turning_spot(middle, true)
+  floor.set_marking(middle, :turning_spot)
   floor
 }
 
@@ -41,6 +41,6 @@ test "a wall or another shelf beside a turning spot takes its room" {
 test "the edge of the floor takes a turning spot's room, but a wall at its corner doesn't" {
   var floor = turning_spot()
   floor.stamp(Cell(0, 0), :wall)
-  floor.set_turning_spot(Cell(2, 1), true)
+  floor.set_marking(Cell(2, 1), :turning_spot)
   expect can_turn(floor, :loaded, middle) and not can_turn(floor, :loaded, Cell(2, 1))
 }

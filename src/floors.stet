@@ -11,8 +11,14 @@ pub table Kind | symbol: Char | title: Str {
   bay          | 'B'          | "waiting bay"
 }
 
+// A cell has one marking at most. Its brackets go round the cell's symbol.
+pub table Marking | opening: Char | closing: Char | title: Str {
+  bare            | ' '           | ' '           | ""
+  turning_spot    | '('           | ')'           | "turning spot"
+}
+
 // `arrows` says, for each heading, whether an arrow leaves the tile that way.
-data Tile { kind: Kind = :plain, is_turning_spot: Bool = false, arrows: [Bool; 4] = [false; 4] }
+data Tile { kind: Kind = :plain, marking: Marking = :bare, arrows: [Bool; 4] = [false; 4] }
 
 pub type Side = Size where it >= 1
 
@@ -44,7 +50,9 @@ fn Floor.tile(self, cell: Cell) -> Tile {
 
 pub fn Floor.kind(self, cell: Cell) -> Kind { @tile(cell).kind }
 
-pub fn Floor.is_turning_spot(self, cell: Cell) -> Bool { @tile(cell).is_turning_spot }
+pub fn Floor.marking(self, cell: Cell) -> Marking { @tile(cell).marking }
+
+pub fn Floor.is_turning_spot(self, cell: Cell) -> Bool { @marking(cell) == :turning_spot }
 
 pub fn Floor.has_arrow(self, from: Cell, heading: Heading) -> Bool {
   @tile(from).arrows[Int(heading)]
@@ -92,8 +100,8 @@ pub fn Floor.stamp(edit self, cell: Cell, kind: Kind) {
   @set_tile(cell, Tile { ..@tile(cell), kind })
 }
 
-pub fn Floor.set_turning_spot(edit self, cell: Cell, is_turning_spot: Bool) {
-  @set_tile(cell, Tile { ..@tile(cell), is_turning_spot })
+pub fn Floor.set_marking(edit self, cell: Cell, marking: Marking) {
+  @set_tile(cell, Tile { ..@tile(cell), marking })
 }
 
 // An arrow joins two cells of the floor, so none can point over the edge.
@@ -126,7 +134,7 @@ pub spec fn Floor.has_size_of(self, other: Floor) -> Bool {
 
 pub spec fn Floor.agrees_at(self, other: Floor, cell: Cell) -> Bool {
   @kind(cell) == other.kind(cell)
-    and @is_turning_spot(cell) == other.is_turning_spot(cell)
+    and @marking(cell) == other.marking(cell)
     and every heading in Heading.all { @has_arrow(cell, heading) == other.has_arrow(cell, heading) }
 }
 

@@ -7,7 +7,7 @@ test "a new floor is bare, and walled in" {
 test "a stamp leaves the cell's paint, and earlier copies, alone" {
   var floor = Floor(2, 2)
   floor.set_arrow(Cell(0, 0), :east, true)
-  floor.set_turning_spot(Cell(0, 0), true)
+  floor.set_marking(Cell(0, 0), :turning_spot)
   before = floor
   floor.stamp(Cell(0, 0), :station)
   expect floor.cells_of(:station) == [Cell(0, 0)] and before.cells_of(:station).is_empty()

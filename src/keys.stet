@@ -102,7 +102,7 @@ fn while_editing(edit app: App, key: Key) {
     :char('1') => app.pen = :one_way
     :char('2') => app.pen = :two_way
     :char('0') => app.pen = :eraser
-    :char('t') => app.toggle_turning_spots()
+    :char('t') => app.toggle_marking(:turning_spot)
     :char('x') | :delete | :backspace => app.apply(:clear)
     :char('v') => app.toggle_selection()
     :escape => app.anchor = none

@@ -159,7 +159,7 @@ test "a y straight after e doesn't redo, however late it is, but one more does" 
   expect main() == 0 and Fs.files["moves.csv"].count(byte => byte == '\n') == 1 + 154
 
   var expected = samples.drawn(samples.example())
-  if typed == "jltzeyy" { expected.set_turning_spot(Cell(1, 1), false) }
+  if typed == "jltzeyy" { expected.set_marking(Cell(1, 1), :bare) }
   expect io.read_text("hall.txt") == map_file.encode(expected)
   if typed == "jltzey" {
     expect Stdout.out.contains("Exported 154 moves to moves.csv.")

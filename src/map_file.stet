@@ -6,9 +6,9 @@
 //      ^       v
 //      . < . < C
 //
-// A cell is its kind's symbol, in parentheses if it's a turning spot. Arrows go in the gaps, where
-// = and | point both ways.
-import ./floors { Floor, Kind }
+// A cell is its kind's symbol, in the brackets of any marking. Arrows go in the gaps, where = and |
+// point both ways.
+import ./floors { Floor, Kind, Marking }
 import ./grid { Cell, Heading }
 
 part proofs/map_file
@@ -60,8 +60,8 @@ fn piece_of(floor: Floor, index: LineIndex, x: Size) -> Text {
   cell = Cell(x, index / 2)
   if index % 2 == 1 { return " {gap(floor, cell, :south)}  " }
 
-  (symbol, east) = (floor.kind(cell).symbol, gap(floor, cell, :east))
-  if floor.is_turning_spot(cell) { "({symbol}){east}" } else { " {symbol} {east}" }
+  marking = floor.marking(cell)
+  "{marking.opening}{floor.kind(cell).symbol}{marking.closing}{gap(floor, cell, :east)}"
 }
 
 pub fn encode(floor: Floor) -> Text {
@@ -112,7 +112,9 @@ fn read_piece(edit floor: Floor, line: Str, index: LineIndex, x: Size) -> Bool {
     read_gap(edit floor, cell, :south, middle)
   } else {
     floor.stamp(cell, Kind.all.first_where(kind => kind.symbol == middle) else return false)
-    floor.set_turning_spot(cell, symbol_at(line, column) == '(')
+    opening = symbol_at(line, column)
+    marking = Marking.all.first_where(known => known.opening == opening) else return false
+    floor.set_marking(cell, marking)
     read_gap(edit floor, cell, :east, symbol_at(line, column + 3))
   }
 

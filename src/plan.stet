@@ -157,11 +157,12 @@ fn face(floor: Floor, cell: Cell) -> Text {
   if kind == :wall { return "▒▒▒" }
 
   symbol = if kind == :plain { '·' } else { kind.symbol }
-  if floor.is_turning_spot(cell) { "({symbol})" } else { " {symbol} " }
+  marking = floor.marking(cell)
+  "{marking.opening}{symbol}{marking.closing}"
 }
 
 fn cell_style(floor: Floor, cell: Cell) -> Style {
-  if floor.kind(cell) == :plain and floor.is_turning_spot(cell) {
+  if floor.kind(cell) == :plain and floor.marking(cell) != :bare {
     Style {}
   } else {
     kind_style(floor.kind(cell))

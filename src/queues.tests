@@ -16,7 +16,7 @@ test "the shelf that can get into a queue has to be the one that can get home fr
   // With a way to turn round beyond the station, the left one gets back too.
   floor = floor.resized(5, 4)
   floor.stamp(Cell(3, 1), :plain)
-  floor.set_turning_spot(Cell(3, 1), true)
+  floor.set_marking(Cell(3, 1), :turning_spot)
   for x in 1..=3 { floor.set_arrow(Cell(x, 1), :west, true) }
   expect unusable_cells(floor).is_empty()
 }

@@ -194,14 +194,14 @@ test "carrying a shelf over a queue, and to the station by another lane, doesn't
   expect faults(floor) == flags(:unusable_queue, [Cell(3, 2)])
   for x in [2, 3] { floor.stamp(Cell(x, 1), :queue) }
   expect faults(floor) == flags(:unusable_queue, [Cell(2, 1), Cell(3, 1), Cell(3, 2)])
-  floor.set_turning_spot(Cell(3, 1), true)
+  floor.set_marking(Cell(3, 1), :turning_spot)
   expect check_floor(floor).passes()
 }
 
 test "a queue fails if the shelf can't get back from the station that way" {
   var floor = drawn(samples.queue_loop)
-  floor.set_turning_spot(Cell(3, 1), true)
-  floor.set_turning_spot(Cell(3, 3), false)
+  floor.set_marking(Cell(3, 1), :turning_spot)
+  floor.set_marking(Cell(3, 3), :bare)
   expect faults(floor) == flags(:loaded_trap, [Cell(3, 3)]) + flags(:unusable_queue, [Cell(3, 2)])
 }
 

@@ -31,7 +31,7 @@ pub fn Sketch.floor(self) -> Floor {
   arrow_percent = 45 + rng.below(55)
   for cell in floor.cells() {
     if rng.below(100) < stamp_percent { floor.stamp(cell, stamps[rng.below(stamps.size)]) }
-    floor.set_turning_spot(cell, rng.below(100) < 85)
+    floor.set_marking(cell, if rng.below(100) < 85 { :turning_spot } else { :bare })
     for heading in Heading.all {
       if floor.has(cell.toward(heading)) {
         floor.set_arrow(cell, heading, rng.below(100) < arrow_percent)
@@ -70,7 +70,7 @@ fn with_slips(take floor: Floor, seed: u64) -> Floor {
     heading = Heading.all[rng.below(4)]
     match rng.below(4) {
       0 => floor.stamp(cell, stamps[rng.below(stamps.size)])
-      1 => floor.set_turning_spot(cell, not floor.is_turning_spot(cell))
+      1 => floor.set_marking(cell, if floor.is_turning_spot(cell) { :bare } else { :turning_spot })
       else => if floor.has(cell.toward(heading)) {
         floor.set_arrow(cell, heading, not floor.has_arrow(cell, heading))
       }

@@ -19,7 +19,7 @@ test "a circuit with no way back is a trap, even if it has a charger" {
 
 test "a corner with no turning spot traps a loaded robot only" {
   var floor = drawn(samples.small_loop)
-  floor.set_turning_spot(Cell(3, 3), false)
+  floor.set_marking(Cell(3, 3), :bare)
   expect find(floor, :loaded, Set()) == [[Cell(3, 3)]] and find(floor, :empty, Set()).is_empty()
 }
 

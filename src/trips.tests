@@ -10,7 +10,7 @@ test "a shelf is carried round a loop, through the station and back" {
 
 test "one missing turning spot stops a loaded robot, and not an empty one" {
   var floor = drawn(samples.small_loop)
-  floor.set_turning_spot(each(floor.cells().filter(cell => floor.is_turning_spot(cell))), false)
+  floor.set_marking(each(floor.cells().filter(cell => floor.is_turning_spot(cell))), :bare)
   expect served_shelves(floor, :loaded).is_empty()
   expect served_shelves(floor, :empty).keys() == [Cell(2, 0)]
 }
@@ -24,7 +24,7 @@ test "a shelf that gets to a station has to turn there to come back the same way
      .   .   .   .
     """)
   expect served_shelves(floor, :loaded).is_empty()
-  floor.set_turning_spot(Cell(2, 1), true)
+  floor.set_marking(Cell(2, 1), :turning_spot)
   expect served_shelves(floor, :loaded).keys() == [Cell(0, 1)]
 }
 

@@ -129,7 +129,8 @@ fn message_line(app: App) {
 
 fn cursor_line(app: App) {
   floor = app.draft.floor
-  spot = if floor.is_turning_spot(app.cursor) { ", turning spot" } else { "" }
+  marking = floor.marking(app.cursor)
+  marked = if marking == :bare { "" } else { ", {marking.title}" }
   block = if app.anchor is some(corner) {
     "Block from {corner.label()} (Esc ends it)  "
   } else {
@@ -137,7 +138,7 @@ fn cursor_line(app: App) {
   }
 
   ui.row(() => {
-    ui.label("{app.cursor.label()} {floor.kind(app.cursor).title}{spot}", width: :fill)
+    ui.label("{app.cursor.label()} {floor.kind(app.cursor).title}{marked}", width: :fill)
     ui.label("{block}Pen: {app.pen.title}")
   })
 }

@@ -15,9 +15,9 @@ spec fn piece_symbol(floor: Floor, index: LineIndex, x: Size, offset: Int) -> In
     if offset == 1 { gap_between(floor, cell, :south, Cell(x, cell.y + 1)) } else { ' ' }
   } else {
     match offset {
-      0 => if floor.is_turning_spot(cell) { '(' } else { ' ' }
+      0 => floor.marking(cell).opening
       1 => floor.kind(cell).symbol
-      2 => if floor.is_turning_spot(cell) { ')' } else { ' ' }
+      2 => floor.marking(cell).closing
       else => gap_between(floor, cell, :east, Cell(x + 1, cell.y))
     }
   }
@@ -69,7 +69,7 @@ spec fn has_same_piece(floor: Floor, other: Floor, index: LineIndex, x: Size) ->
         == other.has_arrow(Cell(x, cell.y + 1), :north)
   } else {
     floor.kind(cell) == other.kind(cell)
-      and floor.is_turning_spot(cell) == other.is_turning_spot(cell)
+      and floor.marking(cell) == other.marking(cell)
       and floor.has_arrow(cell, :east) == other.has_arrow(cell, :east)
       and floor.has_arrow(Cell(x + 1, cell.y), :west) == other.has_arrow(Cell(x + 1, cell.y), :west)
   }
