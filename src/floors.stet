@@ -15,6 +15,8 @@ pub table Kind | symbol: Char | title: Str {
 pub table Marking | opening: Char | closing: Char | title: Str {
   bare            | ' '           | ' '           | ""
   turning_spot    | '('           | ')'           | "turning spot"
+  empty_only      | '{'           | '}'           | "empty only"
+  narrow          | ']'           | '['           | "narrow"
 }
 
 // `arrows` says, for each heading, whether an arrow leaves the tile that way.

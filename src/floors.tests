@@ -21,3 +21,12 @@ test "a smaller floor drops the arrows that would point over its edge" {
   floor.set_arrow(Cell(0, 0), heading, true)
   expect floor.resized(1, 1) == Floor(1, 1) and floor.resized(3, 3).resized(2, 2) == floor
 }
+
+test "stamping and resizing keep a cell's marking, and another marking replaces it" {
+  var floor = Floor(2, 2)
+  (cell, marking) = (Cell(0, 0), each(Marking.all))
+  floor.set_marking(cell, each(Marking.all))
+  floor.set_marking(cell, marking)
+  floor.stamp(cell, each(Kind.all))
+  expect floor.marking(cell) == marking and floor.resized(1, 3).marking(cell) == marking
+}

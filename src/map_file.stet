@@ -4,7 +4,7 @@
 //      |   |
 //     (.)>(.)> P
 //      ^       v
-//      . < . < C
+//     ].[< . <{C}
 //
 // A cell is its kind's symbol, in the brackets of any marking. Arrows go in the gaps, where = and |
 // point both ways.

@@ -29,6 +29,23 @@ fn arrows(floor: Floor, heading: Heading) -> List<Cell> {
 test "any floor reads back as it was written" (sketch: Sketch) {
   floor = sketch.floor()
   expect decode(encode(floor)) == floor
+  marked = samples.with_markings(floor, sketch.seed)
+  expect decode(encode(marked)) == marked
+}
+
+test "any kind of cell can be empty only or narrow" {
+  kind = each(Kind.all)
+  text = "\{{kind.symbol}}=]{kind.symbol}[\n"
+  floor = decode(text)
+  expect floor.cells().map(cell => (floor.kind(cell), floor.marking(cell)))
+    == [(kind, :empty_only), (kind, :narrow)]
+  expect encode(floor) == text
+}
+
+test "brackets that aren't one marking's pair are refused" {
+  expect decode(each(`{.`, ` .}`, `{.)`, `{.[`, "].", "].]", "[.]", "(.[")) fails BadLine {
+    number: 1,
+  }
 }
 
 test "an editor's line endings and trailing blanks do no harm" {

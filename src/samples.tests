@@ -63,6 +63,17 @@ pub fn with_queues(take floor: Floor, seed: u64) -> Floor {
   floor
 }
 
+// One to four cells of any kind become empty only or narrow.
+pub fn with_markings(take floor: Floor, seed: u64) -> Floor {
+  var rng = random.new(seed)
+  for _ in 0..=rng.below(4) {
+    cell = Cell(rng.below(floor.width), rng.below(floor.height))
+    floor.set_marking(cell, if rng.below(2) == 0 { :empty_only } else { :narrow })
+  }
+
+  floor
+}
+
 fn with_slips(take floor: Floor, seed: u64) -> Floor {
   var rng = random.new(seed)
   for _ in 0..=rng.below(5) {
