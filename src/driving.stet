@@ -9,10 +9,22 @@ import ./rules { Scene }
 pub type Load = empty | loaded
 
 pub fn is_clear(floor: Floor, load: Load, cell: Cell, own_shelf: Cell? = none) -> Bool {
+  if load == :loaded and not floor.marking(cell).admits_loads { return false }
+
   match floor.kind(cell) {
     :wall => false
     :shelf => load == :empty or own_shelf == cell
     :plain | :station | :charger | :queue | :bay => true
+  }
+}
+
+// Whether a shelf that's turned beside this cell may swing over it. An empty-only shelf is never
+// pulled out, so its place is never vacant.
+fn leaves_room(floor: Floor, cell: Cell, own_shelf: Cell?) -> Bool {
+  match floor.marking(cell) {
+    :bare | :turning_spot => is_clear(floor, :loaded, cell, own_shelf)
+    :empty_only => floor.kind(cell) is not :wall | :shelf
+    :narrow => false
   }
 }
 
@@ -28,7 +40,7 @@ pub fn can_turn(floor: Floor, load: Load, cell: Cell, own_shelf: Cell? = none) -
   match load {
     :empty => true
     :loaded => floor.is_turning_spot(cell)
-      and Heading.all.all(side => is_clear(floor, load, cell.toward(side), own_shelf))
+      and Heading.all.all(side => leaves_room(floor, cell.toward(side), own_shelf))
   }
 }
 

@@ -1,3 +1,4 @@
+import ./floors { Kind }
 import ./samples { drawn }
 
 const middle = Cell(1, 1)
@@ -43,4 +44,29 @@ test "the edge of the floor takes a turning spot's room, but a wall at its corne
   floor.stamp(Cell(0, 0), :wall)
   floor.set_marking(Cell(2, 1), :turning_spot)
   expect can_turn(floor, :loaded, middle) and not can_turn(floor, :loaded, Cell(2, 1))
+}
+
+test "only an empty robot drives into or out of an empty-only or narrow cell" {
+  var floor = drawn(" . > . > .")
+  cell = Cell(1, 0)
+  floor.stamp(cell, each(:plain, :shelf, :station, :charger, :queue, :bay))
+  floor.set_marking(cell, each(:empty_only, :narrow))
+  pose = Pose(Cell(each(0, 1), 0), :east)
+  expect can_drive(floor, :empty, pose) and can_turn(floor, :empty, cell)
+  expect not can_drive(floor, :loaded, pose, own_shelf: each(none, cell))
+}
+
+test "a narrow cell takes a turning spot's room, and an empty-only one only as a wall or a shelf" {
+  var floor = turning_spot()
+  (beside, kind) = (middle.toward(each(Heading.all)), each(Kind.all))
+  own_shelf: Cell? = each(none, beside)
+  floor.stamp(beside, kind)
+  floor.set_marking(beside, :narrow)
+  expect can_turn(floor, :empty, middle) and not can_turn(floor, :loaded, middle, own_shelf)
+  floor.set_marking(beside, :empty_only)
+  expect can_turn(floor, :loaded, middle, own_shelf) == (kind is not :wall | :shelf)
+}
+
+test "a narrow cell at a turning spot's corner takes no room" {
+  expect can_turn(samples.marked(turning_spot(), Cell(0, 0), :narrow), :loaded, middle)
 }

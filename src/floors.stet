@@ -12,11 +12,11 @@ pub table Kind | symbol: Char | title: Str {
 }
 
 // A cell has one marking at most. Its brackets go round the cell's symbol.
-pub table Marking | opening: Char | closing: Char | title: Str {
-  bare            | ' '           | ' '           | ""
-  turning_spot    | '('           | ')'           | "turning spot"
-  empty_only      | '{'           | '}'           | "empty only"
-  narrow          | ']'           | '['           | "narrow"
+pub table Marking | opening: Char | closing: Char | admits_loads: Bool | title: Str {
+  bare            | ' '           | ' '           | true               | ""
+  turning_spot    | '('           | ')'           | true               | "turning spot"
+  empty_only      | '{'           | '}'           | false              | "empty only"
+  narrow          | ']'           | '['           | false              | "narrow"
 }
 
 // `arrows` says, for each heading, whether an arrow leaves the tile that way.

@@ -14,11 +14,19 @@ fn ahead(cell: Cell, heading: Heading) -> Cell {
 
 fn all_ways(cell: Cell) -> List<Pose> { Heading.all.map(heading => Pose(cell, heading)) }
 
-fn is_obstacle(floor: Floor, cell: Cell) -> Bool { floor.kind(cell) is :wall | :shelf }
+pub fn is_marked(floor: Floor, cell: Cell) -> Bool { floor.marking(cell) is :empty_only | :narrow }
+
+fn is_obstacle(floor: Floor, cell: Cell) -> Bool {
+  floor.kind(cell) is :wall | :shelf or is_marked(floor, cell)
+}
+
+fn takes_room(floor: Floor, cell: Cell) -> Bool {
+  floor.kind(cell) is :wall | :shelf or floor.marking(cell) == :narrow
+}
 
 fn can_spin_shelf(floor: Floor, cell: Cell, vacant_places: Int) -> Bool {
   floor.is_turning_spot(cell)
-    and Heading.all.count(side => is_obstacle(floor, ahead(cell, side))) == vacant_places
+    and Heading.all.count(side => takes_room(floor, ahead(cell, side))) == vacant_places
 }
 
 pub fn reach(floor: Floor, is_loaded: Bool, starts: [Pose]) -> List<Pose> {
@@ -41,6 +49,7 @@ pub fn reach(floor: Floor, is_loaded: Bool, starts: [Pose]) -> List<Pose> {
 // Everywhere that a robot can get to from its home, which for a loaded one is its shelf's place.
 pub fn range_of(floor: Floor, is_loaded: Bool, home: Cell) -> List<Pose> {
   if not is_loaded { return reach(floor, false, all_ways(home)) }
+  if is_marked(floor, home) { return [] }
 
   var starts = List<Pose>()
   for heading in Heading.all {
@@ -64,6 +73,7 @@ pub fn range_of(floor: Floor, is_loaded: Bool, home: Cell) -> List<Pose> {
 pub fn gets_home(floor: Floor, is_loaded: Bool, from: Pose, home: Cell) -> Bool {
   reached = reach(floor, is_loaded, [from])
   if not is_loaded { return reached.any(pose => pose.cell == home) }
+  if is_marked(floor, home) { return false }
 
   reached.any(pose => Heading.all.any(heading => {
     ahead(pose.cell, heading) == home
@@ -146,6 +156,7 @@ pub fn queue_leads_to(floor: Floor, queue: Cell, goals: [Kind]) -> Bool {
 fn queue_arrivals(floor: Floor, starts: [Pose]) -> List<Pose> {
   var reached = Set<Pose>(), waiting = copy starts
   while waiting.pop() is some(pose) {
+    if is_marked(floor, pose.cell) { continue }
     if not reached.add(pose) or floor.kind(pose.cell) != :queue { continue }
 
     if floor.has_arrow(pose.cell, pose.heading) {
@@ -167,7 +178,8 @@ pub fn can_carry_through(floor: Floor, queue: Cell) -> Bool {
 
 // Either any shelf has room to turn here, or one that pulls out or parks here has.
 pub fn can_turn_some_shelf(floor: Floor, cell: Cell) -> Bool {
-  serves_a_shelf = floor.cells_of(:shelf).any(shelf => Heading.all.any(heading => {
+  movable = floor.cells_of(:shelf).filter(shelf => not is_marked(floor, shelf))
+  serves_a_shelf = movable.any(shelf => Heading.all.any(heading => {
     (ahead(cell, heading) == shelf and floor.has_arrow(cell, heading))
       or (ahead(shelf, heading) == cell and floor.has_arrow(shelf, heading))
   }))

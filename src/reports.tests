@@ -1,7 +1,7 @@
 import ./grid { Heading }
 import ./model
 import ./plan
-import ./samples { drawn }
+import ./samples { drawn, forked_loop, marked }
 
 fn problems(floor: Floor) -> List<Problem> {
   check_floor(floor).findings.map(finding => finding.problem)
@@ -55,7 +55,8 @@ test "a bay or a queue that's off the lanes fails the map" {
 }
 
 test "on a map that passes, a robot can get home from wherever it can go" {
-  passing = samples.assorted_floors(300).filter(floor => check_floor(floor).passes())
+  floors = each(samples.assorted_floors(300), samples.marked_floors(300))
+  passing = floors.filter(floor => check_floor(floor).passes())
   expect passing.size >= 10
   for floor in passing {
     for (kind, is_loaded) in [(Kind.shelf, true), (Kind.charger, false)] {
@@ -172,12 +173,12 @@ test "the only corridor to a station's wing cuts it off, though no shelf is carr
 
 test "on floors full of queues, just those that the model can carry no shelf through are marked" {
   var usable = 0, unusable = 0
-  for seed, plain in samples.assorted_floors(200) {
+  for seed, plain in each(samples.assorted_floors(200), samples.marked_floors(200)) {
     floor = samples.with_queues(plain, u64(seed))
-    marked = marked_cells(check_floor(floor).findings, :unusable_queue)
-    expect marked == Set.of(model_unusable_queues(floor))
+    reported = marked_cells(check_floor(floor).findings, :unusable_queue)
+    expect reported == Set.of(model_unusable_queues(floor))
     usable += floor.cells_of(:queue).count(queue => model.can_carry_through(floor, queue))
-    unusable += marked.size
+    unusable += reported.size
   }
 
   expect usable >= 100 and unusable >= 100
@@ -229,4 +230,79 @@ test "a queue cell that has another fault as well shows that one" {
   floor.set_arrow(Cell(3, 1), :south, false)
   expect faults(floor).map(flag => flag.problem) == [:unreachable_place, :unusable_queue]
   expect check_floor(floor).finding_at(Cell(3, 2))?.problem == :unreachable_place
+}
+
+// The cells that show this sign, in reading order.
+fn showing(floor: Floor, sign: Str) -> List<Cell> {
+  report = check_floor(floor)
+  floor.cells().filter(
+    cell => report.finding_at(cell) is some(finding) and plan.mark_of(finding.problem).sign == sign
+  )
+}
+
+test "a charger off a lane traps a loaded robot, until it's empty only" {
+  charger = Cell(6, 1)
+  floor = samples.with_spur(:charger, charger, :west)
+  expect check_floor(forked_loop()).passes()
+  expect not check_floor(floor).passes() and showing(floor, "X") == [charger]
+  expect check_floor(marked(floor, charger, :empty_only)).passes()
+}
+
+test "a narrow charger takes the room from the corner beside it" {
+  floor = marked(samples.with_spur(:charger, Cell(6, 1), :west), Cell(6, 1), :narrow)
+  expect not check_floor(floor).passes() and showing(floor, "X") == [Cell(5, 1)]
+}
+
+test "a loaded robot is trapped in front of an empty-only cell, unless it can turn away" {
+  expect check_floor(marked(forked_loop(), Cell(4, 1), :empty_only)).passes()
+  floor = marked(forked_loop(), Cell(5, 2), :empty_only)
+  expect not check_floor(floor).passes() and showing(floor, "X") == [Cell(5, 1)]
+}
+
+test "no shelf can be carried through an empty-only cell of a station's queue" {
+  floor = marked(forked_loop(), Cell(3, 2), :empty_only)
+  expect faults(floor) == flags(:unusable_queue, [Cell(3, 2)])
+  expect check_floor(floor).finding_at(Cell(3, 2))?.message()
+    == "No shelf can be carried through this queue to a station and back."
+}
+
+test "a narrow short cut does no harm if there's another way" {
+  var floor = marked(forked_loop(), Cell(3, 2), :narrow)
+  floor.stamp(Cell(3, 2), :plain)
+  expect check_floor(floor).passes() and showing(floor, each("X", "!")).is_empty()
+}
+
+test "an empty-only or narrow shelf can't be pulled out, so it traps no robot" {
+  floor = marked(forked_loop(), Cell(0, 3), each(:empty_only, :narrow))
+  expect not check_floor(floor).passes() and showing(floor, "X").is_empty()
+  expect showing(floor, "!") == [Cell(3, 2), Cell(0, 3), Cell(3, 3)]
+}
+
+test "an empty-only or narrow station has no round trip" {
+  floor = marked(drawn(samples.small_loop), Cell(2, 3), each(:empty_only, :narrow))
+  expect faults(floor).has(Flag { problem: :idle_station, cell: Cell(2, 3) })
+}
+
+test "a charger, its queue and a bay still work when they're empty only or narrow" {
+  var floor = samples.with_spur(:queue, Cell(4, 0), :south)
+  floor.stamp(Cell(5, 0), :charger)
+  floor.stamp(Cell(3, 0), :bay)
+  for x in [3, 4] {
+    floor.set_arrow(Cell(x, 0), :east, true)
+    floor.set_arrow(Cell(x + 1, 0), :west, true)
+  }
+
+  // A row of narrow cells would take the room from the turning spots below it.
+  floor.set_marking(Cell(4, 0), each(:empty_only, :narrow))
+  for x in [3, 5] { floor.set_marking(Cell(x, 0), :empty_only) }
+  expect check_floor(floor).passes()
+  for x in [3, 5] { floor.set_marking(Cell(x, 0), :narrow) }
+  expect not problems(floor)
+    .any(problem => problem is :idle_charger | :unreachable_place | :stray_queue)
+}
+
+test "a narrow cell on the way back from a station cuts off the station and its queue" {
+  floor = marked(drawn(samples.example()), Cell(14, 2), :narrow)
+  expect not check_floor(floor).passes() and showing(floor, "X") == [Cell(15, 2)]
+  expect showing(floor, "!") == [Cell(14, 1), Cell(15, 1), Cell(16, 1), Cell(16, 2)]
 }

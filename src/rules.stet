@@ -18,6 +18,10 @@ pub spec fn follows_arrow(floor: Floor, from: Cell, heading: Heading, to: Cell) 
   is_adjacent and floor.has(from) and floor.has(to) and floor.has_arrow(from, heading)
 }
 
+pub spec fn is_closed_to_loads(floor: Floor, cell: Cell) -> Bool {
+  floor.marking(cell) is :empty_only | :narrow
+}
+
 // One robot on a floor. `vacant` is the place of its own shelf, while it pulls out or parks there.
 // `stalled` is where another robot has broken down.
 pub spec data Scene { floor: Floor, load: Load, vacant: Cell?, stalled: Cell? }
@@ -31,18 +35,27 @@ pub spec fn Scene.without(self, shelf: Cell) -> Scene { Scene { ..self, vacant: 
 pub spec fn Scene.with_stalled(self, stalled: Cell?) -> Scene { Scene { ..self, stalled } }
 
 // A wall or a stalled robot stops every robot. A shelf stops a loaded one, unless its place is
-// vacant.
+// vacant, and so does an empty-only or narrow cell.
 pub spec fn Scene.fits(self, cell: Cell) -> Bool {
   @floor.kind(cell) != :wall
     and @stalled != cell
     and (@load == :empty or @floor.kind(cell) != :shelf or @vacant == cell)
+    and (@load == :empty or not is_closed_to_loads(@floor, cell))
+}
+
+// The cell keeps a shelf from being turned beside it.
+spec fn Scene.takes_room(self, cell: Cell) -> Bool {
+  @floor.kind(cell) == :wall
+    or @floor.marking(cell) == :narrow
+    or (@floor.kind(cell) == :shelf and (@vacant != cell or is_closed_to_loads(@floor, cell)))
+    or @stalled == cell
 }
 
 pub spec fn Scene.has_turning_room(self, cell: Cell) -> Bool {
   @load == :empty
     or (@floor.is_turning_spot(cell)
       and @floor.kind(cell) != :shelf
-      and every side in Heading.all { @fits(cell.toward(side)) })
+      and every side in Heading.all { not @takes_room(cell.toward(side)) })
 }
 
 // A robot either turns where it stands, or drives one cell straight ahead.

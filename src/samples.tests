@@ -1,6 +1,6 @@
 // Floors for the tests to share.
 import random
-import ./floors { Floor, Kind }
+import ./floors { Floor, Kind, Marking }
 import ./grid { Cell, Heading }
 import ./map_file
 
@@ -74,6 +74,20 @@ pub fn with_markings(take floor: Floor, seed: u64) -> Floor {
   floor
 }
 
+// Few floors with both slips and markings pass, so a third of these have just the markings.
+pub fn marked_floors(count: Size) -> List<Floor> {
+  floors = assorted_floors(count)
+  List.filled_by(count, at => {
+    // With its own seed, a floor would be marked just where its first slip is.
+    with_markings(if at % 3 == 0 { drawn(two_loops) } else { floors[at] }, u64(count + at))
+  })
+}
+
+pub fn marked(take floor: Floor, cell: Cell, marking: Marking) -> Floor {
+  floor.set_marking(cell, marking)
+  floor
+}
+
 fn with_slips(take floor: Floor, seed: u64) -> Floor {
   var rng = random.new(seed)
   for _ in 0..=rng.below(5) {
@@ -130,6 +144,18 @@ pub const queue_loop = """
 
    .   .   .   .   .   .   .
   """
+
+// The same with a turning spot at 3,1, so that it passes, with two ways to the station.
+pub fn forked_loop() -> Floor { marked(drawn(queue_loop), Cell(3, 1), :turning_spot) }
+
+// The forked loop with one more stamp, which a two-way arrow joins to the cell on that side of it.
+pub fn with_spur(kind: Kind, cell: Cell, side: Heading) -> Floor {
+  var floor = forked_loop()
+  floor.stamp(cell, kind)
+  floor.set_arrow(cell, side, true)
+  floor.set_arrow(cell.toward(side), side.opposite(), true)
+  floor
+}
 
 const example_file: [u8] = embed "../examples/hall.txt"
 

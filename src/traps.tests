@@ -51,7 +51,7 @@ test "a circuit isn't blamed for a home that has no way in, but a dead end still
 
 test "traps agree with the model" {
   set_time_limit(120s)
-  for floor in samples.assorted_floors(300) {
+  for floor in each(samples.assorted_floors(300), samples.marked_floors(150)) {
     for load in Load.all {
       expect Set.of(find(floor, load, Set()).join([]))
         == model.trapped_cells(floor, load == :loaded)

@@ -44,7 +44,7 @@ test "a shelf's vacant place isn't room to turn at a station that only stands be
 }
 
 test "round trips agree with the model" {
-  for floor in samples.assorted_floors(300) {
+  for floor in each(samples.assorted_floors(300), samples.marked_floors(150)) {
     for load in Load.all {
       stops = floor.cells_of(if load == :loaded { :station } else { :charger })
       served = served_shelves(floor, load)
