@@ -37,7 +37,7 @@ spec fn can_do(scene: Scene, work: Work, stop: Cell) -> Bool {
 // The cells where a stalled robot would cut off this stop, in reading order, and without the stop
 // itself. It's none if the stop has no round trip to begin with.
 pub fn Survey.weak_cells(self, stop: Cell) -> List<Cell>? {
-  proved require @scene().fits(stop)
+  proved require @scene().floor.kind(stop) != :wall
   claim (result is not none) == @scene().is_in_use(stop)
   claim if result is some(cells) {
     every cell: Cell { cells.has(cell) == @scene().cuts_off(cell, stop) }
@@ -54,7 +54,7 @@ spec fn is_needed(scene: Scene, work: Work, stop: Cell, cell: Cell) -> Bool {
 }
 
 fn Survey.needed_cells(self, work: Work, stop: Cell) -> List<Cell>? {
-  proved require @scene().fits(stop)
+  proved require @scene().floor.kind(stop) != :wall
   claim (result is not none) == can_do(@scene(), work, stop)
   claim if result is some(cells) {
     every cell: Cell { cells.has(cell) == is_needed(@scene(), work, stop, cell) }
@@ -82,7 +82,7 @@ fn Survey.needed_cells(self, work: Work, stop: Cell) -> List<Cell>? {
 
 // The cells that one trip or job drives over or sweeps, if there's one despite the stalled robot.
 fn Survey.cells_used(self, work: Work, stop: Cell, stalled: Cell?) -> Set<Cell>? {
-  proved require @scene().with_stalled(stalled).fits(stop)
+  proved require @scene().floor.kind(stop) != :wall, stalled != stop
   spec scene = @scene().with_stalled(stalled)
   claim (result is not none) == can_do(scene, work, stop)
   claim if result is some(cells) {
@@ -98,7 +98,7 @@ fn Survey.cells_used(self, work: Work, stop: Cell, stalled: Cell?) -> Set<Cell>?
 }
 
 fn Survey.cells_of_a_trip(self, stop: Cell, stalled: Cell?) -> Set<Cell>? {
-  proved require @scene().with_stalled(stalled).fits(stop)
+  proved require @scene().floor.kind(stop) != :wall, stalled != stop
   spec scene = @scene().with_stalled(stalled)
   claim if result is some(cells) {
     every other: Cell? {

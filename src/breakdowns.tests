@@ -32,6 +32,17 @@ test "a robot that stalls beside a turning spot takes its room" {
   expect weak_cells(floor, :loaded, station) is some(weak) and weak.size == 10 and weak.has(beside)
 }
 
+test "a robot that stalls in an empty-only cell blocks it, but takes no room" {
+  var floor = drawn(samples.small_loop)
+  (station, charger, beside) = (Cell(2, 3), Cell(0, 2), Cell(4, 1))
+  floor.set_arrow(Cell(3, 1), :east, true)
+  for cell in [charger, beside] { floor.set_marking(cell, :empty_only) }
+  expect weak_cells(floor, :loaded, station) is some(weak)
+    and weak.size == 9
+    and weak.has(charger)
+    and not weak.has(beside)
+}
+
 test "a station needs a charger's cell only if there's no other, on any circuit" {
   var floor = drawn(samples.small_loop)
   (station, charger) = (Cell(2, 3), Cell(0, 2))
@@ -51,7 +62,7 @@ test "a station's own loop is checked even before there's a charger" {
 }
 
 test "weak cells agree with the model, which tries a breakdown on every cell" {
-  for floor in samples.assorted_floors(100) {
+  for floor in each(samples.assorted_floors(100), samples.marked_floors(100)) {
     for load in Load.all {
       for stop in floor.cells_of(trips.stop_kind(load)) {
         found = weak_cells(floor, load, stop)

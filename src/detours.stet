@@ -112,7 +112,7 @@ fn Tree.visit(edit self, roads: PoseGraph, node: u32, edit waiting: Deque<u32>) 
     }
 
     if @nearer[next] is none
-        and not is_blocked(roads.load, here.pose, roads.nodes[next].pose, obstacle) {
+        and not is_blocked(roads, here.pose, roads.nodes[next].pose, obstacle) {
       @nearer[next] = node
       waiting.push_back(next)
     }
@@ -125,7 +125,7 @@ fn Tree.visit(edit self, roads: PoseGraph, node: u32, edit waiting: Deque<u32>) 
       if scene.can_dock(roads.direction, here.pose, done) { @docks.has(done.cell) }
     }
 
-    if not is_blocked(roads.load, here.pose, under, obstacle) {
+    if not is_blocked(roads, here.pose, under, obstacle) {
       _ = @docks.get_or_insert(under.cell, (node, under))
     }
   }
@@ -137,9 +137,10 @@ fn stalled_beside(pose: Pose, stalled: Cell?) -> Cell? {
   if stalled is some(cell) and cell.is_beside(pose.cell) { stalled } else { none }
 }
 
-fn is_blocked(load: Load, from: Pose, to: Pose, obstacle: Cell?) -> Bool {
+// Where no load is admitted, the stalled robot is an empty one, which takes no room from a turn.
+fn is_blocked(roads: PoseGraph, from: Pose, to: Pose, obstacle: Cell?) -> Bool {
   cell = obstacle else return false
-  to.cell == cell or sweeps_sides(load, from, to)
+  to.cell == cell or (sweeps_sides(roads.load, from, to) and roads.floor.marking(cell).admits_loads)
 }
 
 fn sweeps_sides(load: Load, from: Pose, to: Pose) -> Bool {
@@ -165,7 +166,7 @@ pub fn Tree.cells_used(self, roads: PoseGraph, shelf: Cell) -> Set<Cell> {
 
   (in_lane, under) = @docks[shelf]
   var node = in_lane, cells = Set<Cell>()
-  add_cells_of_step(edit cells, roads.load, roads.nodes[node].pose, under)
+  add_cells_of_step(edit cells, roads, roads.nodes[node].pose, under)
   prove every cell: Cell? {
     if is_avoided(cell, cells, @stalled) {
       scene.with_stalled(cell).has_leg(roads.direction, roads.nodes[node].pose, shelf)
@@ -186,7 +187,7 @@ pub fn Tree.cells_used(self, roads: PoseGraph, shelf: Cell) -> Set<Cell> {
 
     nearer = @nearer[node] else panic("the search links every node that it reaches")
     (from, to) = (roads.nodes[nearer].pose, roads.nodes[node].pose)
-    add_cells_of_step(edit cells, roads.load, from, to)
+    add_cells_of_step(edit cells, roads, from, to)
     prove every cell: Cell? {
       if is_avoided(cell, cells, @stalled) {
         scene.with_stalled(cell).has_leg(roads.direction, from, shelf)
@@ -203,13 +204,13 @@ pub fn Tree.cells_used(self, roads: PoseGraph, shelf: Cell) -> Set<Cell> {
   cells
 }
 
-fn add_cells_of_step(edit cells: Set<Cell>, load: Load, from: Pose, to: Pose) {
+fn add_cells_of_step(edit cells: Set<Cell>, roads: PoseGraph, from: Pose, to: Pose) {
   claim every cell: Cell {
-    if (old cells).has(cell) or is_in_the_way(load, from, to, cell) { cells.has(cell) }
+    if (old cells).has(cell) or is_in_the_way(roads.scene(), from, to, cell) { cells.has(cell) }
   }
 
   cells.extend([to.cell, from.cell])
-  if sweeps_sides(load, from, to) {
+  if sweeps_sides(roads.load, from, to) {
     cells.extend(Heading.all.map(side => from.cell.toward(side)))
   }
 }

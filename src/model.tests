@@ -116,9 +116,10 @@ pub fn is_served(floor: Floor, is_loaded: Bool, stop: Cell) -> Bool {
   floor.cells_of(:shelf).any(shelf => has_trip(floor, is_loaded, shelf, [stop]))
 }
 
-fn has_job(floor: Floor, station: Cell) -> Bool {
-  floor.cells_of(:shelf).any(shelf => {
-    has_trip(floor, true, shelf, [station]) and has_trip(floor, false, shelf, homes(floor, false))
+fn has_job(for_loaded: Floor, for_empty: Floor, station: Cell) -> Bool {
+  for_loaded.cells_of(:shelf).any(shelf => {
+    has_trip(for_loaded, true, shelf, [station])
+      and has_trip(for_empty, false, shelf, homes(for_empty, false))
   })
 }
 
@@ -128,9 +129,14 @@ pub fn cuts_off(floor: Floor, is_loaded: Bool, stalled: Cell, stop: Cell) -> Boo
       floor.has_arrow(cell, heading) and ahead(cell, heading) == stalled
     })
   )
-  var blocked = copy floor
-  blocked.stamp(stalled, :wall)
-  loses_its_jobs = is_loaded and has_job(floor, stop) and not has_job(blocked, stop)
+  var for_empty = copy floor
+  for_empty.stamp(stalled, :wall)
+
+  // In a marked cell, it's where no loaded robot goes, and it takes no room.
+  for_loaded = if is_marked(floor, stalled) { floor } else { for_empty }
+  blocked = if is_loaded { for_loaded } else { for_empty }
+  loses_its_jobs =
+    is_loaded and has_job(floor, floor, stop) and not has_job(for_loaded, for_empty, stop)
   can_get_there and stalled != stop and (loses_its_jobs or not is_served(blocked, is_loaded, stop))
 }
 

@@ -118,7 +118,7 @@ fn model_flags(floor: Floor) -> Map<Text, List<Flag>> {
 
 test "a whole report agrees with the model: its findings, its verdict and each cell's mark" {
   var seen = Set<Problem>(), passed = 0
-  for floor in samples.assorted_floors(150) {
+  for floor in samples.assorted_floors(150) + samples.marked_floors(75) {
     (report, expected) = (check_floor(floor), model_flags(floor))
     found =
       report.findings.flat_map(finding => flags(finding.problem, finding.cells, finding.cut_off))
@@ -299,6 +299,15 @@ test "a charger, its queue and a bay still work when they're empty only or narro
   for x in [3, 5] { floor.set_marking(Cell(x, 0), :narrow) }
   expect not problems(floor)
     .any(problem => problem is :idle_charger | :unreachable_place | :stray_queue)
+}
+
+test "a breakdown in an empty-only bay doesn't take the room from the corner beside it" {
+  bay = Cell(1, 0)
+  floor = samples.with_spur(:bay, bay, :south)
+  expect not check_floor(floor).passes() and showing(floor, "X") == [bay]
+  report = check_floor(marked(floor, bay, :empty_only))
+  expect report.passes() and report.finding_at(bay) is none
+  expect report.finding_at(Cell(1, 1))?.problem == :weak_for_station
 }
 
 test "a narrow cell on the way back from a station cuts off the station and its queue" {

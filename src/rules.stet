@@ -43,12 +43,13 @@ pub spec fn Scene.fits(self, cell: Cell) -> Bool {
     and (@load == :empty or not is_closed_to_loads(@floor, cell))
 }
 
-// The cell keeps a shelf from being turned beside it.
+// The cell keeps a shelf from being turned beside it. A stalled robot does so only where it may be
+// a loaded one.
 spec fn Scene.takes_room(self, cell: Cell) -> Bool {
   @floor.kind(cell) == :wall
     or @floor.marking(cell) == :narrow
     or (@floor.kind(cell) == :shelf and (@vacant != cell or is_closed_to_loads(@floor, cell)))
-    or @stalled == cell
+    or (@stalled == cell and not is_closed_to_loads(@floor, cell))
 }
 
 pub spec fn Scene.has_turning_room(self, cell: Cell) -> Bool {

@@ -6,32 +6,32 @@ spec fn is_next_to(cell: Cell, other: Cell) -> Bool {
     or (cell.y == other.y and (cell.x == other.x + 1 or cell.x == other.x - 1))
 }
 
-spec fn is_in_the_way(load: Load, from: Pose, to: Pose, stalled: Cell?) -> Bool {
+spec fn is_in_the_way(scene: Scene, from: Pose, to: Pose, stalled: Cell?) -> Bool {
   cell = stalled else return false
   cell == from.cell
     or cell == to.cell
-    or (sweeps_sides(load, from, to) and is_next_to(from.cell, cell))
+    or (sweeps_sides(scene.load, from, to)
+      and is_next_to(from.cell, cell)
+      and not rules.is_closed_to_loads(scene.floor, cell))
 }
 
 proof fn blocks_a_step(scene: Scene, direction: Direction, from: Pose, to: Pose, stalled: Cell?) {
   require scene.stalled is none
   claim scene.with_stalled(stalled).is_step_toward(direction, from, to)
-    == (scene.is_step_toward(direction, from, to)
-      and not is_in_the_way(scene.load, from, to, stalled))
+    == (scene.is_step_toward(direction, from, to) and not is_in_the_way(scene, from, to, stalled))
 }
 
 proof fn blocks_as_the_rules_do(scene: Scene, direction: Direction, from: Pose, stalled: Cell?) {
   require scene.stalled is none
   claim every to: Pose {
     scene.with_stalled(stalled).is_step_toward(direction, from, to)
-      == (scene.is_step_toward(direction, from, to)
-        and not is_in_the_way(scene.load, from, to, stalled))
+      == (scene.is_step_toward(direction, from, to) and not is_in_the_way(scene, from, to, stalled))
   }
 
   claim every parked: Pose {
     scene.with_stalled(stalled).can_dock(direction, from, parked)
       == (scene.can_dock(direction, from, parked)
-        and not is_in_the_way(scene.load, from, parked, stalled))
+        and not is_in_the_way(scene, from, parked, stalled))
   }
 }
 
