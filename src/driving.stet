@@ -57,6 +57,8 @@ pub fn who_can_drive(floor: Floor, from: Pose) -> Carriers {
 
 // Who may turn once they've driven one cell on from this pose.
 pub fn who_can_turn_after(floor: Floor, from: Pose) -> Carriers {
+  if not floor.marking(from.cell).admits_loads { return :no_shelf }
+
   cell = from.cell.toward(from.heading)
   if can_turn(floor, :loaded, cell) { return :any_shelf }
 

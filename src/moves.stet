@@ -3,7 +3,7 @@ import csv
 import ./driving { Carriers }
 import ./floors { Floor }
 import ./grid { Cell, Heading, Pose }
-import ./rules { Scene, follows_arrow }
+import ./rules { Scene, follows_arrow, is_closed_to_loads }
 
 // An empty robot may make every move, and turn after it. `loaded` says which loaded robots may make
 // it, and `loaded_turn` says which may turn at its end.
@@ -20,13 +20,14 @@ spec fn Move.ends_in_docking_turn(self, scene: Scene) -> Bool {
 
 spec fn Move.is_allowed(self, floor: Floor) -> Bool {
   shelves = [@from, @to].count(cell => floor.kind(cell) == :shelf)
+  is_open = not is_closed_to_loads(floor, @from) and not is_closed_to_loads(floor, @to)
   follows_arrow(floor, @from, @heading, @to)
     and Scene(floor, :empty).fits(@from)
     and Scene(floor, :empty).fits(@to)
-    and (@loaded == :any_shelf) == (shelves == 0)
-    and (@loaded == :own_shelf) == (shelves == 1)
-    and (@loaded_turn == :any_shelf) == Scene(floor, :loaded).has_turning_room(@to)
-    and (@loaded_turn == :own_shelf) == @ends_in_docking_turn(Scene(floor, :loaded))
+    and (@loaded == :any_shelf) == (is_open and shelves == 0)
+    and (@loaded == :own_shelf) == (is_open and shelves == 1)
+    and (@loaded_turn == :any_shelf) == (is_open and Scene(floor, :loaded).has_turning_room(@to))
+    and (@loaded_turn == :own_shelf) == (is_open and @ends_in_docking_turn(Scene(floor, :loaded)))
 }
 
 // If an empty robot may drive this way, the move is among these.

@@ -1,4 +1,4 @@
-import ./samples { drawn }
+import ./samples { drawn, forked_loop, marked }
 
 test "the export has a row for each arrow that doesn't meet a wall" {
   floor = drawn("""
@@ -47,4 +47,58 @@ test "a robot that drives past its shelf's way out may not turn there" {
     """)))
   expect rows.contains("\n0,1,1,1,east,own_shelf,own_shelf\n")
   expect rows.contains("\n1,0,1,1,south,any_shelf,no_shelf\n")
+}
+
+// Without the row of headings.
+fn rows_of(floor: Floor) -> List<Text> { to_csv(allowed(floor)).lines()[1..].map(row => "{row}") }
+
+test "an empty-only charger adds two moves for empty robots, and changes no others" {
+  rows = rows_of(marked(samples.with_spur(:charger, Cell(6, 1), :west), Cell(6, 1), :empty_only))
+  added: List<Text> = ["5,1,6,1,east,no_shelf,no_shelf", "6,1,5,1,west,no_shelf,no_shelf"]
+  expect rows.filter(row => added.has(row)) == added
+  expect rows.filter(row => not added.has(row)) == rows_of(forked_loop()) and rows.size == 18 + 2
+}
+
+test "no shelf may turn beside a narrow charger" {
+  rows = rows_of(marked(samples.with_spur(:charger, Cell(6, 1), :west), Cell(6, 1), :narrow))
+  expect rows.has(
+    each(
+      "5,1,6,1,east,no_shelf,no_shelf",
+      "6,1,5,1,west,no_shelf,no_shelf",
+      "4,1,5,1,east,any_shelf,no_shelf",
+    )
+  )
+}
+
+test "no shelf may turn at either end of a narrow short cut" {
+  var floor = marked(forked_loop(), Cell(3, 2), :narrow)
+  floor.stamp(Cell(3, 2), :plain)
+  expect rows_of(floor)
+    .has(each("2,1,3,1,east,any_shelf,no_shelf", "4,3,3,3,west,any_shelf,no_shelf"))
+}
+
+test "an empty-only shelf may not be pulled out or parked, and its place isn't room" {
+  expect rows_of(marked(forked_loop(), Cell(0, 3), :empty_only)).has(
+    each(
+      "0,3,1,3,east,no_shelf,no_shelf",
+      "1,3,0,3,west,no_shelf,no_shelf",
+      "2,3,1,3,west,any_shelf,no_shelf",
+    )
+  )
+}
+
+test "a move out of an empty-only cell allows no turn to park a shelf" {
+  floor = drawn(samples.small_loop)
+  expect rows_of(floor).has("1,1,2,1,east,any_shelf,own_shelf")
+  expect rows_of(marked(floor, Cell(1, 1), :empty_only)).has("1,1,2,1,east,no_shelf,no_shelf")
+}
+
+test "the example hall still has all its moves with a narrow cell" {
+  expect allowed(marked(drawn(samples.example()), Cell(14, 2), :narrow)).size == 154
+}
+
+test "markings leave the same moves in the same order" (sketch: samples.Sketch) {
+  floor = sketch.floor()
+  expect allowed(samples.with_markings(floor, sketch.seed)).map(move => (move.from, move.to))
+    == allowed(floor).map(move => (move.from, move.to))
 }
