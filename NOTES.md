@@ -43,6 +43,7 @@ These are the program's own choices:
 - A station is also cut off if no robot can get from a charger to any of its shelves and back. So a map's only charger is marked. If a station has no such shelf to begin with, just its loaded trips are checked.
 - Robots are checked one at a time. Jams, and meeting head-on in a two-way lane, aren't looked for.
 - A cell with several findings shows the most serious: `X`, then `!`, `*` and `?`.
+- A sign takes the place of the opening bracket of a stamp's marking, as in `!C}`, so the closing one still tells which it is.
 - Each queue cell that no shelf can be carried through counts as one fault. If it has another fault as well, it shows that one, and both are counted and visited by `n`.
 - A map that fails, or is still being checked, is exported only after a yes.
 - A `y` straight after `e` doesn't redo even if that `e` only closed the help or the question.
@@ -51,5 +52,6 @@ These are the program's own choices:
 - A file that changes during an export is left alone, and the screen says so.
 - Painting against a lane with the one-way pen reverses it. A stamp keeps the cell's arrows.
 - The route that's played uses the closest station and charger that work, as the crow flies, so it may not be the shortest.
+- The key hints take three lines, so a screen of 80 by 24 shows eight rows of the floor.
 - A new map is 19 by 8, and its file is created at the first change.
 - A map file that another program has changed isn't overwritten. A map that can't be saved says so on the screen, and is printed on exit, with exit code 1.

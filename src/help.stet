@@ -12,6 +12,7 @@ const commands: List<(Text, Text)> = [
   ("⇧arrows, HJKL", "paint an arrow, and follow it"),
   ("1, 2, 0", "use the one-way pen, the two-way pen, the eraser"),
   ("t, x", "add or remove a turning spot, clear the cell"),
+  ("m, a", "add or remove a marking: empty only \{·}, narrow ]·["),
   ("v", "start or end a block. Keys then apply to all of it"),
   ("z, y", "undo, redo"),
   ("n, N", "go to the next finding, the previous one"),
@@ -37,7 +38,7 @@ pub fn show() {
       Run { text: " {mark.meaning}   " },
     ]))
     ui.text(
-      "Robots drive forward only. A loaded one turns only on a turning spot (·) with no wall or other shelf beside it. A shelf needs arrows in and out."
+      "Robots drive forward only. A loaded one turns only on a turning spot (·) with no wall, narrow cell or other shelf beside it, and never enters an empty-only or narrow cell. A shelf needs arrows in and out."
     )
   })
 }

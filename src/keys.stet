@@ -103,6 +103,8 @@ fn while_editing(edit app: App, key: Key) {
     :char('2') => app.pen = :two_way
     :char('0') => app.pen = :eraser
     :char('t') => app.toggle_marking(:turning_spot)
+    :char('m') => app.toggle_marking(:empty_only)
+    :char('a') => app.toggle_marking(:narrow)
     :char('x') | :delete | :backspace => app.apply(:clear)
     :char('v') => app.toggle_selection()
     :escape => app.anchor = none

@@ -26,6 +26,16 @@ test "q saves the map and quits, and the terminal is put back" {
   expect Fs.files["hall.txt"] == " C > S\n"
 }
 
+test "markings are saved, and the map opens again with them" {
+  run_as_written()
+  write_map(map_file.encode(samples.forked_loop()))
+  Stdin.after(1s, "jlmaazzzvlmq")
+  expect main() == 0 and io.read_text("hall.txt").lines()[2].starts_with(` .  {.}>{.}>(.)`)
+  opened = storage.open("hall.txt", "moves.csv").saved
+  expect opened.cells().filter(cell => opened.marking(cell) == :empty_only)
+    == [Cell(1, 1), Cell(2, 1)]
+}
+
 test "the verdict appears without a key being pressed" {
   run_as_written()
   write_map(samples.small_loop)

@@ -133,6 +133,8 @@ fn robot_face(robot: Waypoint, is_small: Bool) -> Text {
 const exits_symbols: List<Char> = "·↑→↗↓↕↘+←↖↔+↙+++".char_list()
 
 fn small_face(floor: Floor, cell: Cell) -> Text {
+  marking = floor.marking(cell)
+  bracket = if marking.admits_loads { ' ' } else { marking.opening }
   match floor.kind(cell) {
     :wall => "▒▒"
     :plain => {
@@ -140,9 +142,9 @@ fn small_face(floor: Floor, cell: Cell) -> Text {
       exits = Heading.all.filter(
         heading => floor.has_arrow(cell, heading) and floor.kind(cell.toward(heading)) != :shelf
       )
-      " {exits_symbols[exits.sum(heading => 1 << Int(heading))]}"
+      "{bracket}{exits_symbols[exits.sum(heading => 1 << Int(heading))]}"
     }
-    else => " {floor.kind(cell).symbol}"
+    else => "{bracket}{floor.kind(cell).symbol}"
   }
 }
 

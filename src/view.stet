@@ -54,7 +54,6 @@ fn editing_footer(app: App) {
     ("q", "quit"),
   ])
   hints([
-    ("t", "turn"),
     ("s", "shelf"),
     ("p", "station"),
     ("c", "charger"),
@@ -64,13 +63,16 @@ fn editing_footer(app: App) {
     ("x", "clear"),
     ("z", "undo"),
   ])
+  hints([("t", "turn"), ("m", "empty only"), ("a", "narrow")])
 }
 
 fn playing_footer(playback: Playback) {
   robot = playback.robot()
   ui.label("Step {playback.at + 1} of {playback.job.size}: {robot.stage.title}")
   ui.label("At {robot.pose.cell.label()}, facing {robot.pose.heading.name}")
-  ui.label("")
+
+  // It's as high as the editor's footer, so that the floor doesn't shift.
+  for _ in 0..2 { ui.label("") }
   hints([
     ("Space", if playback.is_paused { "play" } else { "pause" }),
     ("← →", "step"),

@@ -2,6 +2,7 @@ import ./floors { Floor }
 import ./map_file
 import ./reports
 import ./samples { drawn }
+import ./grid { Cell }
 
 const escape = "\x1b"
 
@@ -103,7 +104,7 @@ test "traps and weak cells are marked, and explained under the cursor" {
 test "each cell shows its finding's sign and no other, at either zoom" {
   is_zoomed_out = each(false, true)
   (columns, rows) = if is_zoomed_out { (2, 1) } else { (4, 2) }
-  for floor in samples.assorted_floors(30) {
+  for floor in each(samples.assorted_floors(30), samples.marked_floors(15)) {
     report = reports.check_floor(floor)
     screen = screen_after(floor, if is_zoomed_out { "o" } else { "" })
     lines = screen.lines().map(line => line.pad_end(80).char_list())
@@ -155,7 +156,7 @@ test "undoing a larger floor brings the cursor back onto it" {
   expect row_after("gL\rllllvlzs") == " .   .   S"
 }
 
-const any_key = "hjklHJKL012fwspcubtxvzynNrge? o\r\x1b"
+const any_key = "hjklHJKL012fwspcubtmaxvzynNrge? o\r\x1b"
 
 test "after any keys, on any screen, the map can be saved and all of it undone" (
   choices: List<u8>,
@@ -230,6 +231,45 @@ test "after an export, any other key works as usual, and so does a later y" {
   _ = press(edit app, "sze")
   expect app.take_export()
   app.say("Exported.")
-  screen = press(edit app, "{each("y", "k", escape, "\x01")}y")
+  screen = press(edit app, "{each("y", "k", escape, "\x01", "\x0c")}y")
   expect screen.contains("0,0 shelf") and not screen.contains("Exported.")
+}
+
+test "m, a and t each add their marking in place of another, or remove it" {
+  (floor, cell) = (samples.forked_loop(), Cell(1, 1))
+  expect floor_after(floor, "jlm") == samples.marked(floor, cell, :empty_only)
+  expect floor_after(floor, "jlma") == samples.marked(floor, cell, :narrow)
+  expect floor_after(floor, each("jlmaa", "jlmm")) == samples.marked(floor, cell, :bare)
+  expect floor_after(floor, each("jlmaazzz", "jlmt", "jlat")) == floor
+}
+
+test "a marking applies to the whole block, as one step to undo" {
+  expect row_after("mlalvhhm") == `{.} {.} {.}` and row_after("mlalvhha") == "].[ ].[ ].["
+  expect row_after(each("mlalvhhmm", "mlalvhhaa")) == " .   .   ."
+  expect row_after(each("mlalvhhmz", "mlalvhhaz")) == `{.} ].[  .`
+}
+
+test "stamping and resizing keep a marking, and x clears it" {
+  expect row_after("mclawgh\r") == `{C} ]#[` and row_after("mclawvhx") == " .   .   ."
+}
+
+test "a marking is drawn in its brackets, and the cursor's line names it" {
+  floor = drawn(`{.} ].[ {#} ]#[`)
+  expect screen_after(floor, "").contains(`0 {·} ]·[ ▒▒▒ ▒▒▒`)
+  expect screen_after(floor, "").contains("0,0 floor, empty only")
+  expect screen_after(floor, "lll").contains("3,0 wall, narrow")
+  expect screen_after(drawn(samples.example()), "jjjmja").contains(`3 {C}↔`)
+  expect screen_after(drawn(samples.example()), "jjjmja").contains("4 ]C[↔")
+}
+
+test "zoomed out, a marking's opening bracket comes first, unless a sign does" {
+  expect screen_after(drawn(`{.}>].[ {#} ]#[ {B} ]B[`), "o").contains(`0 {→]·▒▒▒▒!B!B`)
+  screen = screen_after(drawn(samples.example()), "jjjmjao")
+  expect screen.contains(`3 {C`) and screen.contains("4 ]C")
+}
+
+test "the help and the hints give m and a, on a screen of 80 by 24" {
+  screen = screen_after(Floor(3, 1), "?")
+  expect screen.contains("m, a") and screen.contains(`empty only {·}, narrow ]·[`)
+  expect screen_after(Floor(3, 1), "").contains("t turn  m empty only  a narrow")
 }
