@@ -5,6 +5,7 @@ import ./floors { Floor, Marking }
 import ./grid { Cell, Heading }
 import ./jobs { Waypoint }
 import ./reports { Report }
+import ./rules
 
 // A job that's being played on the floor.
 pub data Playback { job: List<Waypoint>, at: Size = 0, is_paused: Bool = false } where at < job.size
@@ -74,6 +75,10 @@ pub fn App.is_selected(self, cell: Cell) -> Bool {
 fn App.selection(self) -> List<Cell> { @draft.floor.cells().filter(cell => @is_selected(cell)) }
 
 pub fn App.apply(edit self, brush: Brush) {
+  claim if brush is :mark(_) {
+    rules.is_same_for_empty_robots(@draft.floor, old @draft.floor)
+  }
+
   var floor = copy @draft.floor
   for cell in @selection() { brush.apply(edit floor, cell) }
   @draft.change_to(floor)
@@ -87,6 +92,9 @@ pub fn App.paint(edit self, heading: Heading) {
 
 // The marking is removed if every selected cell has it, and otherwise they all get it.
 pub fn App.toggle_marking(edit self, marking: Marking) {
+  // Marking a cell never changes where an empty robot may go.
+  claim rules.is_same_for_empty_robots(@draft.floor, old @draft.floor)
+
   is_on = @selection().all(cell => @draft.floor.marking(cell) == marking)
   @apply(:mark(if is_on { :bare } else { marking }))
 }

@@ -1,6 +1,7 @@
 // What one key can do to one cell.
 import ./floors { Floor, Kind, Marking }
 import ./grid { Cell, Heading }
+import ./rules
 
 // Which arrows a stroke leaves between two cells. So a one-way stroke against a lane reverses it.
 pub table Pen | forward: Bool | back: Bool | title: Str {
@@ -12,6 +13,8 @@ pub table Pen | forward: Bool | back: Bool | title: Str {
 pub type Brush = stamp(Kind) | mark(Marking) | stroke(Pen, Heading) | clear
 
 pub fn Brush.apply(self, edit floor: Floor, cell: Cell) {
+  claim if self is :mark(_) { rules.is_same_for_empty_robots(floor, old floor) }
+
   match self {
     :stamp(kind) => floor.stamp(cell, kind)
     :mark(marking) => floor.set_marking(cell, marking)

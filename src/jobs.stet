@@ -108,6 +108,15 @@ pub fn plan(floor: Floor, shelf: Cell) -> List<Waypoint>? {
   // The route respects heading, turning room and load at every step, and does the whole job.
   claim if result is some(job) { is_legal(floor, shelf, job) and is_whole(floor, shelf, job) }
 
+  // No shelf is taken into or out of an empty-only or narrow cell, or turned beside a narrow one.
+  claim if result is some(job) {
+    every i in 1..job.size {
+      if job[i - 1].stage == job[i].stage and job[i].stage is :delivering | :returning {
+        not rules.breaks_a_marking(floor, job[i - 1].pose, job[i].pose)
+      }
+    }
+  }
+
   // There's a job whenever the rules allow one.
   claim (result is not none) == rules.is_served(floor, shelf)
 

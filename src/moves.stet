@@ -86,6 +86,18 @@ pub fn allowed(floor: Floor) -> List<Move> {
   // None is listed twice.
   claim result.all_distinct(move => (move.from, move.to))
 
+  // None takes a shelf into or out of an empty-only or narrow cell, or turns it beside a narrow
+  // one.
+  claim every move in result {
+    if rules.breaks_a_marking(floor, Pose(move.from, move.heading), Pose(move.to, move.heading)) {
+      move.loaded == :no_shelf and move.loaded_turn == :no_shelf
+    }
+  }
+
+  claim every move in result {
+    if rules.is_beside_narrow(floor, move.to) { move.loaded_turn == :no_shelf }
+  }
+
   cells = floor.cells()
   var moves = List<Move>()
   for at, from in cells {

@@ -284,6 +284,30 @@ pub spec fn is_usable_queue(floor: Floor, cell: Cell) -> Bool {
   }
 }
 
+pub spec fn is_beside_narrow(floor: Floor, cell: Cell) -> Bool {
+  any side in Heading.all { floor.marking(cell.toward(side)) == :narrow }
+}
+
+// This step takes a shelf into or out of an empty-only or narrow cell, or turns it beside a narrow
+// one. It's the harm that the markings are there to prevent, so it doesn't use the rules above.
+pub spec fn breaks_a_marking(floor: Floor, from: Pose, to: Pose) -> Bool {
+  floor.marking(from.cell) is :empty_only | :narrow
+    or floor.marking(to.cell) is :empty_only | :narrow
+    or (from.heading != to.heading and is_beside_narrow(floor, from.cell))
+}
+
+// Every round trip is made of legal steps, so this covers pulling out, parking and detours too.
+pub proof fn loads_keep_to_markings(scene: Scene, from: Pose, to: Pose) {
+  require scene.load == :loaded, scene.is_legal_step(from, to)
+  claim not breaks_a_marking(scene.floor, from, to)
+}
+
+pub spec fn is_same_for_empty_robots(floor: Floor, other: Floor) -> Bool {
+  every from: Pose, to: Pose {
+    Scene(floor, :empty).is_legal_step(from, to) == Scene(other, :empty).is_legal_step(from, to)
+  }
+}
+
 // What a map that passes promises.
 pub spec fn is_sound(floor: Floor) -> Bool {
   serves_every_shelf(floor)
