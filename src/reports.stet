@@ -35,6 +35,13 @@ pub fn Report.passes(self) -> Bool {
   claim if result { is_sound(@floor) }
   claim result == not findings.has_fault(@findings)
 
+  // Loaded robots are let into every shelf's place, packing station and station's queue.
+  claim every cell: Cell {
+    if result and (@floor.kind(cell) is :shelf | :station or rules.is_station_queue(@floor, cell)) {
+      not rules.is_closed_to_loads(@floor, cell)
+    }
+  }
+
   not @findings.any(finding => finding.problem.is_fault)
 }
 
