@@ -14,7 +14,7 @@ import time
 WIDTH, HEIGHT = map(int, sys.argv[1:] or (200, 100))
 STEPS = {"north": (0, -1), "east": (1, 0), "south": (0, 1), "west": (-1, 0)}
 
-kinds, turning_spots, arrows = {}, set(), set()
+kinds, markings, turning_spots, arrows = {}, {}, set(), set()
 
 
 def lane(cells):
@@ -27,7 +27,10 @@ def spur(junction, cell, kind):
 
 
 def build_warehouse():
-    """Aisles of two lanes join two avenues. Each aisle has a charger, and a station on a siding."""
+    """Aisles of two lanes join two avenues. Each aisle has a charger, and a station on a siding.
+
+    A third of the chargers are empty only, and a third are narrow.
+    """
     west, east = 1, WIDTH - 4
     lane([(west, y) for y in range(HEIGHT - 2, 0, -1)])
     lane([(east, y) for y in range(1, HEIGHT - 1)])
@@ -39,6 +42,8 @@ def build_warehouse():
         kinds[east + 2, top], kinds[east + 2, top + 1] = "Q", "P"
         if top > 1:
             spur((west, top - 1), (0, top - 1), "C")
+            if top % 3:
+                markings[0, top - 1] = "{%s}" if top % 3 == 1 else "]%s["
         for x in range(west + 2, east - 1):
             spur((x, top), (x, top - 1), "S")
             spur((x, top + 1), (x, top + 2), "S")
@@ -52,7 +57,7 @@ def write_map(path):
     with open(path, "w") as out:
         for y in range(HEIGHT):
             for x in range(WIDTH):
-                face = "(%s)" if (x, y) in turning_spots else " %s "
+                face = "(%s)" if (x, y) in turning_spots else markings.get((x, y), " %s ")
                 out.write(face % kinds.get((x, y), ".") + gap((x, y), (x + 1, y), " ><="))
             below = (" %s  " % gap((x, y), (x, y + 1), " v^|") for x in range(WIDTH))
             out.write("\n" + "".join(below) + "\n")
@@ -101,5 +106,7 @@ exported = []
 for row in csv.DictReader(open("out.csv")):
     x, y, to_x, to_y = (int(row[name]) for name in ("from_x", "from_y", "to_x", "to_y"))
     assert (to_x - x, to_y - y) == STEPS[row["heading"]], row
+    if (x, y) in markings or (to_x, to_y) in markings:
+        assert row["loaded"] == row["loaded_turn"] == "no_shelf", row
     exported.append(((x, y), (to_x, to_y)))
 assert sorted(exported) == sorted(arrows)
