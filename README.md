@@ -16,6 +16,7 @@ That map passes. Press `j`, `l` and `t` to take away the turning spot at 1,1 and
 | `1` `2` `0` | Use the one-way pen, the two-way pen, the eraser |
 | `s` `p` `c` `u` `b` `w` `f` | Stamp a shelf, packing station, charger, queue, waiting bay, wall, plain floor |
 | `t` `x` | Add or remove a turning spot, clear the cell |
+| `m` `a` | Add or remove a marking: empty only, narrow |
 | `v` | Start or end a block. The keys above then apply to all of it |
 | `z` `y` | Undo, redo |
 | `n` `N` | Go to the next finding, the previous one |
@@ -24,7 +25,16 @@ That map passes. Press `j`, `l` and `t` to take away the turning spot at 1,1 and
 | `e` `?` `q` | Export, help, quit |
 
 ## How robots move
-A robot drives forward along an arrow, or turns where it stands. An empty one starts at a charger, turns anywhere and drives under shelves. A loaded one can't go where another shelf stands, and turns only on a turning spot, `(·)`, with no wall, shelf or edge on its four sides. Its own shelf's vacant place counts as room while it pulls out or parks. So a shelf usually needs a two-way arrow to a turning spot, in an aisle two cells wide.
+A robot drives forward along an arrow, or turns where it stands. An empty one starts at a charger, turns anywhere and drives under shelves. A loaded one can't go where another shelf stands, and turns only on a turning spot, `(·)`, with no wall, shelf, narrow cell or edge on its four sides. Its own shelf's vacant place counts as room while it pulls out or parks. So a shelf usually needs a two-way arrow to a turning spot, in an aisle two cells wide.
+
+Two markings keep loaded robots out of a cell of any kind, and make no difference to empty ones. A cell is at most one of turning spot, empty only and narrow.
+
+| Marking | Looks like | Meaning |
+|-|-|-|
+| empty only | `{·}` `{C}` | There's room, but loaded robots aren't allowed in, as at a charger or a waiting bay |
+| narrow | `]·[` `]C[` | Something is in the way of a shelf, as at a fire door. It takes the room from a turning spot beside it |
+
+A loaded robot that drives up to such a cell, and can't turn away, is trapped in front of it. A shelf with either marking can't be pulled out or parked, and its place never counts as room. A robot that breaks down in such a cell is an empty one, so it takes no room from a turning spot.
 
 A queue cell belongs to a station if arrows lead from it to a packing station through queue cells alone, even if they also lead to a charger. It needs some one shelf that can be carried from its place to that cell, on through queue cells alone into a station, and back to its place. Waiting bays, and queues that lead only to a charger, just have to suit an empty robot.
 
@@ -41,7 +51,7 @@ A queue cell belongs to a station if arrows lead from it to a packing station th
     from_x,from_y,to_x,to_y,heading,loaded,loaded_turn
     3,0,3,1,south,own_shelf,own_shelf
 
-An empty robot may make every move and turn after it. `loaded` says which loaded robots may make it, and `loaded_turn` says which may turn at its end: those with `any_shelf`, those with their `own_shelf` as they pull it out or park it there, or none (`no_shelf`). So unless the move comes out of the shelf's place, an `own_shelf` turn is only to face that place and drive in.
+An empty robot may make every move and turn after it. `loaded` says which loaded robots may make it, and `loaded_turn` says which may turn at its end: those with `any_shelf`, those with their `own_shelf` as they pull it out or park it there, or none (`no_shelf`). So unless the move comes out of the shelf's place, an `own_shelf` turn is only to face that place and drive in. A move that starts or ends in an empty-only or narrow cell has `no_shelf` for both.
 
 An export creates its file, or replaces one that's empty or is an earlier export, which begins `from_x,from_y,` after any byte-order mark. Any other file, or one that can't be read, is left as it is, even after a yes, and the screen says why.
 
@@ -54,6 +64,7 @@ src/rules.stet defines a legal step, a round trip, a trap and a breakdown, and s
 - A map passes only if every shelf has a loaded round trip to a packing station, and an empty one to a charger.
 - On a map that passes, a robot can get back to its charger, or to its shelf's place, from wherever it can go.
 - On a map that passes, every cell of a station's queue can be used to bring a shelf along that queue to a station and back. Exactly the cells that can't are reported for it, and one that has another fault as well shows that one.
+- No round trip that's counted takes a shelf into or out of an empty-only or narrow cell, or turns one beside a narrow cell. A map never passes with either marking on a shelf, a packing station or a station's queue.
 - Every trap is marked, with one exception: on a circuit where others are at home, the mark may be on the lost robot's own shelf or charger, if that has no round trip. Nothing else is marked as a trap.
 - A shelf, a station or a charger is marked as having no round trip exactly when it has none.
 - For each station or charger that has one, the cells that are marked as cutting it off are exactly the other cells that an arrow lets a robot into, and where a breakdown would leave it none. If robots can fetch one of a station's shelves, they also include the cells where a breakdown would leave it no shelf that can be both fetched and carried.
@@ -63,25 +74,30 @@ src/rules.stet defines a legal step, a round trip, a trap and a breakdown, and s
 - There's one exactly when the shelf has both round trips.
 - It leaves a charger, lifts the shelf, brings it to a packing station and back to its place, and ends at the same charger.
 - It respects heading, turning room and load at every step. The vacant place counts only in pulling out and parking. Turning on the spot just before lifting the shelf, or after setting it down, isn't shown as a step.
+- It never takes the shelf into or out of an empty-only or narrow cell, or turns it beside a narrow one.
 
 **The export**
 - Each listed move joins adjacent cells, follows a painted arrow and meets no wall. No such move is left out or listed twice.
-- `loaded` is right. `loaded_turn` is `any_shelf` exactly where any shelf has room, and `own_shelf` exactly where a turn after that move is part of pulling a shelf out or of parking it.
+- A move into or out of an empty-only or narrow cell has `no_shelf` for both `loaded` and `loaded_turn`, and on every other move `loaded` is right.
+- On those other moves, `loaded_turn` is `any_shelf` exactly where any shelf has room, and `own_shelf` exactly where a turn after that move is part of pulling a shelf out or of parking it. It's always `no_shelf` beside a narrow cell.
 - The moves are those of the map as it's painted now. Without a yes, that very map has passed. Of the keys, only `y` at the question gives a yes, and it's good for one export.
 - No key at the question changes the map, and nor does a `y` that's the very next key after `e`.
 - An export only writes on condition that its file is still missing, empty or an earlier export. Holding to that condition is left to Stet's library, and a write by another program in the instant before the file is replaced can be missed.
 
+**Markings**
+- Adding or removing one never changes the steps that an empty robot may take. Which key does that, and to which cells, is only tested.
+
 **The map file**
-- The text that's written for a floor reads back as the same floor.
+- The text that's written for a floor reads back as the same floor, with every marking.
 - Only saving and exporting change any file.
 
 **Where the proofs stop.** They're about calls that return, so they don't rule out a panic or a search that never ends. They follow one robot at a time, and take it that one which pulls out turns to face a way out if it can. They read the floor through src/floors.stet, as the program does.
 
 **Only tested**
-- Whole reports are compared with a plain model on generated floors: each finding, the verdict and each cell's sign. That's a second opinion on the rules, and with some examples it's the only check on an empty robot's way to a queue or a bay, on queues that lead nowhere, and on cramped turning spots and missing stamps. So it's only tested that a good map passes.
-- That the screen shows the report's verdict and signs, that the last edit gets its report, and the text of the CSV.
+- Whole reports are compared with a plain model on generated floors, with and without empty-only and narrow cells: each finding, the verdict and each cell's sign. That's a second opinion on the rules, and with some examples it's the only check on an empty robot's way to a queue or a bay, on queues that lead nowhere, and on cramped turning spots and missing stamps. So it's only tested that a good map passes.
+- That the screen shows the markings and the report's verdict and signs, that the last edit gets its report, and the text of the CSV.
 - That the map's text gets to the disk, even a failing one, that a file which isn't this map is left alone, and that an export never takes the map's place.
 - That an export leaves other files on the disk as they were, through links, on a failing disk and while another editor saves, and that it goes ahead when it may.
 - Painting, undo, resizing and the other keys.
 
-The check runs in the background. It took under 0.3 s on a floor of 60 by 40, 5 to 8 s on one of 200 by 100 with 9,650 shelves, and about 70 s on one of 400 by 200. It searches the floor again for each cell that might cut off each station or charger, so 216 chargers in place of 24 took 90 s at 200 by 100.
+The check runs in the background. It took under 0.3 s on a floor of 60 by 40, 5 to 15 s on one of 200 by 100 with 9,650 shelves, and about 70 s on one of 400 by 200. It searches the floor again for each cell that might cut off each station or charger, so 216 chargers in place of 24 took 90 s at 200 by 100.
