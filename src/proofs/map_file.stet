@@ -136,6 +136,7 @@ proof fn equal_by_lines(floor: Floor, other: Floor) {
   prove every cell: Cell {
     if floor.has(cell) { floor.agrees_at(other, cell) }
   } by {
+    // Its own piece has its kind, its marking and its arrow to the east.
     prove has_same_piece(floor, other, cell.y * 2, cell.x)
 
     // Its arrows to the west, north and south are drawn in the pieces on those sides.
