@@ -1,7 +1,7 @@
 # Notes
 
 ## Open questions
-None.
+- Does a copy fit if its cells do, but one of its arrows would cross the floor's edge? For example, copy the hall's shelf at 3,0 and paste it at 11,7, on the bottom row. No map can have such an arrow, so for now the copy is pasted without it, as in resizing, and keeps it for later pastes. The other choice is to say "The copy doesn't fit here."
 
 ## Rules that must always hold
 1. A map passes only if every shelf can be carried to a packing station and back, and an empty robot can get to that shelf from a charger and back.
@@ -16,6 +16,8 @@ None.
 10. No round trip that's counted, route that's played or move that's exported takes a shelf into or out of an empty-only or narrow cell, or turns one beside a narrow cell.
 11. Marking a cell never changes where an empty robot may go.
 12. A map comes back from its file with every marking as I painted it.
+13. A paste changes only the cells that it lands on and the arrows on their sides, and one `z` takes it all back.
+14. Copying never changes the map, or what I can undo and redo.
 
 ## Other rules
 The owner has settled these:
@@ -28,6 +30,9 @@ The owner has settled these:
 - A move that starts or ends in an empty-only or narrow cell is exported with `no_shelf` for both `loaded` and `loaded_turn`.
 - Zoomed out, an empty-only or narrow cell has its opening bracket before its symbol, unless a finding's sign is there. A wall looks like a wall, whatever its marking.
 - Every key counts as the next key after `e`, even one such as Ctrl-L that leaves the question open. So if the question then closes by itself, a `y` redoes.
+- A copy is of the floor as it was at `d`. It lasts until the next `d` or until quitting, whatever is painted, undone or resized.
+- A copy has each cell's kind, its marking and the arrows on its four sides, both in and out. A paste puts these in place of the cell's own, so it also erases arrows.
+- `d` ends the block. `i` leaves the cursor and any block as they were, and changes nothing if the copy doesn't fit.
 - A cell where one breakdown cuts off a station is a warning, and doesn't fail the map.
 - An `own_shelf` turn is only for pulling out or parking, as README.md says.
 - A dead end that no robot can get to isn't marked, and its moves are exported.
@@ -51,6 +56,7 @@ These are the program's own choices:
 - An export's byte-order mark is UTF-8's. A file in UTF-16, one that holds only the mark, a pipe or a device "isn't an export".
 - A file that changes during an export is left alone, and the screen says so.
 - Painting against a lane with the one-way pen reverses it. A stamp keeps the cell's arrows.
+- A paste that changes nothing isn't a step to undo, like any other key that changes nothing. A paste that fits has no message.
 - The route that's played uses the closest station and charger that work, as the crow flies, so it may not be the shortest.
 - The key hints take three lines, so a screen of 80 by 24 shows eight rows of the floor.
 - A new map is 19 by 8, and its file is created at the first change.
