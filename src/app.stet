@@ -1,5 +1,6 @@
 // The state of the editor, and what the technician can do to it. Nothing here knows the screen.
 import ./brushes { Brush, Pen }
+import ./clippings { Clipping }
 import ./drafts { Draft }
 import ./floors { Floor, Marking }
 import ./grid { Cell, Heading }
@@ -36,6 +37,8 @@ pub data App {
   cursor: Cell = Cell(0, 0),
   // The other corner of the selected block.
   anchor: Cell? = none,
+  // What was last copied. It's no part of the draft, so undo leaves it alone.
+  clipping: Clipping? = none,
   pen: Pen = :one_way,
   is_zoomed_out: Bool = false,
   // The latest report, which is for an earlier floor until the check catches up.
@@ -97,6 +100,22 @@ pub fn App.toggle_marking(edit self, marking: Marking) {
 
   is_on = @selection().all(cell => @draft.floor.marking(cell) == marking)
   @apply(:mark(if is_on { :bare } else { marking }))
+}
+
+pub fn App.copy_selection(edit self) {
+  clipping = Clipping(@draft.floor, @anchor else @cursor, @cursor)
+  @say("Copied {clipping.width} by {clipping.height}.")
+  @clipping = clipping
+  @anchor = none
+}
+
+pub fn App.paste(edit self) {
+  clipping = @clipping else return @say("Nothing has been copied.")
+  if not clipping.fits(@draft.floor, @cursor) { return @say("The copy doesn't fit here.") }
+
+  var floor = copy @draft.floor
+  clipping.paste(edit floor, @cursor)
+  @draft.change_to(floor)
 }
 
 pub fn App.undo(edit self) {

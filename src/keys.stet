@@ -108,6 +108,8 @@ fn while_editing(edit app: App, key: Key) {
     :char('x') | :delete | :backspace => app.apply(:clear)
     :char('v') => app.toggle_selection()
     :escape => app.anchor = none
+    :char('d') => app.copy_selection()
+    :char('i') => app.paste()
     :char('z') => app.undo()
     :char('y') => app.redo()
     :char('n') | :tab => app.visit_finding(is_forward: true)

@@ -36,6 +36,21 @@ test "markings are saved, and the map opens again with them" {
     == [Cell(1, 1), Cell(2, 1)]
 }
 
+test "a paste is checked, exported and saved, and the copy is gone after quitting" {
+  run_as_written()
+  write_map(samples.example())
+  Stdin.after(1s, "llld{"l".repeat(8)}ie")
+  Stdin.after(2s, "q")
+  expect main() == 0 and Stdout.out.contains("Exported 156 moves to moves.csv.")
+  saved = io.read_text("hall.txt")
+  expect samples.drawn(saved).kind(Cell(11, 0)) == :shelf
+
+  Stdin.after(1s, "i")
+  Stdin.after(2s, "q")
+  expect main() == 0 and Stdout.out.contains("Nothing has been copied.")
+  expect io.read_text("hall.txt") == saved
+}
+
 test "the verdict appears without a key being pressed" {
   run_as_written()
   write_map(samples.small_loop)
