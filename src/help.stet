@@ -11,10 +11,10 @@ const commands: List<(Text, Text)> = [
   ("arrows, hjkl", "move. Home, End, PgUp and PgDn move by ten"),
   ("⇧arrows, HJKL", "paint an arrow, and follow it"),
   ("1, 2, 0", "use the one-way pen, the two-way pen, the eraser"),
-  ("t, x", "add or remove a turning spot, clear the cell"),
-  ("m, a", "add or remove a marking: empty only \{·}, narrow ]·["),
+  ("t, m, a", "add or remove: turning spot, empty only \{·}, narrow ]·["),
   ("v", "start or end a block. Keys then apply to all of it"),
-  ("z, y", "undo, redo"),
+  ("d, i", "copy the block or the cell, paste it at the cursor"),
+  ("x, z, y", "clear the cell, undo, redo"),
   ("n, N", "go to the next finding, the previous one"),
   ("r", "play the route of the shelf under the cursor"),
   ("o, g", "zoom out or in, resize the floor"),

@@ -63,7 +63,7 @@ fn editing_footer(app: App) {
     ("x", "clear"),
     ("z", "undo"),
   ])
-  hints([("t", "turn"), ("m", "empty only"), ("a", "narrow")])
+  hints([("t", "turn"), ("m", "empty only"), ("a", "narrow"), ("d", "copy"), ("i", "paste")])
 }
 
 fn playing_footer(playback: Playback) {

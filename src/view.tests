@@ -393,3 +393,10 @@ test "d and i do no more than other keys in the help, the question, a route or r
   expect floor_after(floor, "dll{opening}i{closing}") == floor
   expect screen_after(floor, "ll{opening}d{closing}i").contains("Nothing has been copied.")
 }
+
+test "the help and the hints give d and i, and leave eight rows of the floor at 80 by 24" {
+  expect screen_after(Floor(3, 1), "?").contains("d, i           copy the block or the cell, paste")
+  screen = screen_after(hall(), each("", "d", "i", "vld{go_to(17, 0)}i"))
+  expect screen.contains("a narrow  d copy  i paste")
+  expect screen.contains("\n0 ▒▒▒") and screen.contains("\n7 ▒▒▒")
+}
