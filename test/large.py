@@ -13,6 +13,8 @@ import time
 
 WIDTH, HEIGHT = map(int, sys.argv[1:] or (200, 100))
 STEPS = {"north": (0, -1), "east": (1, 0), "south": (0, 1), "west": (-1, 0)}
+TO_START = "\x1b[H\x1b[5~" * (max(WIDTH, HEIGHT) // 10 + 1)
+TO_END = "\x1b[F\x1b[6~" * (max(WIDTH, HEIGHT) // 10 + 1)
 
 kinds, markings, turning_spots, arrows = {}, {}, set(), set()
 
@@ -96,6 +98,11 @@ try:
     # A slip covers half the floor with chargers, which is slow to check. Undo mustn't wait for it.
     type_until(terminal, "rv" + "\x1b[F\x1b[6~" * 10 + "c", "Checking")
     type_until(terminal, "vzz", "PASSES")
+
+    # The whole floor is copied, cleared and pasted back, so the export shows any arrow that's lost.
+    type_until(terminal, TO_END + "v" + TO_START + "d", "Copied")
+    type_until(terminal, TO_END + "v" + TO_START + "xv", "FAILS")
+    type_until(terminal, "i", "PASSES")
     type_until(terminal, "e", "Exported")
     type_until(terminal, "q", "?1049l")  # It leaves the alternate screen.
     assert child.wait(30) == 0
