@@ -21,11 +21,36 @@ pub fn Clipping.fits(self, floor: Floor, at: Cell) -> Bool {
   floor.has(at) and floor.has(Cell(at.x + @width - 1, at.y + @height - 1))
 }
 
+// Whether a paste at `at` lands on this cell.
+pub spec fn Clipping.covers(self, at: Cell, cell: Cell) -> Bool {
+  at.x <= cell.x < at.x + @width and at.y <= cell.y < at.y + @height
+}
+
+// Nothing differs but the cells that the paste lands on, and the arrows on their sides.
+pub spec fn Clipping.spares_the_rest(self, at: Cell, before: Floor, after: Floor) -> Bool {
+  after.has_size_of(before)
+    and (every cell: Cell {
+      if not @covers(at, cell) {
+        after.kind(cell) == before.kind(cell) and after.marking(cell) == before.marking(cell)
+      }
+    })
+    and every cell: Cell, side: Heading {
+      if before.has(cell) and not @covers(at, cell) and not @covers(at, cell.toward(side)) {
+        after.has_arrow(cell, side) == before.has_arrow(cell, side)
+      }
+    }
+}
+
 pub fn Clipping.paste(self, edit floor: Floor, at: Cell) {
   require @fits(floor, at)
+  claim @spares_the_rest(at, old floor, floor)
 
   for y in 0..@height {
+    invariant @spares_the_rest(at, old floor, floor)
+
     for x in 0..@width {
+      invariant @spares_the_rest(at, old floor, floor)
+
       original = Cell(@top_left.x + x, @top_left.y + y)
       paste_cell(edit floor, Cell(at.x + x, at.y + y), @source, original)
     }
@@ -33,6 +58,20 @@ pub fn Clipping.paste(self, edit floor: Floor, at: Cell) {
 }
 
 fn paste_cell(edit floor: Floor, cell: Cell, source: Floor, original: Cell) {
+  claim floor.has_size_of(old floor)
+  claim every other: Cell {
+    if other != cell {
+      floor.kind(other) == (old floor).kind(other)
+        and floor.marking(other) == (old floor).marking(other)
+    }
+  }
+
+  claim every from: Cell, side: Heading {
+    if floor.has(from) and from != cell and from.toward(side) != cell {
+      floor.has_arrow(from, side) == (old floor).has_arrow(from, side)
+    }
+  }
+
   floor.stamp(cell, source.kind(original))
   floor.set_marking(cell, source.marking(original))
   for side in Heading.all {

@@ -9,6 +9,10 @@ pub type Draft {
 
 pub fn Draft.new(floor: Floor) -> Draft { Draft { floor } }
 
+pub spec fn Draft.undoes_to(self, floor: Floor) -> Bool {
+  @past.last() is some(earlier) and earlier.value == floor
+}
+
 // A change that changes nothing isn't a step to undo.
 pub fn Draft.change_to(edit self, floor: Floor) {
   if floor == @floor { return }

@@ -2,7 +2,7 @@
 import extra/term_ui as ui
 import extra/tui { Event, Key }
 import ./app { App }
-import ./floors { Kind }
+import ./floors { Floor, Kind }
 import ./grid { Heading }
 
 const long_step = 10
@@ -55,6 +55,28 @@ pub fn handle(edit app: App, event: Event) -> Bool {
   claim if old app.last_key_was_e and is_yes(event) {
     app.draft.floor == old app.draft.floor
       and if old app.mode is :editing { identical(app, App { ..old app, last_key_was_e: false }) }
+  }
+
+  // Copying never changes the map, or what can be undone and redone. No other key changes the copy.
+  claim if event is :key(:char('d'), :plain) {
+    identical(app.draft, old app.draft)
+  } else {
+    identical(app.clipping, old app.clipping)
+  }
+
+  // A paste changes only the cells that it lands on and the arrows on their sides, and one z takes
+  // it all back.
+  claim if event is :key(:char('i'), :plain) and not identical(app.draft, old app.draft) {
+    app.clipping is some(clipping)
+      and clipping.spares_the_rest(old app.cursor, old app.draft.floor, app.draft.floor)
+      and app.draft.undoes_to(old app.draft.floor)
+      and app.mode is :editing
+  }
+
+  claim if event is :key(:char('z'), :plain) and old app.mode is :editing {
+    every floor: Floor {
+      if (old app.draft).undoes_to(floor) { app.draft.floor == floor }
+    }
   }
 
   claim app.last_key_was_e
