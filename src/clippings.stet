@@ -41,15 +41,44 @@ pub spec fn Clipping.spares_the_rest(self, at: Cell, before: Floor, after: Floor
     }
 }
 
+// The move that takes `start` to `end` also takes `from` to `to`.
+spec fn is_same_shift(start: Cell, end: Cell, from: Cell, to: Cell) -> Bool {
+  to.x - from.x == end.x - start.x and to.y - from.y == end.y - start.y
+}
+
+// Whether a paste has passed this cell by the time that it gets to column x and row y of the copy.
+spec fn Clipping.is_done(self, at: Cell, x: Int, y: Int, cell: Cell) -> Bool {
+  @covers(at, cell) and (cell.y < at.y + y or (cell.y == at.y + y and cell.x < at.x + x))
+}
+
+// The cells that are done have the copy's kinds and markings, and its arrows both in and out on
+// every side that isn't the floor's edge.
+spec fn Clipping.is_pasted_up_to(self, at: Cell, x: Int, y: Int, floor: Floor) -> Bool {
+  (every from: Cell, to: Cell {
+    if is_same_shift(@top_left, at, from, to) and @is_done(at, x, y, to) {
+      floor.kind(to) == @source.kind(from) and floor.marking(to) == @source.marking(from)
+    }
+  })
+    and every from: Cell, to: Cell, side: Heading {
+      if is_same_shift(@top_left, at, from, to)
+          and floor.has(to)
+          and floor.has(to.toward(side))
+          and (@is_done(at, x, y, to) or @is_done(at, x, y, to.toward(side))) {
+        floor.has_arrow(to, side) == @source.has_arrow(from, side)
+      }
+    }
+}
+
 pub fn Clipping.paste(self, edit floor: Floor, at: Cell) {
   require @fits(floor, at)
   claim @spares_the_rest(at, old floor, floor)
+  claim @is_pasted_up_to(at, 0, @height, floor)
 
   for y in 0..@height {
-    invariant @spares_the_rest(at, old floor, floor)
+    invariant @spares_the_rest(at, old floor, floor) and @is_pasted_up_to(at, 0, y, floor)
 
     for x in 0..@width {
-      invariant @spares_the_rest(at, old floor, floor)
+      invariant @spares_the_rest(at, old floor, floor) and @is_pasted_up_to(at, x, y, floor)
 
       original = Cell(@top_left.x + x, @top_left.y + y)
       paste_cell(edit floor, Cell(at.x + x, at.y + y), @source, original)
@@ -60,15 +89,26 @@ pub fn Clipping.paste(self, edit floor: Floor, at: Cell) {
 fn paste_cell(edit floor: Floor, cell: Cell, source: Floor, original: Cell) {
   claim floor.has_size_of(old floor)
   claim every other: Cell {
-    if other != cell {
-      floor.kind(other) == (old floor).kind(other)
-        and floor.marking(other) == (old floor).marking(other)
-    }
+    (floor.kind(other), floor.marking(other))
+      == if other == cell {
+        (source.kind(original), source.marking(original))
+      } else {
+        ((old floor).kind(other), (old floor).marking(other))
+      }
   }
 
   claim every from: Cell, side: Heading {
     if floor.has(from) and from != cell and from.toward(side) != cell {
       floor.has_arrow(from, side) == (old floor).has_arrow(from, side)
+    }
+  }
+
+  claim every from: Cell, to: Cell, side: Heading {
+    if is_same_shift(original, cell, from, to)
+        and floor.has(to)
+        and floor.has(to.toward(side))
+        and (to == cell or to.toward(side) == cell) {
+      floor.has_arrow(to, side) == source.has_arrow(from, side)
     }
   }
 
