@@ -18,11 +18,14 @@ That map passes. Press `j`, `l` and `t` to take away the turning spot at 1,1 and
 | `t` `x` | Add or remove a turning spot, clear the cell |
 | `m` `a` | Add or remove a marking: empty only, narrow |
 | `v` | Start or end a block. The keys above then apply to all of it |
+| `d` `i` | Copy the block or the cursor's cell, paste the copy with its top left cell at the cursor |
 | `z` `y` | Undo, redo |
 | `n` `N` | Go to the next finding, the previous one |
 | `r` | Play the route of the shelf under the cursor |
 | `o` `g` | Zoom out or in, resize the floor |
 | `e` `?` `q` | Export, help, quit |
+
+A copy has each cell's kind, its marking and the arrows on all four of its sides, both in and out, so a shelf comes with the arrow that joins it to its lane. A paste puts these in place of what was there, as one step to undo. The copy lasts until the next `d`, or until you quit. If its cells don't all fit on the floor, nothing changes. If they do, it's pasted, without any arrow that would cross the floor's edge.
 
 ## How robots move
 A robot drives forward along an arrow, or turns where it stands. An empty one starts at a charger, turns anywhere and drives under shelves. A loaded one can't go where another shelf stands, and turns only on a turning spot, `(·)`, with no wall, shelf, narrow cell or edge on its four sides. Its own shelf's vacant place counts as room while it pulls out or parks. So a shelf usually needs a two-way arrow to a turning spot, in an aisle two cells wide.
@@ -87,6 +90,11 @@ src/rules.stet defines a legal step, a round trip, a trap and a breakdown, and s
 **Markings**
 - Adding or removing one never changes the steps that an empty robot may take. Which key does that, and to which cells, is only tested.
 
+**Copying and pasting**
+- `d` never changes the map, or what can be undone and redone. No other key changes the copy.
+- `i` changes only the cells that the copy lands on and the arrows on their sides. If it changes anything, a `z` straight after it gives back the map as it was.
+- When a copy is pasted, each of those cells gets the copied cell's kind and marking, and exactly its arrows on every side that isn't the floor's edge. Which cells `d` copies, and that `i` pastes whenever they fit, are only tested.
+
 **The map file**
 - The text that's written for a floor reads back as the same floor, with every marking.
 - Only saving and exporting change any file.
@@ -98,6 +106,6 @@ src/rules.stet defines a legal step, a round trip, a trap and a breakdown, and s
 - That the screen shows the markings and the report's verdict and signs, that the last edit gets its report, and the text of the CSV.
 - That the map's text gets to the disk, even a failing one, that a file which isn't this map is left alone, and that an export never takes the map's place.
 - That an export leaves other files on the disk as they were, through links, on a failing disk and while another editor saves, and that it goes ahead when it may.
-- Painting, undo, resizing and the other keys.
+- Painting, the rest of undo, resizing and the other keys. Pastes are also compared with a plain model, which glues a piece of one map's text onto another's.
 
 The check runs in the background. It took under 0.3 s on a floor of 60 by 40, 5 to 15 s on one of 200 by 100 with 9,650 shelves, and about 70 s on one of 400 by 200. It searches the floor again for each cell that might cut off each station or charger, so 216 chargers in place of 24 took 90 s at 200 by 100.
