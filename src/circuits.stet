@@ -140,6 +140,8 @@ pub fn ends(floor: Floor, load: Load, reached: [Pose]) -> List<Pose> {
   // So wherever an end leads, the way on goes back to it.
   candidates = thinned(floor, load, reached).reversed()
   found = thinned(floor, load, candidates)
+
+  // The first thinning rules out one order, and the second keeps that as it rules out the other.
   prove none_leads_to_a_later(scene, candidates)
   prove every pose in reached { found.any(end => scene.has_route(pose, end)) } by {
     rules.all_routes_join(scene)

@@ -122,6 +122,7 @@ pub proof fn legs_extend(scene: Scene, direction: Direction, root: Pose, pose: P
     if direction == :onward {
       routes_join(scene, root, pose, in_lane)
     } else {
+      // Going home, the same routes are driven in the other order.
       routes_join(scene, in_lane, pose, root)
     }
   }
