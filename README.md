@@ -61,17 +61,17 @@ An export creates its file, or replaces one that's empty or is an earlier export
 If the map fails or is still being checked, `e` asks first, and `y` is the yes. A `y` that's the very next key after `e` never redoes. If the question isn't open, it does nothing, and the export's message stays on the screen.
 
 ## What's proved, and what's tested
-src/rules.stet defines a legal step, a round trip, a trap and a breakdown, and src/findings.stet says what a report has to mark. These are proved for every floor.
+src/rules.stet defines a legal step, a round trip, a trap and a breakdown, and src/findings.stet says what a report has to mark. These are proved for every floor. They're about what the program works out. That the screen shows it, and that it gets to the disk, is only tested.
 
 **The check**
 - A map passes only if every shelf has a loaded round trip to a packing station, and an empty one to a charger.
 - On a map that passes, a robot can get back to its charger, or to its shelf's place, from wherever it can go.
 - On a map that passes, every cell of a station's queue can be used to bring a shelf along that queue to a station and back. Exactly the cells that can't are reported for it, and one that has another fault as well shows that one.
 - No round trip that's counted takes a shelf into or out of an empty-only or narrow cell, or turns one beside a narrow cell. A map never passes with either marking on a shelf, a packing station or a station's queue.
-- Every trap is marked, with one exception: on a circuit where others are at home, the mark may be on the lost robot's own shelf or charger, if that has no round trip. Nothing else is marked as a trap.
+- Every trap that a robot can get to from a charger or a shelf is marked, and nothing else is marked as one. There's one exception. If a shelf or a charger has no round trip, and its robot would end up circling lanes that other robots can get home from, the mark may be on that shelf or charger instead.
 - A shelf, a station or a charger is marked as having no round trip exactly when it has none.
-- For each station or charger that has one, the cells that are marked as cutting it off are exactly the other cells that an arrow lets a robot into, and where a breakdown would leave it none. If robots can fetch one of a station's shelves, they also include the cells where a breakdown would leave it no shelf that can be both fetched and carried.
-- A cell's finding is its first in the order of src/findings.stet. Only a fault can hide that a breakdown there cuts off a station.
+- A cell that an arrow leads into gets a breakdown warning exactly when one breakdown there would cut off a station or a charger, other than one in that cell. Cut off means losing its last round trip or, for a station, the last of its shelves that a robot can also fetch. Losing only some of its shelves gets no warning.
+- On a cell with several findings, only a fault can hide that a breakdown there cuts off a station.
 
 **The route for `r`**
 - There's one exactly when the shelf has both round trips.
@@ -81,11 +81,12 @@ src/rules.stet defines a legal step, a round trip, a trap and a breakdown, and s
 
 **The export**
 - Each listed move joins adjacent cells, follows a painted arrow and meets no wall. No such move is left out or listed twice.
-- A move into or out of an empty-only or narrow cell has `no_shelf` for both `loaded` and `loaded_turn`, and on every other move `loaded` is right.
+- A move into or out of an empty-only or narrow cell has `no_shelf` for both `loaded` and `loaded_turn`.
+- On every other move, `loaded` is `any_shelf` if neither end is a shelf, `own_shelf` if one is, and `no_shelf` if both are.
 - On those other moves, `loaded_turn` is `any_shelf` exactly where any shelf has room, and `own_shelf` exactly where a turn after that move is part of pulling a shelf out or of parking it. It's always `no_shelf` beside a narrow cell.
 - The moves are those of the map as it's painted now. Without a yes, that very map has passed. Of the keys, only `y` at the question gives a yes, and it's good for one export.
 - No key at the question changes the map, and nor does a `y` that's the very next key after `e`.
-- An export only writes on condition that its file is still missing, empty or an earlier export. Holding to that condition is left to Stet's library, and a write by another program in the instant before the file is replaced can be missed.
+- An export is written only if its file was just found to be missing, empty or an earlier export. Any file that begins `from_x,from_y,` counts as one. Noticing a change after that look is left to Stet's library, which can miss one in the last instant.
 
 **Markings**
 - Adding or removing one never changes the steps that an empty robot may take. Which key does that, and to which cells, is only tested.
@@ -93,18 +94,18 @@ src/rules.stet defines a legal step, a round trip, a trap and a breakdown, and s
 **Copying and pasting**
 - `d` never changes the map, or what can be undone and redone. No other key changes the copy.
 - `i` changes only the cells that the copy lands on and the arrows on their sides. If it changes anything, a `z` straight after it gives back the map as it was.
-- When a copy is pasted, each of those cells gets the copied cell's kind and marking, and exactly its arrows on every side that isn't the floor's edge. Which cells `d` copies, and that `i` pastes whenever they fit, are only tested.
+- When a copy is pasted, each of those cells gets the copied cell's kind and marking, and exactly its arrows on every side that isn't the floor's edge. What `d` puts in the copy, and that `i` pastes it exactly when it fits, are only tested.
 
 **The map file**
 - The text that's written for a floor reads back as the same floor, with every marking.
 - Only saving and exporting change any file.
 
-**Where the proofs stop.** They're about calls that return, so they don't rule out a panic or a search that never ends. They follow one robot at a time, and take it that one which pulls out turns to face a way out if it can. They read the floor through src/floors.stet, as the program does.
+**Where the proofs stop.** They're about calls that return, so they don't rule out a panic or a search that never ends. They follow one robot at a time, so a map that passes can still jam, or have robots meet head-on in a two-way lane. They assume that a robot which pulls a shelf out turns to face a way out if it can. And they trust the program's own code for looking up a cell and its neighbors, in src/floors.stet and src/grid.stet.
 
 **Only tested**
 - Whole reports are compared with a plain model on generated floors, with and without empty-only and narrow cells: each finding, the verdict and each cell's sign. That's a second opinion on the rules, and with some examples it's the only check on an empty robot's way to a queue or a bay, on queues that lead nowhere, and on cramped turning spots and missing stamps. So it's only tested that a good map passes.
-- That the screen shows the markings and the report's verdict and signs, that the last edit gets its report, and the text of the CSV.
-- That the map's text gets to the disk, even a failing one, that a file which isn't this map is left alone, and that an export never takes the map's place.
+- That the screen shows the markings, the report's verdict and signs and the route for `r`, that the last edit gets its report, and the text of the CSV.
+- That the map's text gets to the disk, even a failing one, and is opened again, that a file which isn't this map is left alone, and that an export never takes the map's place.
 - That an export leaves other files on the disk as they were, through links, on a failing disk and while another editor saves, and that it goes ahead when it may.
 - Painting, the rest of undo, resizing and the other keys. Pastes are also compared with a plain model, which glues a piece of one map's text onto another's.
 
