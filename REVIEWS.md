@@ -55,3 +55,25 @@ All of it was on the built program, in a terminal.
 - **The verdict against the export:** 500 halls with random changes. On the 99 that passed, a robot that followed only the CSV could fetch every shelf, carry it to a station and back, and never get stuck.
 - **Files:** empty, cut short, doubled, with CRLF or a byte-order mark, with Polish and very long names, through links, in a missing folder, replaced while open, in two editors, and named as its own export.
 - **The terminal:** screens from 1 by 1 to 300 by 100, keys typed ahead, Polish letters, pasted text, Ctrl-Z, signals or closing it just after a change, quitting during a long check, and resizing the floor to over 500 by 500.
+
+## 2027-01-08, at a01159c
+This one looked where the review above didn't. I found no new bug.
+
+### More on the slow check, which isn't fixed
+It can be slow on the floor of test/large.py too, partway through redrawing it. Press End 20 times, `hhhv`, PgDn 10 times, and `0J`, which erases the east avenue. "FAILS" took 31 s to show, where the whole floor took 10 s to pass. Try that as well after the fix.
+
+### For the owner to decide
+I saw each of these, and they could hurt, but none is plainly against the rules.
+
+1. **Should a key with Alt be ignored?** It acts as Esc and then the plain letter, so it paints. At 5,1 in the hall, a slip onto the left Alt for "ą" makes the cell narrow. Alt-`f`, which some terminals send for Option-Right, takes away the wall at 0,0. That's saved with no message, and the map still passes. Likewise, if a slow link splits the Home key's bytes by 70 ms, they're read as `H`: at 5,1 that reverses the lane. `z` takes back such a change, if she notices it.
+2. **Should an export ask before it replaces another map's?** Two maps in one folder both export to moves.csv. `e` in the second replaced the first one's moves without a question. After a yes, a failing map's export also replaces a good one, and neither the message nor the file says that it failed.
+3. **Should a change be saved at once?** It can wait half a second for the disk. Ctrl-Z in that time, which she may press to undo, leaves it out of the file for as long as the program is suspended. It's saved on `fg`, `kill` or closing the shell. It was lost when I stopped the terminal's output, pressed a key and sent SIGTERM or SIGHUP, all within that half second.
+
+### What I tried
+All of it was on the built program, in a terminal.
+- **The screen against a model of my own:** 600 maps, half of them changed halls and half random, of which 98 passed. The verdict and every `X`, `!`, `*` and `?` matched, at both zooms, and `n` went through all the findings. I stepped through 273 routes with `r`, and each step was legal.
+- **Scrolling:** 200 views of a floor of 200 by 100, on screens of 10 sizes. Each row of cells matched the file, and the cursor stayed in sight.
+- **Large floors partway through a change:** with no chargers, stations or turning spots, an avenue missing, shelves with only a way in or out, lanes under the shelves, every arrow two-way, and 25 separate zones. Apart from the missing avenues, each took 12 s or less. With about 500 chargers or 5,000 stations there was no verdict in 150 s, as README.md leads one to expect, and undoing such a slip doesn't wait for it.
+- **Long sessions:** 20,000 changes took 20 MB, and held keys didn't lag at 400 by 200.
+- **Saving:** SIGKILL at 40 moments around a save, a limit on file size, the folder renamed or removed while open, and a changed file that's put back or moved aside. The file stayed whole, and each failure was reported.
+- **Starting it:** options in either order, `-`, empty paths, names that aren't UTF-8, hard links, no terminal, and the key codes of other terminals.
