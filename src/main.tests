@@ -3,6 +3,7 @@ import sockets { FakeSignals }
 import system { FakeDisk, FakeEnv, FakeLog, FakeStdin, FakeStdout }
 import tasks
 import unix { FakeTerminal }
+import extra/tui
 import ./grid { Cell }
 import ./moves
 import ./samples
@@ -238,4 +239,74 @@ test "an export that fails says so" {
 test "it says so if there's no terminal" {
   Terminal.attached = false
   expect main() == 1 and Log.lines.any(line => line.contains("can't use the terminal"))
+}
+
+const escape = "\x1b"
+
+// The text that's on the terminal now.
+fn screen() -> Text {
+  var pane = tui.Pane.new(80, 24, 0)
+  _ = pane.push(Stdout.out)
+  pane.frame(0).text()
+}
+
+// Types the keys all at once, and returns the screen half a second later.
+fn press(typed: Str) -> Text {
+  Stdin.after(0s, typed)
+  _ = tasks.sleep(500ms)
+  screen()
+}
+
+// Runs main on the hall, beside a technician who has to end it. Returns the exit code.
+fn edit_hall(technician: concurrent fn()) -> u8 {
+  write_map(samples.example())
+  (exit_code, _) = tasks.all(
+    () => main(),
+    () => {
+      _ = tasks.sleep(1s)
+      technician()
+    },
+  )
+
+  exit_code
+}
+
+fn hall_with_wall(x: Int, y: Int) -> Text {
+  var floor = samples.drawn(samples.example())
+  floor.stamp(Cell(x, y), :wall)
+  map_file.encode(floor)
+}
+
+test "a slip onto Alt doesn't paint, move or export" {
+  run_as_written()
+  exit_code = edit_hall(() => {
+    _ = press("{escape}f")
+    _ = press("jlllll")
+    for key in "cax\x7fle".chars { expect press("{escape}{key}").contains("5,1 floor") }
+    _ = press("q")
+  })
+
+  expect exit_code == 0 and io.list_names(".") == ["hall.txt"]
+  expect io.read_text("hall.txt") == samples.example()
+}
+
+test "a slip onto Alt leaves a block open, and Esc alone ends it" {
+  run_as_written()
+  exit_code = edit_hall(() => {
+    expect press("jlllllvll{escape}s").contains("Block from 5,1")
+    _ = press(escape)
+    _ = press("wq")
+  })
+
+  expect exit_code == 0 and io.read_text("hall.txt") == hall_with_wall(7, 1)
+}
+
+test "Alt-y isn't a yes, and leaves the question open" {
+  run_as_written()
+  _ = edit_hall(() => {
+    expect press("jlt").contains("FAILS")
+    expect press("e{escape}y").contains("Export the moves?") and not Fs.files.has("moves.csv")
+    expect press("y").contains("Exported 154 moves")
+    _ = press("q")
+  })
 }
