@@ -50,6 +50,11 @@ pub fn handle(edit app: App, event: Event) -> Bool {
       and ((old app).has_yes() or (old app.mode is :exporting(_) and is_yes(event)))
   }
 
+  // A key with Alt does nothing, here or in the library, except to count as the key after e.
+  claim if event is :key(_, held) and held.has_alt {
+    result and identical(app, App { ..old app, last_key_was_e: false })
+  }
+
   // No answer changes the map, and a yes that comes too late does nothing at all.
   claim if old app.mode is :exporting(_) { app.draft.floor == old app.draft.floor }
   claim if old app.last_key_was_e and is_yes(event) {

@@ -310,3 +310,44 @@ test "Alt-y isn't a yes, and leaves the question open" {
     _ = press("q")
   })
 }
+
+const named_keys: List<Text> = [
+  "[A", "[B", "[C", "[D", "[1;2C", "[H", "[F", "[3~", "[5~", "[6~", "[Z", "OP", "OH",
+]
+
+// Most terminals put an Esc in front for Alt, but xterm has its own form for a named key.
+fn keys_with_alt() -> List<Text> {
+  plain = List.filled_by(128, code => "{Char(u8(code))}")
+    + "ąćęłńóśźżŁ".char_list().map(letter => "{letter}")
+    + named_keys.map(name => "{escape}{name}")
+  xterm = ["1;3C", "1;4C", "1;3H", "3;3~", "6;3~", "1;3P"].map(name => "{escape}[{name}")
+  plain.map(key => "{escape}{key}") + xterm
+}
+
+test "no key with Alt changes the screen or any file, whatever is open" {
+  run_as_written()
+
+  // These open nothing, a block, the help, a route, resizing, the question, and a message.
+  opening = each("", "vl", "?", "lllr ", "gl", "jlte", "d")
+  _ = edit_hall(() => {
+    // There's something to undo, to redo and to paste.
+    _ = press("lwdhxz{opening}")
+    before = (press(""), copy Fs.files)
+    for key in keys_with_alt() {
+      expect (key, press(key), Fs.files) == (key, before.0, before.1)
+    }
+
+    _ = press("\x03")
+  })
+}
+
+test "a key with Alt counts as the key after e, so a y behind it redoes" {
+  run_as_written()
+  _ = edit_hall(() => {
+    expect press("lwze").contains("Exported")
+    expect press("{escape}y").contains("Exported")
+    _ = press("yq")
+  })
+
+  expect io.read_text("hall.txt") == hall_with_wall(1, 0)
+}
