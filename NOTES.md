@@ -1,7 +1,7 @@
 # Notes
 
 ## Open questions
-- Does a copy fit if its cells do, but one of its arrows would cross the floor's edge? For example, copy the hall's shelf at 3,0 and paste it at 11,7, on the bottom row. No map can have such an arrow, so for now the copy is pasted without it, as in resizing, and keeps it for later pastes. The other choice is to say "The copy doesn't fit here."
+None.
 
 ## Rules that must always hold
 1. A map passes only if every shelf can be carried to a packing station and back, and an empty robot can get to that shelf from a charger and back.
@@ -18,6 +18,7 @@
 12. A map comes back from its file with every marking as I painted it.
 13. A paste changes only the cells that it lands on and the arrows on their sides, and one `z` takes it all back.
 14. Copying never changes the map, or what I can undo and redo.
+15. A key with Alt never changes the map, and is never a yes.
 
 ## Other rules
 The owner has settled these:
@@ -29,9 +30,10 @@ The owner has settled these:
 - A robot that breaks down in an empty-only or narrow cell is an empty one. It blocks that cell, but takes no room from a turning spot beside it.
 - A move that starts or ends in an empty-only or narrow cell is exported with `no_shelf` for both `loaded` and `loaded_turn`.
 - Zoomed out, an empty-only or narrow cell has its opening bracket before its symbol, unless a finding's sign is there. A wall looks like a wall, whatever its marking.
-- Every key counts as the next key after `e`, even one such as Ctrl-L that leaves the question open. So if the question then closes by itself, a `y` redoes.
+- Every key counts as the next key after `e`, even one such as Ctrl-L or a key with Alt that leaves the question open. So if the question then closes by itself, a `y` redoes.
 - A copy is of the floor as it was at `d`. It lasts until the next `d` or until quitting, whatever is painted, undone or resized.
 - A copy has each cell's kind, its marking and the arrows on its four sides, both in and out. A paste puts these in place of the cell's own, so it also erases arrows.
+- A copy fits if its cells do. It's pasted without any arrow that would cross the floor's edge, and keeps that arrow for later pastes.
 - `d` ends the block. `i` leaves the cursor and any block as they were, and changes nothing if the copy doesn't fit.
 - A cell where one breakdown cuts off a station is a warning, and doesn't fail the map.
 - An `own_shelf` turn is only for pulling out or parking, as README.md says.
@@ -40,7 +42,7 @@ The owner has settled these:
 - The export is CSV, and the screen is in English.
 
 These are the program's own choices:
-- No key needs Alt, which a Polish keyboard uses for letters.
+- Alt with Ctrl-C or Ctrl-Z does nothing, like any other key with Alt.
 - A map with no shelf, no packing station or no charger fails.
 - A loaded robot doesn't turn in its own shelf's place, even if that's a turning spot. As it pulls out it turns to face a way out if it can, so facing nowhere partway through that turn isn't a trap.
 - If a shelf or a charger has no round trip, and its robot would end up on a circuit where others are at home, it's marked and the circuit isn't.

@@ -25,6 +25,8 @@ That map passes. Press `j`, `l` and `t` to take away the turning spot at 1,1 and
 | `o` `g` | Zoom out or in, resize the floor |
 | `e` `?` `q` | Export, help, quit |
 
+A key with Alt does nothing, and leaves whatever is open as it is. There are two limits. Esc with another key at once behind it can't be told from Alt, so it's taken as Alt. And a key whose bytes a slow link splits may be read as several keys, which can paint.
+
 A copy has each cell's kind, its marking and the arrows on all four of its sides, both in and out, so a shelf comes with the arrow that joins it to its lane. A paste puts these in place of what was there, as one step to undo. The copy lasts until the next `d`, or until you quit. If its cells don't all fit on the floor, nothing changes. If they do, it's pasted, without any arrow that would cross the floor's edge.
 
 ## How robots move

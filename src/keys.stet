@@ -1,4 +1,5 @@
 // What each key does.
+import screen_io { ScreenIo }
 import extra/term_ui as ui
 import extra/tui { Event, Key }
 import ./app { App }
@@ -38,6 +39,21 @@ table direction_of(key: Key) -> (Heading, Bool)? {
   :char('j' | 'J') => (Heading.south, key == :char('J'))
   :char('h' | 'H') => (Heading.west, key == :char('H'))
   else             => none
+}
+
+// The library reads Alt-Esc as two of Esc, so this hands it Alt-Space instead.
+pub data AltEscape {}
+
+pub AltEscape is ScreenIo {
+  forward size, palette, is_full_screen, hold, release, draw, write, wait_for_resize, suspend
+
+  fn read(self, max_bytes: Size) -> ScreenIo.read {
+    match ScreenIo.read(max_bytes) {
+      :bytes(typed) if typed.strip_suffix("\x1b\x1b") is some(earlier) =>
+        :bytes(concat([earlier, "\x1b "]))
+      other => other
+    }
+  }
 }
 
 pub spec fn is_yes(event: Event) -> Bool { event is :key(:char('y'), :plain) }
@@ -89,6 +105,8 @@ pub fn handle(edit app: App, event: Event) -> Bool {
 
   :key(pressed, mods) = event else return false
   follows_e = replace(edit app.last_key_was_e, event is :key(:char('e'), :plain))
+  if mods.has_alt { return true }
+
   key = plain_key(pressed, mods) else return false
   if follows_e and key == :char('y') and app.mode is :editing { return true }
 

@@ -59,8 +59,8 @@ fn show_and_save(edit state: State) {
 
 fn run_with_checker(edit state: State) -> ui.Ending {
   (on_request, on_report) = (Notify(), Notify())
-  options = ui.Options { uses_mouse: false, uses_alt: false, redraw_on: on_report }
-  with Checks = checker.Tray(on_request, on_report) {
+  options = ui.Options { uses_mouse: false, redraw_on: on_report }
+  with Checks = checker.Tray(on_request, on_report), ScreenIo = keys.AltEscape {} {
     tasks.cancel_when(
       () => ui.run(
         edit state,

@@ -5,12 +5,13 @@ import ./reports
 import ./samples { drawn }
 import ./grid { Cell }
 
-const escape = "\x1b"
+// Esc in a form that a key can follow at once, without being read as Alt.
+const escape = "\x1b[27u"
 
 // Types the keys, and returns the text on the screen. Each change is checked at once.
 fn press(edit app: App, typed: Str, size: (Int, Int) = (80, 24)) -> Text {
   var session = ui.Session.new(size)
-  session.send_keys(typed, uses_alt: false)
+  session.send_keys(typed)
   session
     .render((edit provider) => with ui.View = edit provider {
       if app.current_report() is none {
