@@ -1,15 +1,9 @@
 #!/usr/bin/env python3
 """Opens a large warehouse in the built program, and checks its verdict and its export."""
 import csv
-import fcntl
-import os
-import pty
-import select
-import struct
-import subprocess
 import sys
-import termios
-import time
+
+from editor import Editor
 
 WIDTH, HEIGHT = map(int, sys.argv[1:] or (200, 100))
 STEPS = {"north": (0, -1), "east": (1, 0), "south": (0, 1), "west": (-1, 0)}
@@ -65,49 +59,26 @@ def write_map(path):
             out.write("\n" + "".join(below) + "\n")
 
 
-def type_until(terminal, keys, text):
-    """Only the changes to a screen are sent, so the text has to be wholly new."""
-    os.write(terminal, keys.encode())
-    start, shown = time.monotonic(), b""
-    while text.encode() not in shown:
-        assert select.select([terminal], [], [], 60)[0], f"it didn't show {text}: {shown[-2000:]}"
-        shown += os.read(terminal, 65536)
-    print(f"{text} after {time.monotonic() - start:.2f} s")
-
-
 build_warehouse()
 write_map("hall.txt")
-terminal, child_side = pty.openpty()
-fcntl.ioctl(terminal, termios.TIOCSWINSZ, struct.pack("HHHH", 24, 80, 0, 0))
-child = subprocess.Popen(
-    [os.environ["PROGRAM"], "hall.txt", "--moves", "out.csv"],
-    stdin=child_side,
-    stdout=child_side,
-    env={**os.environ, "TERM": "xterm"},
-    start_new_session=True,
-    preexec_fn=lambda: fcntl.ioctl(0, termios.TIOCSCTTY, 0),
-)
-try:
-    type_until(terminal, "", "PASSES")
+with Editor("hall.txt", "--moves", "out.csv") as editor:
+    editor.type_until("", "PASSES")
 
     # This takes the turning spot from the front of the first shelf.
-    type_until(terminal, "jlllt", "FAILS")
-    type_until(terminal, "kr", "no round trip")
-    type_until(terminal, "lr", "▲")
+    editor.type_until("jlllt", "FAILS")
+    editor.type_until("kr", "no round trip")
+    editor.type_until("lr", "▲")
 
     # A slip covers half the floor with chargers, which is slow to check. Undo mustn't wait for it.
-    type_until(terminal, "rv" + "\x1b[F\x1b[6~" * 10 + "c", "Checking")
-    type_until(terminal, "vzz", "PASSES")
+    editor.type_until("rv" + "\x1b[F\x1b[6~" * 10 + "c", "Checking")
+    editor.type_until("vzz", "PASSES")
 
     # The whole floor is copied, cleared and pasted back, so the export shows any arrow that's lost.
-    type_until(terminal, TO_END + "v" + TO_START + "d", "Copied")
-    type_until(terminal, TO_END + "v" + TO_START + "xv", "FAILS")
-    type_until(terminal, "i", "PASSES")
-    type_until(terminal, "e", "Exported")
-    type_until(terminal, "q", "?1049l")  # It leaves the alternate screen.
-    assert child.wait(30) == 0
-finally:
-    child.kill()
+    editor.type_until(TO_END + "v" + TO_START + "d", "Copied")
+    editor.type_until(TO_END + "v" + TO_START + "xv", "FAILS")
+    editor.type_until("i", "PASSES")
+    editor.type_until("e", "Exported")
+    editor.quit()
 
 exported = []
 for row in csv.DictReader(open("out.csv")):
