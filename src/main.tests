@@ -351,3 +351,39 @@ test "a key with Alt counts as the key after e, so a y behind it redoes" {
 
   expect io.read_text("hall.txt") == hall_with_wall(1, 0)
 }
+
+// Another program adds an empty line to the hall, and then a wall is painted at 1,0.
+fn paint_on_changed_hall() {
+  write_map("{samples.example()}\n")
+  _ = press("lw")
+  expect press("").contains("NOT SAVED")
+}
+
+test "closing the terminal leaves a map that can't be saved in a new file" {
+  run_as_written()
+  _ = edit_hall(() => {
+    paint_on_changed_hall()
+    Signals.after(0s, :hup)
+  })
+
+  expect io.read_text("hall.txt") == "{samples.example()}\n"
+  expect io.read_text("hall.txt.unsaved") == hall_with_wall(1, 0)
+}
+
+test "a map that can't be saved takes the next name if the first is taken, and is still printed" {
+  run_as_written()
+  io.save("hall.txt.unsaved", "mine")
+  exit_code = edit_hall(() => {
+    paint_on_changed_hall()
+    _ = press("q")
+  })
+
+  expect exit_code == 1 and Stdout.out.ends_with("{hall_with_wall(1, 0)}\n")
+  expect Log.lines == [
+    "lanes: the map is printed above and kept in hall.txt.unsaved2, since it can't be saved: another program has changed hall.txt",
+  ]
+
+  expect io.read_text("hall.txt.unsaved2") == hall_with_wall(1, 0)
+  expect io.read_text("hall.txt.unsaved") == "mine"
+  expect io.read_text("hall.txt") == "{samples.example()}\n"
+}
