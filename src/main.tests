@@ -1,4 +1,5 @@
 // These tests run the real main on a fake terminal. Time is simulated, so waiting takes no time.
+import file_details
 import sockets { FakeSignals }
 import system { FakeDisk, FakeEnv, FakeLog, FakeStdin, FakeStdout }
 import tasks
@@ -386,4 +387,75 @@ test "a map that can't be saved takes the next name if the first is taken, and i
   expect io.read_text("hall.txt.unsaved2") == hall_with_wall(1, 0)
   expect io.read_text("hall.txt.unsaved") == "mine"
   expect io.read_text("hall.txt") == "{samples.example()}\n"
+}
+
+type Way = q | ctrl_c | term | hup | end_of_input
+
+fn end_by(way: Way) {
+  match way {
+    :q => Stdin.after(0s, "q")
+    :ctrl_c => Stdin.after(0s, "\x03")
+    :term => Signals.after(0s, :term)
+    :hup => Signals.after(0s, :hup)
+    :end_of_input => {
+      Stdin.stays_open = false
+      Stdin.after(0s, "l")
+    }
+  }
+}
+
+test "however it ends, the map is in its file or else in the first free one, and nothing else changes" {
+  run_as_written()
+  (way, trouble, taken) = (each(Way.all), each("none", "changed", "read-only"), each(0, 1, 5))
+  names: List<Text> = ["", "2", "3", "4", "5", "6"]
+  file_details.make_symlink("hall.txt", "link")
+  io.save("hall.txt.unsaved7", "mine")
+  if taken > 0 { io.save("hall.txt.unsaved", "") }
+  if taken > 1 {
+    io.make_folders("hall.txt.unsaved2")
+    file_details.make_symlink("nowhere", "hall.txt.unsaved3")
+    file_details.make_symlink("hall.txt", "hall.txt.unsaved4")
+    io.save("hall.txt.unsaved5", hall_with_wall(1, 0))
+  }
+
+  var expected = copy Fs.files
+  exit_code = edit_hall(() => {
+    if trouble == "changed" { write_map(" S\n") }
+    if trouble == "read-only" { file_details.chmod("hall.txt", 0o444) }
+    Stdin.after(0s, "lw")
+    _ = tasks.sleep(each(1ms, 2s))
+    end_by(way)
+  })
+
+  if trouble == "none" {
+    expected["hall.txt"] = copy hall_with_wall(1, 0).bytes
+    expect Log.lines.is_empty()
+  } else {
+    spare = "hall.txt.unsaved{names[taken]}"
+    expected["hall.txt"] = if trouble == "changed" {
+      copy " S\n".bytes
+    } else {
+      copy samples.example().bytes
+    }
+
+    expected[spare] = copy hall_with_wall(1, 0).bytes
+    expect exit_code == 1 and Stdout.out.ends_with("{hall_with_wall(1, 0)}\n")
+    expect Log.lines.last() is some(line) and line.contains(" kept in {spare}, ")
+  }
+
+  expect Fs.files == expected
+  expect (Signals.exit_signal is not none) == (way is :term | :hup)
+}
+
+test "the last line says so if a map can't be kept in a new file either" {
+  run_as_written()
+  exit_code = edit_hall(() => {
+    Fs.free_bytes = 0
+    _ = press("lwq")
+  })
+
+  expect exit_code == 1 and Stdout.out.ends_with("{hall_with_wall(1, 0)}\n")
+  expect io.list_names(".") == ["hall.txt"]
+  expect Log.lines.last() is some(line)
+    and line.contains("hall.txt.unsaved can't be written either")
 }
