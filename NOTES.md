@@ -19,6 +19,7 @@ None.
 13. A paste changes only the cells that it lands on and the arrows on their sides, and one `z` takes it all back.
 14. Copying never changes the map, or what I can undo and redo.
 15. A key with Alt never changes the map, and is never a yes.
+16. Keeping an unsaved map never changes a file that was already there.
 
 ## Other rules
 The owner has settled these:
@@ -62,4 +63,5 @@ These are the program's own choices:
 - The route that's played uses the closest station and charger that work, as the crow flies, so it may not be the shortest.
 - The key hints take three lines, so a screen of 80 by 24 shows eight rows of the floor.
 - A new map is 19 by 8, and its file is created at the first change.
-- A map file that another program has changed isn't overwritten. A map that can't be saved says so on the screen, and is printed on exit, with exit code 1.
+- A map file that another program has changed isn't overwritten. With a map that can't be saved, `q` and Ctrl-C exit with code 1, and a signal still ends the program as that signal.
+- A map that's opened through a link is kept beside that link if it can't be saved. Opening a map doesn't mention its `.unsaved` files, and nothing removes them.

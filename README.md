@@ -8,6 +8,8 @@ A full-screen terminal editor for the road map of a warehouse's robots. Paint on
 
 That map passes. Press `j`, `l` and `t` to take away the turning spot at 1,1 and see it become a trap, and `z` to put it back. To start a new map, name a file that isn't there. The map is saved as it changes, as a picture in plain text.
 
+If the map can't be saved, as when another program has changed its file, the screen says "NOT SAVED". If the program then ends, by `q`, Ctrl-C, SIGTERM, SIGHUP or a closed terminal, it writes the map to a new file beside its own: hall.txt.unsaved, or else the first free one of hall.txt.unsaved2, hall.txt.unsaved3 and so on. It also prints the map, and its last line names that file. If that can't be written either, as on a full disk, the last line says so. The printed map is then the only copy, and a closed terminal loses it.
+
 ## Keys
 | Key | What it does |
 |-|-|
@@ -100,14 +102,15 @@ src/rules.stet defines a legal step, a round trip, a trap and a breakdown, and s
 
 **The map file**
 - The text that's written for a floor reads back as the same floor, with every marking.
-- Only saving and exporting change any file.
+- Only saving, exporting and keeping a map that can't be saved change any file.
+- Keeping such a map never changes a file that was already there, since it only asks for a new one. That refusal is left to Stet's library, which on some shared folders can miss a file that's made in the last instant.
 
 **Where the proofs stop.** They're about calls that return, so they don't rule out a panic or a search that never ends. They follow one robot at a time, so a map that passes can still jam, or have robots meet head-on in a two-way lane. They assume that a robot which pulls a shelf out turns to face a way out if it can. And they trust the program's own code for looking up a cell and its neighbors, in src/floors.stet and src/grid.stet.
 
 **Only tested**
 - Whole reports are compared with a plain model on generated floors, with and without empty-only and narrow cells: each finding, the verdict and each cell's sign. That's a second opinion on the rules, and with some examples it's the only check on an empty robot's way to a queue or a bay, on queues that lead nowhere, and on cramped turning spots and missing stamps. So it's only tested that a good map passes.
 - That the screen shows the markings, the report's verdict and signs and the route for `r`, that the last edit gets its report, and the text of the CSV.
-- That the map's text gets to the disk, even a failing one, and is opened again, that a file which isn't this map is left alone, and that an export never takes the map's place.
+- That the map's text gets to the disk, even a failing one, and is opened again, that a map which can't be saved is kept under the first free name however the program ends, that a file which isn't this map is left alone, and that an export never takes the map's place.
 - That an export leaves other files on the disk as they were, through links, on a failing disk and while another editor saves, and that it goes ahead when it may.
 - Painting, the rest of undo, resizing and the other keys. Pastes are also compared with a plain model, which glues a piece of one map's text onto another's.
 

@@ -10,6 +10,7 @@ import terminal
 import extra/term_ui as ui
 import ./app { App }
 import ./checker { Checks }
+import ./floors { Floor }
 import ./keys
 import ./map_file
 import ./rules
@@ -30,8 +31,8 @@ const save_interval = 500ms
 
 type State { app: App, files: Storage }
 
-// Nothing is written but the map and the export, and there's only one way to export.
-claim never uses files except [files.read, Storage.save, Storage.export]
+// Nothing is written but the map, its spare and the export, and there's only one way to export.
+claim never uses files except [files.read, Storage.save, Storage.save_spare, Storage.export]
 claim never uses Storage.export except [show_and_save]
 
 fn show_and_save(edit state: State) {
@@ -85,6 +86,24 @@ fn run_on_screen(edit state: State) -> ui.Ending {
   ending
 }
 
+// The last save. If the map can't be saved, this returns what to say under its printout.
+fn save_or_keep(edit files: Storage, floor: Floor) -> Text? {
+  // A map that's saved leaves no spare file.
+  claim before Storage.save_spare(_, spare) { spare == floor and Storage.save failed }
+  claim if result is none { files.saved == floor } else { Storage.save_spare called }
+
+  files.save(floor) catch refusal {
+    why = "since it can't be saved: {refusal.message}"
+    name = files.save_spare(floor) catch e {
+      return "the map is printed above, {why}, and {e.message}"
+    }
+
+    return "the map is printed above and kept in {name}, {why}"
+  }
+
+  none
+}
+
 fn complain(message: Str) -> u8 { io.report(1, "lanes: {system.unquoted_line(message)}") }
 
 fn main() -> u8 {
@@ -94,9 +113,9 @@ fn main() -> u8 {
   var state = State { app: App(files.saved), files }
   ending = run_on_screen(edit state) catch e { return complain("can't use the terminal: {e}") }
 
-  state.files.save(state.app.draft.floor) catch e {
+  if save_or_keep(edit state.files, state.app.draft.floor) is some(complaint) {
     Console.print(map_file.encode(state.app.draft.floor))
-    return complain("the map is printed above, since it can't be saved: {e.message}")
+    return complain(complaint)
   }
 
   match ending {

@@ -389,6 +389,12 @@ test "a map that can't be saved takes the next name if the first is taken, and i
   expect io.read_text("hall.txt") == "{samples.example()}\n"
 }
 
+// Returns as soon as the screen shows it.
+fn paint_a_wall() {
+  Stdin.after(0s, "lw")
+  while not screen().contains("1,0 wall") { _ = tasks.sleep(1ms) }
+}
+
 type Way = q | ctrl_c | term | hup | end_of_input
 
 fn end_by(way: Way) {
@@ -422,8 +428,8 @@ test "however it ends, the map is in its file or else in the first free one, and
   exit_code = edit_hall(() => {
     if trouble == "changed" { write_map(" S\n") }
     if trouble == "read-only" { file_details.chmod("hall.txt", 0o444) }
-    Stdin.after(0s, "lw")
-    _ = tasks.sleep(each(1ms, 2s))
+    paint_a_wall()
+    _ = tasks.sleep(each(0s, 2s))
     end_by(way)
   })
 

@@ -1,4 +1,4 @@
-// Keeps the map's file up to date, and writes the export.
+// Keeps the map's file up to date, or else a spare one, and writes the export.
 import file_changes { Snapshot }
 import file_details
 import io
@@ -64,6 +64,31 @@ pub fn Storage.save(edit self, floor: Floor) {
   @saved = floor
   @own_hashes = [sha256(text)]
   @is_in_doubt = false
+}
+
+// Keeps a map that can't be saved in a new file beside its own, and returns that file's name.
+pub fn Storage.save_spare(self, floor: Floor) -> Text {
+  // It never changes a file that was already there.
+  claim never uses files except [io.save_new]
+  claim before io.save_new(_, contents, _) { contents == map_file.encode(floor) }
+  claim if succeeds { io.save_new returned _ }
+
+  text = map_file.encode(floor)
+  var number = 1
+  loop {
+    suffix = if number == 1 { "unsaved" } else { "unsaved{number}" }
+    name = "{@path.display()}.{suffix}"
+    io.save_new("{@path}.{suffix}", text) catch e {
+      if e.reason is not :exists {
+        fail Error { message: "{name} can't be written either: {e.reason}" }
+      }
+
+      number += 1
+      continue
+    }
+
+    return name
+  }
 }
 
 const would_overwrite = "Not exported: that would overwrite the map."
