@@ -1,0 +1,51 @@
+"""Large floors for the scripts to share."""
+
+
+class Floor:
+    def __init__(self, width, height):
+        self.width, self.height = width, height
+        self.kinds, self.markings, self.turning_spots, self.arrows = {}, {}, set(), set()
+
+    def lane(self, cells):
+        self.arrows.update(zip(cells, cells[1:]))
+
+    def spur(self, junction, cell, kind):
+        self.kinds[cell] = kind
+        self.lane([junction, cell, junction])
+
+    def gap(self, cell, other, symbols):
+        return symbols[((cell, other) in self.arrows) + 2 * ((other, cell) in self.arrows)]
+
+    def write(self, path):
+        with open(path, "w") as out:
+            for y in range(self.height):
+                for x in range(self.width):
+                    cell = (x, y)
+                    face = "(%s)" if cell in self.turning_spots else self.markings.get(cell, " %s ")
+                    out.write(face % self.kinds.get(cell, ".") + self.gap(cell, (x + 1, y), " ><="))
+                below = (" %s  " % self.gap((x, y), (x, y + 1), " v^|") for x in range(self.width))
+                out.write("\n" + "".join(below) + "\n")
+
+
+def warehouse(width=200, height=100):
+    """Aisles of two lanes join two avenues. Each aisle has a charger, and a station on a siding.
+
+    A third of the chargers are empty only, and a third are narrow.
+    """
+    floor, west, east = Floor(width, height), 1, width - 4
+    floor.lane([(west, y) for y in range(height - 2, 0, -1)])
+    floor.lane([(east, y) for y in range(1, height - 1)])
+    for top in range(1, height, 4):
+        out = [(x, top) for x in range(west, east + 3)]
+        back = [(x, top + 1) for x, _ in reversed(out)]
+        floor.lane(out + back)
+        floor.turning_spots.update(out + back)
+        floor.kinds[east + 2, top], floor.kinds[east + 2, top + 1] = "Q", "P"
+        if top > 1:
+            floor.spur((west, top - 1), (0, top - 1), "C")
+            if top % 3:
+                floor.markings[0, top - 1] = "{%s}" if top % 3 == 1 else "]%s["
+        for x in range(west + 2, east - 1):
+            floor.spur((x, top), (x, top - 1), "S")
+            floor.spur((x, top + 1), (x, top + 2), "S")
+    return floor
