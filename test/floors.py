@@ -49,3 +49,24 @@ def warehouse(width=200, height=100):
             floor.spur((x, top), (x, top - 1), "S")
             floor.spur((x, top + 1), (x, top + 2), "S")
     return floor
+
+
+def winding(width=200, height=100):
+    """One lane winds through each aisle in turn, and comes back along the west side."""
+    floor, tour = Floor(width, height), []
+    floor.turning_spots.update([(1, 1), (1, height - 2)])
+    for y in range(1, height, 4):
+        aisle = [(x, y) for x in range(3, width - 1)]
+        aisle += [(x, y + 1) for x, _ in reversed(aisle)]
+        floor.turning_spots.update(aisle)
+        tour += aisle + [(3, y + 2), (3, y + 3)]
+        for x in range(5, width - 3):
+            floor.spur((x, y), (x, y - 1), "S")
+            floor.spur((x, y + 1), (x, y + 2), "S")
+        if y % 16 == 5:
+            floor.kinds[width - 2, y + 1] = "P"
+    way_back = [(1, y) for y in range(height - 2, 0, -1)]
+    floor.lane(tour[:-2] + [(2, height - 2)] + way_back + [(2, 1), (3, 1)])
+    for y in range(3, 15):
+        floor.spur((1, y), (0, y), "C")
+    return floor
