@@ -36,11 +36,12 @@ class Editor:
     def type_until(self, keys, text, limit=60):
         """Returns the seconds that the text took to show, and leaves the output in `shown`.
 
-        Only the changes to a screen are sent, so the text has to be wholly new.
+        Only the changes to a screen are sent, so the text has to be wholly new. It may have
+        several choices, with | between them.
         """
         self.type(keys)
         start, self.shown = time.monotonic(), b""
-        while text.encode() not in self.shown:
+        while not any(choice in self.shown for choice in text.encode().split(b"|")):
             left = max(start + limit - time.monotonic(), 0)
             is_ready = select.select([self.terminal], [], [], left)[0]
             assert is_ready, f"it didn't show {text} in {limit:.1f} s: {self.shown[-300:]}"

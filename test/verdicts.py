@@ -1,5 +1,7 @@
 #!/usr/bin/env python3
 """Checks that other floors of its size get their verdicts about as soon as the large warehouse."""
+import random
+
 import floors
 from editor import Editor
 
@@ -21,3 +23,39 @@ with Editor("winding.txt") as editor:
     editor.type_until("jlH", "FAILS: 2 faults, checking breakdowns…", 15)
     editor.type_until("nn", "So far, 2 of 2: Trap")
     editor.quit()
+
+
+def erase_line(floor, rng):
+    """Erases the arrows along one row or column. Half of the time that's near an edge."""
+    axis = rng.randrange(2)
+    size = (floor.width, floor.height)[axis]
+    line = rng.choice([rng.randrange(size), rng.randrange(-4, 4) % size])
+    floor.arrows = {(a, b) for a, b in floor.arrows if not a[axis] == b[axis] == line}
+
+
+def erase_arrows(floor, rng):
+    floor.arrows -= set(rng.sample(sorted(floor.arrows), 30))
+
+
+def erase_turning_spots(floor, rng):
+    floor.turning_spots -= set(rng.sample(sorted(floor.turning_spots), 300))
+
+
+def make_two_way(floor, rng):
+    floor.arrows |= {(b, a) for a, b in sorted(floor.arrows) if rng.randrange(2)}
+
+
+def add_stops(floor, rng):
+    for cell in rng.sample(sorted(floor.kinds), 200):
+        floor.kinds[cell] = rng.choice("PC")
+
+
+rng = random.Random(1)
+for draw in (floors.warehouse, floors.winding):
+    for change in (erase_line, erase_line, erase_arrows, erase_turning_spots, make_two_way, add_stops):
+        floor = draw()
+        change(floor, rng)
+        floor.write("changed.txt")
+        print(draw.__name__, change.__name__)
+        with Editor("changed.txt") as editor:
+            editor.type_until("", "PASSES|FAILS", about_as_soon)
