@@ -44,7 +44,7 @@ pub fn run(on_request: Notify) {
   while not tasks.is_canceled() and on_request.wait_until(() => Checks.has_request()) {
     floor = Checks.take_request() else continue
     checked = tasks.cancel_when(
-      () => cores.compute(() => Frozen.of(reports.check_floor(floor))),
+      () => cores.compute(() => Frozen.of(reports.judge(floor).with_breakdowns())),
       () => { _ = on_request.wait_until(() => Checks.has_request()) },
     )
     if checked is some(report) { Checks.publish(report) }

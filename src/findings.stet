@@ -121,21 +121,25 @@ pub spec fn has_every_trap(found: [Finding], scene: Scene) -> Bool {
   }
 }
 
-// The finding says that the stop is idle, or else has every cell that would cut it off.
+pub spec fn has_every_idle_stop(found: [Finding], scene: Scene) -> Bool {
+  every stop: Cell {
+    if scene.floor.kind(stop) == stop_kind(scene.load) and not scene.is_in_use(stop) {
+      is_marked(found, idle_problem(scene.load), stop)
+    }
+  }
+}
+
+// The finding has every cell that would cut off the stop.
 pub spec fn Finding.covers(self, scene: Scene, stop: Cell) -> Bool {
   opaque
-  if scene.is_in_use(stop) {
-    @problem == weak_problem(scene.load) and @cut_off == stop and every cell: Cell {
-      if scene.cuts_off(cell, stop) { @cells.has(cell) }
-    }
-  } else {
-    @problem == idle_problem(scene.load) and @cells.has(stop)
+  @problem == weak_problem(scene.load) and @cut_off == stop and every cell: Cell {
+    if scene.cuts_off(cell, stop) { @cells.has(cell) }
   }
 }
 
 pub spec fn is_at_risk(scene: Scene, stop: Cell) -> Bool {
   opaque
-  not scene.is_in_use(stop) or any cell: Cell { scene.cuts_off(cell, stop) }
+  any cell: Cell { scene.cuts_off(cell, stop) }
 }
 
 pub spec fn has_every_stop_at_risk(found: [Finding], scene: Scene) -> Bool {
@@ -146,15 +150,15 @@ pub spec fn has_every_stop_at_risk(found: [Finding], scene: Scene) -> Bool {
   }
 }
 
-pub spec fn is_complete(found: [Finding], scene: Scene) -> Bool {
+pub spec fn has_every_fault(found: [Finding], scene: Scene) -> Bool {
   opaque
   has_every_unserved_shelf(found, scene)
     and has_every_trap(found, scene)
-    and has_every_stop_at_risk(found, scene)
+    and has_every_idle_stop(found, scene)
     and (has_fault(found) or every home: Cell { scene.always_gets_home(home) })
 }
 
-pub proof fn stays_complete(fewer: [Finding], more: [Finding], scene: Scene) {
-  require is_complete(fewer, scene), every finding in fewer { more.has(finding) }
-  claim is_complete(more, scene)
+pub proof fn keeps_every_fault(fewer: [Finding], more: [Finding], scene: Scene) {
+  require has_every_fault(fewer, scene), every finding in fewer { more.has(finding) }
+  claim has_every_fault(more, scene)
 }

@@ -75,7 +75,7 @@ fn nearby_trip(floor: Floor, load: Load, shelf: Cell) -> Trip? {
   claim (result is not none) == Scene(floor, load).has_round_trip(shelf, trips.stop_kind(load))
 
   // This is much quicker than searching from every stop in vain.
-  if not trips.served_shelves(floor, load).has(shelf) { return none }
+  if not trips.served(floor, load).shelves.has(shelf) { return none }
 
   stops = floor.cells_of(trips.stop_kind(load))
   for stop in stops.sorted_by(cell => cell.distance_squared(shelf)) {

@@ -11,7 +11,7 @@ test "a job goes from the charger to the shelf, the station, the shelf and the c
 
 test "there's a job for exactly the shelves that the check accepts" {
   for floor in each(samples.assorted_floors(100), samples.marked_floors(100)) {
-    served = trips.served_shelves(floor, :empty).intersection(trips.served_shelves(floor, :loaded))
+    served = trips.served(floor, :empty).shelves.intersection(trips.served(floor, :loaded).shelves)
     for shelf in floor.cells_of(:shelf) {
       expect (plan(floor, shelf) is not none) == served.has(shelf)
     }

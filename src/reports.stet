@@ -1,7 +1,7 @@
 // Checks a whole map, and says whether it passes.
 import ./breakdowns
 import ./driving { Load }
-import ./findings { Finding, Problem, is_complete, is_marked }
+import ./findings { Finding, Problem, has_every_fault, is_marked }
 import ./floors { Floor, Kind }
 import ./grid { Cell, Pose }
 import ./queues
@@ -13,12 +13,19 @@ import ./waiting
 pub type Report {
   pub readonly floor: Floor,
   pub readonly findings: List<Finding>,
+  // Until this is true, the findings lack the warnings about breakdowns.
+  pub readonly has_breakdowns: Bool,
   // For each marked cell, the position of the first finding that has it.
   marks: Map<Cell, Size>,
 }
   claim every finding in @findings { finding.is_true(@floor) }
-  claim every load: Load { is_complete(@findings, Scene(@floor, load)) }
+  claim every load: Load { has_every_fault(@findings, Scene(@floor, load)) }
   claim findings.has_every_unusable_queue(@findings, @floor)
+  claim every load: Load {
+    if @has_breakdowns {
+      findings.has_every_stop_at_risk(@findings, Scene(@floor, load))
+    }
+  }
   claim every j in 0..@findings.size {
     every i in 0..j { Int(@findings[i].problem) <= Int(@findings[j].problem) }
   }
@@ -63,7 +70,9 @@ pub fn Report.finding_at(self, cell: Cell) -> read Finding? {
 
   // Nothing but a fault hides that a breakdown here would cut off a stop.
   claim every load: Load, stop: Cell {
-    if @floor.kind(stop) == trips.stop_kind(load) and Scene(@floor, load).cuts_off(cell, stop) {
+    if @has_breakdowns
+        and @floor.kind(stop) == trips.stop_kind(load)
+        and Scene(@floor, load).cuts_off(cell, stop) {
       result is some(shown)
         and (shown.problem.is_fault
           or shown.problem == :weak_for_station
@@ -74,17 +83,41 @@ pub fn Report.finding_at(self, cell: Cell) -> read Finding? {
   @findings[try @marks.get(cell)]
 }
 
-// The findings are in the order of `Problem`, which has causes before their effects.
-pub fn check_floor(floor: Floor) -> Report {
-  claim identical(result.floor, floor)
+pub fn Report.fault_count(self) -> Size { @findings.count(finding => finding.problem.is_fault) }
+
+// It's none until the count is final.
+pub fn Report.warning_count(self) -> Size? {
+  if @has_breakdowns { @findings.count(finding => not finding.problem.is_fault) } else { none }
+}
+
+// Finds all but the breakdowns, which can take far longer and can't change the verdict.
+pub fn judge(floor: Floor) -> Report {
+  claim identical(result.floor, floor) and not result.has_breakdowns
 
   (empty, loaded) = (route_findings(floor, :empty), route_findings(floor, :loaded))
-  sorted =
-    joined(joined(empty, loaded), stamp_findings(floor)).sorted_by(finding => Int(finding.problem))
-  proof findings.stays_complete(empty, sorted, Scene(floor, :empty))
-  proof findings.stays_complete(loaded, sorted, Scene(floor, :loaded))
-  Report { floor, findings: sorted, marks: first_positions(sorted) }
+  sorted = in_order(joined(joined(empty, loaded), stamp_findings(floor)))
+  proof findings.keeps_every_fault(empty, sorted, Scene(floor, :empty))
+  proof findings.keeps_every_fault(loaded, sorted, Scene(floor, :loaded))
+  Report { floor, findings: sorted, has_breakdowns: false, marks: first_positions(sorted) }
 }
+
+pub fn Report.with_breakdowns(self) -> Report {
+  require not @has_breakdowns
+  claim identical(result.floor, @floor) and result.has_breakdowns
+
+  // The verdict and its faults were final already, and nothing that was found is dropped.
+  claim result.passes() == @passes() and result.fault_count() == @fault_count()
+  claim every finding in @findings { result.findings.has(finding) }
+
+  weak = joined(weak_findings(@floor, :empty), weak_findings(@floor, :loaded))
+  sorted = in_order(joined(@findings, weak))
+  proof findings.keeps_every_fault(@findings, sorted, Scene(@floor, :empty))
+  proof findings.keeps_every_fault(@findings, sorted, Scene(@floor, :loaded))
+  Report { floor: @floor, findings: sorted, has_breakdowns: true, marks: first_positions(sorted) }
+}
+
+// The order of `Problem` has causes before their effects.
+fn in_order(found: [Finding]) -> List<Finding> { found.sorted_by(finding => Int(finding.problem)) }
 
 fn first_positions(found: [Finding]) -> Map<Cell, Size> {
   claim has_first_positions(result, found, 0)
@@ -109,9 +142,9 @@ fn first_positions(found: [Finding]) -> Map<Cell, Size> {
 
 fn route_findings(floor: Floor, load: Load) -> List<Finding> {
   claim every finding in result { finding.is_true(floor) }
-  claim is_complete(result, Scene(floor, load))
+  claim has_every_fault(result, Scene(floor, load))
 
-  known = joined(stop_findings(floor, load), shelf_findings(floor, load))
+  known = unserved_findings(floor, load)
   joined(known, trap_findings(floor, load, marked_cells(known, findings.home_problem(load))))
 }
 
@@ -166,14 +199,17 @@ fn missing_stamps(floor: Floor) -> List<Finding> {
     .map(((_, problem)) => Finding { problem })
 }
 
-fn shelf_findings(floor: Floor, load: Load) -> List<Finding> {
+fn unserved_findings(floor: Floor, load: Load) -> List<Finding> {
   claim every finding in result { finding.is_true(floor) }
   claim findings.has_every_unserved_shelf(result, Scene(floor, load))
+  claim findings.has_every_idle_stop(result, Scene(floor, load))
 
-  served = trips.served_shelves(floor, load)
-  one_for_each(
-    findings.shelf_problem(load),
-    floor.cells_of(:shelf).filter(shelf => not served.has(shelf)),
+  served = trips.served(floor, load)
+  shelves = floor.cells_of(:shelf).filter(shelf => not served.shelves.has(shelf))
+  stops = floor.cells_of(trips.stop_kind(load)).filter(stop => not served.stops.has(stop))
+  joined(
+    one_for_each(findings.shelf_problem(load), shelves),
+    one_for_each(findings.idle_problem(load), stops),
   )
 }
 
@@ -193,8 +229,8 @@ fn trap_findings(floor: Floor, load: Load, faulty_homes: Set<Cell>) -> List<Find
     .map(cells => Finding { problem: findings.trap_problem(load), cells })
 }
 
-fn stop_findings(floor: Floor, load: Load) -> List<Finding> {
-  claim every finding in result { finding.is_true(floor) }
+fn weak_findings(floor: Floor, load: Load) -> List<Finding> {
+  claim every finding in result { finding.is_true(floor) and not finding.problem.is_fault }
   claim findings.has_every_stop_at_risk(result, Scene(floor, load))
 
   survey = breakdowns.Survey(floor, load)
@@ -207,13 +243,13 @@ fn stop_findings(floor: Floor, load: Load) -> List<Finding> {
       }
     }
 
-    if stop_finding(survey, load, stop) is some(finding) { found.push(finding) }
+    if weak_finding(survey, load, stop) is some(finding) { found.push(finding) }
   }
 
   found
 }
 
-fn stop_finding(survey: breakdowns.Survey, load: Load, stop: Cell) -> Finding? {
+fn weak_finding(survey: breakdowns.Survey, load: Load, stop: Cell) -> Finding? {
   proved require survey.scene().load == load,
     survey.scene().floor.kind(stop) == trips.stop_kind(load)
   claim if result is some(finding) {
@@ -222,8 +258,7 @@ fn stop_finding(survey: breakdowns.Survey, load: Load, stop: Cell) -> Finding? {
     not findings.is_at_risk(survey.scene(), stop)
   }
 
-  cells = survey.weak_cells(stop)
-    else return Finding { problem: findings.idle_problem(load), cells: [stop] }
+  cells = try survey.weak_cells(stop)
   if cells.is_empty() { return none }
 
   Finding { problem: findings.weak_problem(load), cells, cut_off: stop }

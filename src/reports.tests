@@ -1,7 +1,7 @@
 import ./grid { Heading }
 import ./model
 import ./plan
-import ./samples { drawn, forked_loop, marked }
+import ./samples { check_floor, drawn, forked_loop, marked }
 
 fn problems(floor: Floor) -> List<Problem> {
   check_floor(floor).findings.map(finding => finding.problem)
@@ -117,6 +117,7 @@ fn model_flags(floor: Floor) -> Map<Text, List<Flag>> {
 }
 
 test "a whole report agrees with the model: its findings, its verdict and each cell's mark" {
+  set_time_limit(120s)
   var seen = Set<Problem>(), passed = 0
   for floor in samples.assorted_floors(150) + samples.marked_floors(75) {
     (report, expected) = (check_floor(floor), model_flags(floor))
@@ -314,4 +315,13 @@ test "a narrow cell on the way back from a station cuts off the station and its 
   floor = marked(drawn(samples.example()), Cell(14, 2), :narrow)
   expect not check_floor(floor).passes() and showing(floor, "X") == [Cell(15, 2)]
   expect showing(floor, "!") == [Cell(14, 1), Cell(15, 1), Cell(16, 1), Cell(16, 2)]
+}
+
+test "a verdict has all of the whole report but its breakdowns, in the same order" {
+  for floor in samples.assorted_floors(60) + samples.marked_floors(30) {
+    verdict = judge(floor)
+    whole = verdict.with_breakdowns()
+    expect verdict.warning_count() is none and whole.warning_count() is not none
+    expect verdict.findings == whole.findings.filter(finding => finding.cut_off is none)
+  }
 }

@@ -3,10 +3,13 @@ import random
 import ./floors { Floor, Kind, Marking }
 import ./grid { Cell, Heading }
 import ./map_file
+import ./reports { Report }
 
 pub fn drawn(picture: Str) -> Floor {
   map_file.decode(picture) catch bad { panic("line {bad.number} of the picture is wrong") }
 }
+
+pub fn check_floor(floor: Floor) -> Report { reports.judge(floor).with_breakdowns() }
 
 type SmallSide = Int where 1 <= it <= 6
 

@@ -149,28 +149,42 @@ pub fn circuit_through(floor: Floor, load: Load, stop: Pose) -> Circuit {
   Circuit { poses: tour.circuit(), shelves: tour.shelves }
 }
 
-// The shelves that have a round trip through any stop.
-pub fn served_shelves(floor: Floor, load: Load) -> Set<Cell> {
+// The shelves that have a round trip through any stop, and the stops that have one to any shelf.
+pub data Served { shelves: Set<Cell>, stops: Set<Cell> }
+
+pub fn served(floor: Floor, load: Load) -> Served {
+  spec scene = Scene(floor, load)
   claim every shelf: Cell {
-    result.has(shelf) == Scene(floor, load).has_round_trip(shelf, stop_kind(load))
+    result.shelves.has(shelf) == scene.has_round_trip(shelf, stop_kind(load))
   }
 
-  spec scene = Scene(floor, load)
-  var served = Set<Cell>(), toured = Set<Pose>()
+  claim every stop: Cell {
+    result.stops.has(stop) == (floor.kind(stop) == stop_kind(load) and scene.is_in_use(stop))
+  }
+
+  var shelves = Set<Cell>(), in_use = Set<Cell>(), toured = Set<Pose>()
   stops = grid.poses_at(floor.cells_of(stop_kind(load)))
   for at, stop in stops {
-    invariant every shelf in served { scene.has_round_trip(shelf, stop_kind(load)) }
+    invariant every shelf in shelves { scene.has_round_trip(shelf, stop_kind(load)) }
+    invariant every cell in in_use {
+      floor.kind(cell) == stop_kind(load) and scene.is_in_use(cell)
+    }
+
     invariant every done in stops[..at] { toured.has(done) }
     invariant every pose: Pose, shelf: Cell {
-      if toured.has(pose) and scene.has_trip_through(pose, shelf) { served.has(shelf) }
+      if toured.has(pose) and scene.has_trip_through(pose, shelf) {
+        shelves.has(shelf) and in_use.has(pose.cell)
+      }
     }
 
     if toured.has(stop) { continue }
 
     circuit = circuit_through(floor, load, stop)
-    served.add_all(circuit.shelves)
-    toured.extend(circuit.poses)
+    passed = circuit.poses.filter(pose => floor.kind(pose.cell) == stop_kind(load))
+    shelves.add_all(circuit.shelves)
+    if not circuit.shelves.is_empty() { in_use.extend(passed.map(pose => pose.cell)) }
+    toured.extend(passed)
   }
 
-  served
+  Served { shelves, stops: in_use }
 }

@@ -105,12 +105,13 @@ fn export_dialog(app: App) {
 
 fn verdict(app: App) {
   report = app.current_report() else return ui.label("Checking…")
-  faults = report.findings.count(finding => finding.problem.is_fault)
-  warnings = (report.findings.size - faults).with_noun("warning", "warnings")
+  faults = report.value.fault_count().with_noun("fault", "faults")
+  warnings =
+    report.value.warning_count()?.with_noun("warning", "warnings") else "checking breakdowns…"
   if report.value.passes() {
     ui.label("PASSES, {warnings}", style: Style { color: :green, bold: true })
   } else {
-    ui.label("FAILS: {faults.with_noun("fault", "faults")}, {warnings}", style: alarm)
+    ui.label("FAILS: {faults}, {warnings}", style: alarm)
   }
 }
 

@@ -1,8 +1,7 @@
 import ./floors { Floor }
 import ./map_file
 import ./moves
-import ./reports
-import ./samples { drawn }
+import ./samples { check_floor, drawn }
 import ./grid { Cell }
 
 // Esc in a form that a key can follow at once, without being read as Alt.
@@ -14,9 +13,7 @@ fn press(edit app: App, typed: Str, size: (Int, Int) = (80, 24)) -> Text {
   session.send_keys(typed)
   session
     .render((edit provider) => with ui.View = edit provider {
-      if app.current_report() is none {
-        app.receive(Frozen.of(reports.check_floor(app.draft.floor)))
-      }
+      if app.current_report() is none { app.receive(Frozen.of(check_floor(app.draft.floor))) }
 
       show(edit app)
     })
@@ -107,7 +104,7 @@ test "each cell shows its finding's sign and no other, at either zoom" {
   is_zoomed_out = each(false, true)
   (columns, rows) = if is_zoomed_out { (2, 1) } else { (4, 2) }
   for floor in each(samples.assorted_floors(30), samples.marked_floors(15)) {
-    report = reports.check_floor(floor)
+    report = check_floor(floor)
     screen = screen_after(floor, if is_zoomed_out { "o" } else { "" })
     lines = screen.lines().map(line => line.pad_end(80).char_list())
     expect screen.contains("PASSES") == report.passes()
@@ -287,7 +284,7 @@ fn exported_rows(floor: Floor) -> List<Text> {
 
 // The cells that show this sign, in reading order.
 fn cells_with(sign: Str, floor: Floor) -> List<Cell> {
-  report = reports.check_floor(floor)
+  report = check_floor(floor)
   floor.cells().filter(
     cell => report.finding_at(cell) is some(finding) and plan.mark_of(finding.problem).sign == sign
   )
