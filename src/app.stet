@@ -161,10 +161,16 @@ pub fn App.focus(self) -> Cell {
 }
 
 pub fn App.receive(edit self, report: Frozen<Report>) {
-  if @report is some(known) and known.floor == report.floor { return }
+  if @report is some(known) and known.floor == report.floor {
+    if known.has_breakdowns or not report.has_breakdowns { return }
+
+    // The breakdowns go in among the other findings, and n goes on from the one that it was at.
+    if @visited is some(position) { @visited = report.findings.find(known.findings[position]) }
+  } else {
+    @visited = none
+  }
 
   @report = report
-  @visited = none
 }
 
 // A verdict is only ever given for the floor as it is now.
@@ -177,7 +183,15 @@ pub fn App.current_report(self) -> Frozen<Report>? {
 pub fn App.visit_finding(edit self, is_forward: Bool) {
   report = @current_report() else return @say("The map is still being checked.")
   count = report.findings.size
-  if count == 0 { return @say("The check found nothing.") }
+  if count == 0 {
+    return @say(
+      if report.has_breakdowns {
+        "The check found nothing."
+      } else {
+        "Nothing has been found so far."
+      }
+    )
+  }
 
   position = if is_forward {
     ((@visited else count - 1) + 1) % count
@@ -189,7 +203,8 @@ pub fn App.visit_finding(edit self, is_forward: Bool) {
   @visited = position
   @anchor = none
   @cursor = finding.cells.first() else @cursor
-  @say("{position + 1} of {count}: {finding.message()}")
+  so_far = if report.has_breakdowns { "" } else { "So far, " }
+  @say("{so_far}{position + 1} of {count}: {finding.message()}")
 }
 
 pub fn App.play_job(edit self) {

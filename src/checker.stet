@@ -43,10 +43,27 @@ fn Tray.latest(self) -> Frozen<Report>? { @report }
 pub fn run(on_request: Notify) {
   while not tasks.is_canceled() and on_request.wait_until(() => Checks.has_request()) {
     floor = Checks.take_request() else continue
-    checked = tasks.cancel_when(
-      () => cores.compute(() => Frozen.of(reports.judge(floor).with_breakdowns())),
+    tasks.cancel_when(
+      () => check(floor),
       () => { _ = on_request.wait_until(() => Checks.has_request()) },
     )
-    if checked is some(report) { Checks.publish(report) }
   }
+}
+
+// A check that ends this soon is shown all at once, so that its warnings don't flicker at every
+// key.
+const quick_check = 300ms
+
+// Publishes the whole report, and before it the verdict alone if the breakdowns are slow to follow.
+fn check(floor: Floor) {
+  due = Clock.monotonic() + quick_check
+  verdict = cores.compute(() => Frozen.of(reports.judge(floor))) else return
+  whole = tasks.cancel_when(
+    () => cores.compute(() => Frozen.of(verdict.value.with_breakdowns())),
+    () => {
+      if tasks.sleep(due - Clock.monotonic()) is :woke { Checks.publish(verdict) }
+      _ = tasks.sleep(forever)
+    },
+  )
+  if whole is some(report) { Checks.publish(report) }
 }

@@ -16,6 +16,6 @@ test "the last floor gets its report, however the edits and the checks overlap" 
       },
       () => run(on_request),
     )
-    expect Checks.latest() is some(report) and report.floor == floor
+    expect Checks.latest() is some(report) and report.floor == floor and report.has_breakdowns
   }
 }
