@@ -143,6 +143,7 @@ pub spec fn is_at_risk(scene: Scene, stop: Cell) -> Bool {
 }
 
 pub spec fn has_every_stop_at_risk(found: [Finding], scene: Scene) -> Bool {
+  opaque
   every stop: Cell {
     if scene.floor.kind(stop) == stop_kind(scene.load) and is_at_risk(scene, stop) {
       found.any(finding => finding.covers(scene, stop))
@@ -161,4 +162,9 @@ pub spec fn has_every_fault(found: [Finding], scene: Scene) -> Bool {
 pub proof fn keeps_every_fault(fewer: [Finding], more: [Finding], scene: Scene) {
   require has_every_fault(fewer, scene), every finding in fewer { more.has(finding) }
   claim has_every_fault(more, scene)
+}
+
+pub proof fn keeps_every_stop_at_risk(fewer: [Finding], more: [Finding], scene: Scene) {
+  require has_every_stop_at_risk(fewer, scene), every finding in fewer { more.has(finding) }
+  claim has_every_stop_at_risk(more, scene)
 }

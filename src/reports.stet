@@ -109,8 +109,10 @@ pub fn Report.with_breakdowns(self) -> Report {
   claim result.passes() == @passes() and result.fault_count() == @fault_count()
   claim every finding in @findings { result.findings.has(finding) }
 
-  weak = joined(weak_findings(@floor, :empty), weak_findings(@floor, :loaded))
-  sorted = in_order(joined(@findings, weak))
+  (empty, loaded) = (weak_findings(@floor, :empty), weak_findings(@floor, :loaded))
+  sorted = in_order(joined(@findings, joined(empty, loaded)))
+  proof findings.keeps_every_stop_at_risk(empty, sorted, Scene(@floor, :empty))
+  proof findings.keeps_every_stop_at_risk(loaded, sorted, Scene(@floor, :loaded))
   proof findings.keeps_every_fault(@findings, sorted, Scene(@floor, :empty))
   proof findings.keeps_every_fault(@findings, sorted, Scene(@floor, :loaded))
   Report { floor: @floor, findings: sorted, has_breakdowns: true, marks: first_positions(sorted) }

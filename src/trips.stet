@@ -182,7 +182,14 @@ pub fn served(floor: Floor, load: Load) -> Served {
     circuit = circuit_through(floor, load, stop)
     passed = circuit.poses.filter(pose => floor.kind(pose.cell) == stop_kind(load))
     shelves.add_all(circuit.shelves)
-    if not circuit.shelves.is_empty() { in_use.extend(passed.map(pose => pose.cell)) }
+    if circuit.shelves.keys().first() is some(shelf) {
+      prove every pose in passed {
+        scene.has_trip_through(pose, shelf) and scene.is_in_use(pose.cell)
+      }
+
+      in_use.extend(passed.map(pose => pose.cell))
+    }
+
     toured.extend(passed)
   }
 
