@@ -10,11 +10,12 @@ import time
 
 
 class Editor:
-    def __init__(self, *arguments):
+    def __init__(self, *arguments, parent=()):
+        """`parent` is a command that runs the program, such as a shell."""
         self.terminal, self.child_side = pty.openpty()
         fcntl.ioctl(self.terminal, termios.TIOCSWINSZ, struct.pack("HHHH", 24, 80, 0, 0))
         self.child = subprocess.Popen(
-            [os.environ["PROGRAM"], *arguments],
+            [*parent, os.environ["PROGRAM"], *arguments],
             stdin=self.child_side,
             stdout=self.child_side,
             stderr=self.child_side,
