@@ -465,3 +465,28 @@ test "the last line says so if a map can't be kept in a new file either" {
   expect Log.lines.last() is some(line)
     and line.contains("hall.txt.unsaved can't be written either")
 }
+
+test "Ctrl-Z saves the map before it suspends, whatever is open" {
+  run_as_written()
+  Stdin.after(1100ms, "lw{each("", "v", "?", "g", "e", "llr")}\x1a")
+  _ = edit_hall(() => {
+    _ = tasks.sleep(300ms)
+    expect io.read_text("hall.txt") == hall_with_wall(1, 0)
+    end_by(:ctrl_c)
+  })
+}
+
+test "a held key doesn't wait for a save each time it repeats" {
+  run_as_written()
+  for repeat in 0..17 { Stdin.after(1s + 30ms * repeat, "L") }
+  _ = edit_hall(() => {
+    var versions = Set<List<u8>>()
+    for _ in 0..20 {
+      _ = tasks.sleep(30ms)
+      versions.add(Fs.files["hall.txt"])
+    }
+
+    expect screen().contains("17,0 floor") and versions.size <= 3
+    end_by(:q)
+  })
+}
