@@ -13,6 +13,7 @@ import ./checker { Checks }
 import ./floors { Floor }
 import ./keys
 import ./map_file
+import ./output { Outbox }
 import ./rules
 import ./storage { Storage }
 import ./view
@@ -29,7 +30,8 @@ Options is cli.Cli { map as "MAP", moves as "--moves FILE" }
 const time_to_stop = 5s
 const save_interval = 500ms
 
-type State { app: App, files: Storage }
+// `complaint` is set if the last save fails.
+type State { app: App, files: Storage, complaint: Text? = none }
 
 // Nothing is written but the map, its spare and the export, and there's only one way to export.
 claim never uses files except [files.read, Storage.save, Storage.save_spare, Storage.export]
@@ -50,12 +52,20 @@ fn show_and_save(edit state: State) {
   if Checks.latest() is some(report) { state.app.receive(report) }
   if state.app.take_export() { state.app.say(state.files.export(state.app.draft.floor)) }
 
+  // Ctrl-Z goes on to the library, which suspends the program.
+  ui.intercept_keys(event => {
+    if event is :key(:char('z'), :ctrl) { save(edit state) }
+    false
+  })
+
   view.show(edit state.app)
   Checks.submit(state.app.draft.floor)
-  if ui.every("save", save_interval) {
-    state.app.save_error = none
-    state.files.save(state.app.draft.floor) catch e { state.app.save_error = e.message }
-  }
+  if ui.every("save", save_interval) { save(edit state) }
+}
+
+fn save(edit state: State) {
+  state.app.save_error = none
+  state.files.save(state.app.draft.floor) catch e { state.app.save_error = e.message }
 }
 
 fn run_with_checker(edit state: State) -> ui.Ending {
@@ -73,17 +83,6 @@ fn run_with_checker(edit state: State) -> ui.Ending {
       () => checker.run(on_request),
     )
   }
-}
-
-// Takes over the terminal, runs the view until it ends, and then puts the terminal back.
-fn run_on_screen(edit state: State) -> ui.Ending {
-  (ending, received) = terminal.full_screen(time_to_stop, screen => with ScreenIo = screen.io() {
-    run_with_checker(edit state)
-  })
-
-  // If a signal stopped the program, it exits by that signal once main has returned.
-  if received is some(signal) { Signals.exit_with_signal(signal) }
-  ending
 }
 
 // The last save. If the map can't be saved, this returns what to say under its printout.
@@ -104,6 +103,37 @@ fn save_or_keep(edit files: Storage, floor: Floor) -> Text? {
   none
 }
 
+// Runs the view until it ends, and makes the last save before it waits for the terminal again.
+fn run_and_save(edit state: State) -> ui.Ending {
+  on_output = Notify()
+  with Outbox = output.Tray(on_output) {
+    ending = tasks.cancel_when(
+      () => {
+        ended = with ScreenIo = output.Sender { on_change: on_output } {
+          run_with_checker(edit state)
+        }
+
+        state.complaint = as_cleanup(() => save_or_keep(edit state.files, state.app.draft.floor))
+        ended
+      },
+      () => output.run(on_output),
+    )
+    ScreenIo.write(Outbox.unwritten())
+    ending
+  }
+}
+
+// Takes over the terminal, runs the editor, and then puts the terminal back.
+fn run_on_screen(edit state: State) -> ui.Ending {
+  (ending, received) = terminal.full_screen(time_to_stop, screen => with ScreenIo = screen.io() {
+    run_and_save(edit state)
+  })
+
+  // If a signal stopped the program, it exits by that signal once main has returned.
+  if received is some(signal) { Signals.exit_with_signal(signal) }
+  ending
+}
+
 fn complain(message: Str) -> u8 { io.report(1, "lanes: {system.unquoted_line(message)}") }
 
 fn main() -> u8 {
@@ -113,7 +143,7 @@ fn main() -> u8 {
   var state = State { app: App(files.saved), files }
   ending = run_on_screen(edit state) catch e { return complain("can't use the terminal: {e}") }
 
-  if save_or_keep(edit state.files, state.app.draft.floor) is some(complaint) {
+  if state.complaint is some(complaint) {
     Console.print(map_file.encode(state.app.draft.floor))
     return complain(complaint)
   }

@@ -490,3 +490,18 @@ test "a held key doesn't wait for a save each time it repeats" {
     end_by(:q)
   })
 }
+
+test "whenever a signal comes among keys, frames and saves, the file has each wall that was shown" {
+  run_as_written()
+  write_map(" .   .   .\n")
+  Stdin.after(400ms, "w")
+  Stdin.after(each(495ms, 505ms, 515ms), "lw")
+  Signals.after(1ms * each(490..550), :term)
+  _ = main()
+
+  // A change to the row sends all of it again, so the last one that's sent has every wall.
+  shown =
+    Stdout.out.utf8_lossy().split_text("\x1b[3;1H").list().last() else panic("no row was drawn")
+  expect shown.contains("▒▒▒") and io.read_text("hall.txt").count("#") >= shown.count("▒▒▒")
+  expect io.list_names(".") == ["hall.txt"] and Log.lines.is_empty() and Terminal.mode is :normal
+}

@@ -54,7 +54,7 @@ def check_suspending():
         editor.type_until("", "FAILS")
         editor.type_until("lw\x1a", "suspended")
         assert path.read_text() == PAINTED
-        editor.type_until("\n", "1,0 wall")
+        editor.type_until("\n", "▒")
         editor.quit()
 
 
