@@ -8,7 +8,7 @@ None.
 2. A route never has a robot drive sideways, against an arrow or into a wall, carry one shelf into another, or turn a shelf where there's no room.
 3. Each exported move joins adjacent cells and follows the painted direction, and no allowed move is left out or listed twice.
 4. Every place that a robot could enter and never leave is marked. On a map that passes, a robot can get home from wherever it can go.
-5. Every cell where one breakdown would cut off a station is marked.
+5. Every cell where one breakdown would cut off a station is marked by the time the count of warnings is shown.
 6. What I painted isn't lost, and a file that isn't my map isn't overwritten by it.
 7. On a map that passes, every cell of a station's queue can be used to bring a shelf along that queue to a station and back.
 8. An export never destroys anything but an earlier export.
@@ -20,6 +20,8 @@ None.
 14. Copying never changes the map, or what I can undo and redo.
 15. A key with Alt never changes the map, and is never a yes.
 16. Keeping an unsaved map never changes a file that was already there.
+17. A verdict or a count of warnings is only shown when it's final for the map as it's painted now.
+18. A change that the screen has shown is in the file by the time Ctrl-Z suspends the program, or it ends on SIGTERM or SIGHUP.
 
 ## Other rules
 The owner has settled these:
@@ -50,10 +52,11 @@ These are the program's own choices:
 - Wherever loaded robots are allowed, a broken-down robot may be carrying a shelf, so it takes the room from a turning spot beside it. A station's own cell isn't marked as cutting it off.
 - A station is also cut off if no robot can get from a charger to any of its shelves and back. So a map's only charger is marked. If a station has no such shelf to begin with, just its loaded trips are checked.
 - Robots are checked one at a time. Jams, and meeting head-on in a two-way lane, aren't looked for.
+- A check that ends within 0.3 s is shown all at once. After a longer one's verdict, no `*` is shown until they're all known, `n` puts "So far" before its count, and it goes on from the same finding once they are.
 - A cell with several findings shows the most serious: `X`, then `!`, `*` and `?`.
 - A sign takes the place of the opening bracket of a stamp's marking, as in `!C}`, so the closing one still tells which it is.
 - Each queue cell that no shelf can be carried through counts as one fault. If it has another fault as well, it shows that one, and both are counted and visited by `n`.
-- A map that fails, or is still being checked, is exported only after a yes.
+- A map that fails, or has no verdict yet, is exported only after a yes.
 - A `y` straight after `e` doesn't redo even if that `e` only closed the help or the question.
 - An export to the map's own file, by any name or link, is refused, even before that file has been created.
 - An export's byte-order mark is UTF-8's. A file in UTF-16, one that holds only the mark, a pipe or a device "isn't an export".
@@ -64,4 +67,6 @@ These are the program's own choices:
 - The key hints take three lines, so a screen of 80 by 24 shows eight rows of the floor.
 - A new map is 19 by 8, and its file is created at the first change.
 - A map file that another program has changed isn't overwritten. With a map that can't be saved, `q` and Ctrl-C exit with code 1, and a signal still ends the program as that signal.
+- Ctrl-Z with a map that can't be saved writes no `.unsaved` file. That's written when the program ends.
+- After a signal, the program waits up to 5 s for a stalled terminal, and then ends without printing anything.
 - A map that's opened through a link is kept beside that link if it can't be saved. Opening a map doesn't mention its `.unsaved` files, and nothing removes them.

@@ -8,6 +8,8 @@ A full-screen terminal editor for the road map of a warehouse's robots. Paint on
 
 That map passes. Press `j`, `l` and `t` to take away the turning spot at 1,1 and see it become a trap, and `z` to put it back. To start a new map, name a file that isn't there. The map is saved as it changes, as a picture in plain text.
 
+A change gets to the file within half a second, and in any case before Ctrl-Z suspends the program or it ends on SIGTERM or SIGHUP, even if the terminal has stalled. Only a kill or a stop that it can't catch, such as SIGKILL or a SIGTSTP from another program, can come first.
+
 If the map can't be saved, as when another program has changed its file, the screen says "NOT SAVED". If the program then ends, by `q`, Ctrl-C, SIGTERM, SIGHUP or a closed terminal, it writes the map to a new file beside its own: hall.txt.unsaved, or else the first free one of hall.txt.unsaved2, hall.txt.unsaved3 and so on. It also prints the map, and its last line names that file. If that can't be written either, as on a full disk, the last line says so. The printed map is then the only copy, and a closed terminal loses it.
 
 ## Keys
@@ -52,6 +54,8 @@ A queue cell belongs to a station if arrows lead from it to a packing station th
 | `*` | One breakdown here would leave a station or a charger with no round trip to any shelf, or keep robots from fetching any of a station's shelves | no |
 | `?` | A turning spot with no room to turn | no |
 
+On a large floor the verdict comes first, with every mark but `*`. Until those are all known, the top line has "checking breakdowns…" in place of the count of warnings, `n` visits what's been found so far, and `e` goes by the verdict.
+
 ## The export
 `e` writes moves.csv, or the file named by `--moves FILE`. It has a row for each arrow that doesn't meet a wall. Cells count from 0,0 at the top left, and north is up.
 
@@ -62,7 +66,7 @@ An empty robot may make every move and turn after it. `loaded` says which loaded
 
 An export creates its file, or replaces one that's empty or is an earlier export, which begins `from_x,from_y,` after any byte-order mark. Any other file, or one that can't be read, is left as it is, even after a yes, and the screen says why.
 
-If the map fails or is still being checked, `e` asks first, and `y` is the yes. A `y` that's the very next key after `e` never redoes. If the question isn't open, it does nothing, and the export's message stays on the screen.
+If the map fails or has no verdict yet, `e` asks first, and `y` is the yes. A `y` that's the very next key after `e` never redoes. If the question isn't open, it does nothing, and the export's message stays on the screen.
 
 ## What's proved, and what's tested
 src/rules.stet defines a legal step, a round trip, a trap and a breakdown, and src/findings.stet says what a report has to mark. These are proved for every floor. They're about what the program works out. That the screen shows it, and that it gets to the disk, is only tested.
@@ -74,7 +78,8 @@ src/rules.stet defines a legal step, a round trip, a trap and a breakdown, and s
 - No round trip that's counted takes a shelf into or out of an empty-only or narrow cell, or turns one beside a narrow cell. A map never passes with either marking on a shelf, a packing station or a station's queue.
 - Every trap that a robot can get to from a charger or a shelf is marked, and nothing else is marked as one. There's one exception. If a shelf or a charger has no round trip, and its robot would end up circling lanes that other robots can get home from, the mark may be on that shelf or charger instead.
 - A shelf, a station or a charger is marked as having no round trip exactly when it has none.
-- A cell that an arrow leads into gets a breakdown warning exactly when one breakdown there would cut off a station or a charger, other than one in that cell. Cut off means losing its last round trip or, for a station, the last of its shelves that a robot can also fetch. Losing only some of its shelves gets no warning.
+- Checking the breakdowns never changes the verdict or the count of faults, and drops no finding.
+- Once they've been checked, a cell that an arrow leads into gets a breakdown warning exactly when one breakdown there would cut off a station or a charger, other than one in that cell. Cut off means losing its last round trip or, for a station, the last of its shelves that a robot can also fetch. Losing only some of its shelves gets no warning.
 - On a cell with several findings, only a fault can hide that a breakdown there cuts off a station.
 
 **The route for `r`**
@@ -100,6 +105,9 @@ src/rules.stet defines a legal step, a round trip, a trap and a breakdown, and s
 - `i` changes only the cells that the copy lands on and the arrows on their sides. If it changes anything, a `z` straight after it gives back the map as it was.
 - When a copy is pasted, each of those cells gets the copied cell's kind and marking, and exactly its arrows on every side that isn't the floor's edge. What `d` puts in the copy, and that `i` pastes it exactly when it fits, are only tested.
 
+**Keys with Alt**
+- A key that's read as having Alt changes nothing, except that it counts as the key after `e`. So it never changes the map, and is never a yes. Reading it from the terminal's bytes is only tested.
+
 **The map file**
 - The text that's written for a floor reads back as the same floor, with every marking.
 - Only saving, exporting and keeping a map that can't be saved change any file.
@@ -109,9 +117,21 @@ src/rules.stet defines a legal step, a round trip, a trap and a breakdown, and s
 
 **Only tested**
 - Whole reports are compared with a plain model on generated floors, with and without empty-only and narrow cells: each finding, the verdict and each cell's sign. That's a second opinion on the rules, and with some examples it's the only check on an empty robot's way to a queue or a bay, on queues that lead nowhere, and on cramped turning spots and missing stamps. So it's only tested that a good map passes.
-- That the screen shows the markings, the report's verdict and signs and the route for `r`, that the last edit gets its report, and the text of the CSV.
+- That the screen shows the markings, the report's verdict and signs and the route for `r`, that the last edit gets its report, that the verdict comes soon, that a count of warnings is shown only once it's final, and the text of the CSV.
 - That the map's text gets to the disk, even a failing one, and is opened again, that a map which can't be saved is kept under the first free name however the program ends, that a file which isn't this map is left alone, and that an export never takes the map's place.
+- That the last change is in the file at Ctrl-Z or after a signal, even on a stalled terminal.
 - That an export leaves other files on the disk as they were, through links, on a failing disk and while another editor saves, and that it goes ahead when it may.
 - Painting, the rest of undo, resizing and the other keys. Pastes are also compared with a plain model, which glues a piece of one map's text onto another's.
 
-The check runs in the background. It took under 0.3 s on a floor of 60 by 40, 5 to 15 s on one of 200 by 100 with 9,650 shelves, and about 70 s on one of 400 by 200. It searches the floor again for each cell that might cut off each station or charger, so 216 chargers in place of 24 took 90 s at 200 by 100.
+## How long the check takes
+It runs in the background, and the breakdown warnings can take far longer than the verdict.
+
+| Floor | The verdict, with every `X`, `!` and `?` | The breakdown warnings |
+|-|-|-|
+| A warehouse of 60 by 40 | under 0.3 s | with the verdict |
+| The large warehouse, of 200 by 100 with 9,600 shelves | 0.3 s | 5 to 15 s |
+| The same with its east avenue erased | 0.9 s | about 30 s |
+| A floor of that size whose one lane winds through every aisle | 0.3 s | 3 to 6 minutes |
+| A warehouse of 400 by 200 | 0.9 s | 70 to 100 s |
+
+The verdict searches the floor again for each separate circuit that has a station or a charger. The warnings search it again for each cell that might cut off each of them, so 216 chargers in place of 24 took 90 s at 200 by 100. test/floors.py draws these floors, and slow/breakdowns.py waits for the winding one's warnings.
