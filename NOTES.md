@@ -68,5 +68,5 @@ These are the program's own choices:
 - A new map is 19 by 8, and its file is created at the first change.
 - A map file that another program has changed isn't overwritten. With a map that can't be saved, `q` and Ctrl-C exit with code 1, and a signal still ends the program as that signal.
 - Ctrl-Z with a map that can't be saved writes no `.unsaved` file. That's written when the program ends.
-- After a signal, the program waits up to 5 s for a stalled terminal, and then ends without printing anything.
+- After a signal, the program waits about 5 s for a stalled terminal, and then ends without printing anything.
 - A map that's opened through a link is kept beside that link if it can't be saved. Opening a map doesn't mention its `.unsaved` files, and nothing removes them.

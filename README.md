@@ -80,7 +80,7 @@ src/rules.stet defines a legal step, a round trip, a trap and a breakdown, and s
 - A shelf, a station or a charger is marked as having no round trip exactly when it has none.
 - Checking the breakdowns never changes the verdict or the count of faults, and drops no finding.
 - Once they've been checked, a cell that an arrow leads into gets a breakdown warning exactly when one breakdown there would cut off a station or a charger, other than one in that cell. Cut off means losing its last round trip or, for a station, the last of its shelves that a robot can also fetch. Losing only some of its shelves gets no warning.
-- On a cell with several findings, only a fault can hide that a breakdown there cuts off a station.
+- From then on, on a cell with several findings, only a fault can hide that a breakdown there cuts off a station.
 
 **The route for `r`**
 - There's one exactly when the shelf has both round trips.

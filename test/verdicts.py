@@ -19,8 +19,9 @@ with Editor("winding.txt") as editor:
     editor.type_until("e", "Exported", 15)
     assert b"Export the moves?" not in editor.shown
 
-    # This paints a dead end at 0,1.
+    # This paints a dead end at 0,1. A redraw then names the finding under the cursor there.
     editor.type_until("jlH", "FAILS: 2 faults, checking breakdowns…", 15)
+    editor.type_until("\x0c", "Trap:", 15)
     editor.type_until("nn", "So far, 2 of 2: Trap")
     editor.quit()
 
