@@ -114,6 +114,8 @@ pub fn Report.with_breakdowns(self) -> Report {
   proof findings.keeps_every_stop_at_risk(empty, sorted, Scene(@floor, :empty))
   proof findings.keeps_every_stop_at_risk(loaded, sorted, Scene(@floor, :loaded))
   proof findings.keeps_every_fault(@findings, sorted, Scene(@floor, :empty))
+
+  // The loaded robots' faults carry over just as the empty ones' do.
   proof findings.keeps_every_fault(@findings, sorted, Scene(@floor, :loaded))
   Report { floor: @floor, findings: sorted, has_breakdowns: true, marks: first_positions(sorted) }
 }
