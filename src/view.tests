@@ -156,7 +156,10 @@ test "undoing a larger floor brings the cursor back onto it" {
   expect row_after("gL\rllllvlzs") == " .   .   S"
 }
 
-const any_key = "hjklHJKL012fwspcubtmaxvdizynNrge? o\r\x1b"
+fn any_key(choice: u8) -> Text {
+  choices = "hjklHJKL012fwspcubtmaxvdizynNrge? o\r".char_list().map(key => "{key}") + [escape]
+  choices[Int(choice) % choices.size]
+}
 
 test "after any keys, on any screen, the map can be saved and all of it undone" (
   choices: List<u8>,
@@ -166,11 +169,7 @@ test "after any keys, on any screen, the map can be saved and all of it undone" 
   start = drawn(samples.small_loop)
   var app = App(start)
   for choice in choices.first_items(30) {
-    _ = press(
-      edit app,
-      "{Char(any_key[Int(choice) % any_key.size])}",
-      (Int(columns) / 2, Int(rows) / 8),
-    )
+    _ = press(edit app, any_key(choice), (Int(columns) / 2, Int(rows) / 8))
     expect app.draft.floor.has(app.cursor)
   }
 
@@ -214,7 +213,7 @@ test "whatever keys came before, a y straight after e changes neither the map no
   choices: List<u8>,
 ) {
   var app = App(drawn(samples.small_loop))
-  earlier = choices.first_items(6).map(choice => "{Char(any_key[Int(choice) % any_key.size])}")
+  earlier = choices.first_items(6).map(choice => any_key(choice))
   _ = press(edit app, "sz{earlier.join("")}{each("", "?", "e")}e")
 
   // This is what main does if the check finishes before the y. A change of focus isn't a key.
