@@ -1,6 +1,7 @@
 #!/usr/bin/env python3
 """Checks that a change which was just shown gets to the disk, whatever the terminal does next."""
 import itertools
+import select
 import signal
 import tempfile
 import termios
@@ -19,7 +20,7 @@ def stop_output(editor):
 
 def fill_output(editor):
     """Nothing reads these redraws, so one of them is left half written."""
-    for _ in range(300):
+    while select.select([], [editor.child_side], [], 0.5)[1]:
         editor.type("\x0c")
         time.sleep(0.003)
 
