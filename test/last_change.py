@@ -20,9 +20,12 @@ def stop_output(editor):
 
 def fill_output(editor):
     """Nothing reads these redraws, so one of them is left half written."""
-    while select.select([], [editor.child_side], [], 0.5)[1]:
+    # A terminal that says it's full still has room for a redraw or two.
+    for _ in range(20):
+        while select.select([], [editor.child_side], [], 0.05)[1]:
+            editor.type("\x0c")
+            time.sleep(0.003)
         editor.type("\x0c")
-        time.sleep(0.003)
 
 
 def check_signal(stall, key, number, can_save):
