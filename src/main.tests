@@ -505,3 +505,88 @@ test "whenever a signal comes among keys, frames and saves, the file has each wa
   expect shown.contains("▒▒▒") and io.read_text("hall.txt").count("#") >= shown.count("▒▒▒")
   expect io.list_names(".") == ["hall.txt"] and Log.lines.is_empty() and Terminal.mode is :normal
 }
+
+test "Tab ends a block and goes to a finding, F1 opens the help, and the key that closes it doesn't paint" {
+  run_as_written()
+  exit_code = edit_hall(() => {
+    found = press("vl\t")
+    expect not found.contains("Block from") and found.contains("1,1 floor")
+    expect found.contains("1 of 4: One breakdown here cuts off the station at 16,2.")
+    expect press("{escape}OP").contains("Help (any key closes it)")
+    expect not press("w").contains("Help (any key closes it)")
+    _ = press("q")
+  })
+
+  expect exit_code == 0 and io.read_text("hall.txt") == samples.example()
+}
+
+test "Delete and Backspace each clear a shelf with its arrows" {
+  run_as_written()
+  _ = edit_hall(() => {
+    expect press("lll{escape}[3~l\x7f").contains("PASSES, 4 warnings")
+    expect press("e").contains("Exported 150 moves")
+    _ = press("q")
+  })
+
+  expect io.read_text("hall.txt").lines()[..2] == [
+    " #   .   .   .   .   S   S   S   S   S   S   .   .   .   .   .   .   .",
+    "                     |   |   |   |   |   |",
+  ]
+}
+
+test "a route can be paused, stepped and played on, and q closes only the route" {
+  run_as_written()
+  exit_code = edit_hall(() => {
+    paused = press("lllr ")
+    expect paused.contains("Step 1 of 87") and paused.contains("Space play")
+    _ = tasks.sleep(1s)
+    expect screen() == paused
+    stepped = press("lll")
+    expect stepped.contains("Step 4 of 87") and stepped.contains("At 1,3, facing north")
+    _ = press(" ")
+    _ = tasks.sleep(15s)
+    expect screen().contains("Step 87 of 87")
+    expect press("q").contains("3,0 shelf") and Terminal.mode is not :normal
+    _ = press("q")
+  })
+
+  expect exit_code == 0
+}
+
+test "q cancels resizing, and only a second q quits" {
+  run_as_written()
+  exit_code = edit_hall(() => {
+    expect press("gl").contains("Floor size: 19 by 8")
+    expect press("q").contains("0,0 wall") and Terminal.mode is not :normal
+    _ = press("q")
+  })
+
+  expect exit_code == 0 and io.read_text("hall.txt") == samples.example()
+}
+
+test "saving goes on by itself once another program puts the file back" {
+  run_as_written()
+  exit_code = edit_hall(() => {
+    paint_on_changed_hall()
+    write_map(samples.example())
+    _ = tasks.sleep(2s)
+    expect not screen().contains("NOT SAVED") and io.read_text("hall.txt") == hall_with_wall(1, 0)
+    _ = press("q")
+  })
+
+  expect exit_code == 0 and io.list_names(".") == ["hall.txt"]
+}
+
+test "it needs a map's name" {
+  run_as_written()
+  Env.arguments = []
+  expect main() == 2 and Fs.files.is_empty()
+  expect Log.lines == ["lanes: too few arguments for MAP: expected 1 (see --help)"]
+}
+
+test "a folder isn't a map" {
+  run_as_written()
+  Env.arguments = ["."]
+  expect main() == 1 and Fs.files.is_empty()
+  expect Log.lines == ["lanes: .: it's a folder"]
+}

@@ -442,3 +442,28 @@ test "a floor that's checked again after an undo keeps the breakdowns that it ha
   app.receive(Frozen.of(reports.judge(hall())))
   expect press(edit app, "").contains("PASSES, 4 warnings")
 }
+
+test "on a low screen, PgDn scrolls the help to its end and leaves it open" {
+  last_sentence = "A shelf needs arrows in and out."
+  var opened = App(hall()), scrolled = App(hall())
+  top = press(edit opened, "?", (80, 12))
+  expect top.contains("arrows, hjkl") and not top.contains(last_sentence)
+  expect press(edit scrolled, "?\x1b[6~\x1b[6~", (80, 12)).contains(last_sentence)
+  expect scrolled.mode is :reading_help
+}
+
+test "a map with no weak cell has no warnings, and n finds nothing" {
+  floor = drawn("""
+    \{C}=\{.}=\{.}  .   .
+     |       |
+    \{.} \{C}= S   .   .
+     |   |   |
+    \{.}= S = P =(.)  .
+             |
+     .   .  (.)  .   .
+
+     .   .   .   .   .
+    """)
+  screen = screen_after(floor, "n")
+  expect screen.contains("PASSES, 0 warnings") and screen.contains("The check found nothing.")
+}
