@@ -2,6 +2,6 @@ stet 55 sha384:26ddffcae810c9e652173bd82c143449b901fbec22662ef3d37be99e9c436ea6b
 
 // All that this program may access. If its code needs more, stet check says what to add.
 limits src/main.stet
-  // A map that can't be saved is kept beside $1, which no narrower line allows in every folder.
+  // The unsaved file goes beside $1, which no narrower line allows in every folder.
   // The claims in src/main.stet say what may write a file.
   may edit anything

@@ -5,9 +5,9 @@ import ./floors { Floor }
 import ./reports { Report }
 
 // The view leaves floors here, and `run` leaves their reports.
-pub shared port Checks = Tray { submit, has_request, take_request, publish, latest }
+pub shared port Checks = Handoff { submit, has_request, take_request, publish, latest }
 
-pub type Tray {
+pub type Handoff {
   on_request: Notify,
   on_report: Notify,
   submitted: Floor? = none,
@@ -15,10 +15,12 @@ pub type Tray {
   report: Frozen<Report>? = none,
 }
 
-pub fn Tray.new(on_request: Notify, on_report: Notify) -> Tray { Tray { on_request, on_report } }
+pub fn Handoff.new(on_request: Notify, on_report: Notify) -> Handoff {
+  Handoff { on_request, on_report }
+}
 
 // Submitting the same floor again does nothing.
-fn Tray.submit(edit self, floor: Floor) {
+fn Handoff.submit(edit self, floor: Floor) {
   if @submitted == floor { return }
 
   @submitted = floor
@@ -26,18 +28,18 @@ fn Tray.submit(edit self, floor: Floor) {
   @on_request.wake_all()
 }
 
-fn Tray.has_request(self) -> Bool { @is_requested }
+fn Handoff.has_request(self) -> Bool { @is_requested }
 
-fn Tray.take_request(edit self) -> Floor? {
+fn Handoff.take_request(edit self) -> Floor? {
   if replace(edit @is_requested, false) { @submitted } else { none }
 }
 
-fn Tray.publish(edit self, report: Frozen<Report>) {
+fn Handoff.publish(edit self, report: Frozen<Report>) {
   @report = report
   @on_report.wake_all()
 }
 
-fn Tray.latest(self) -> Frozen<Report>? { @report }
+fn Handoff.latest(self) -> Frozen<Report>? { @report }
 
 // Runs until it's canceled. A newer floor cancels the check that's under way.
 pub fn run(on_request: Notify) {

@@ -3,7 +3,7 @@ import ./grid { Cell }
 test "the last floor gets its report, however the edits and the checks overlap" (pauses: [u8; 4]) {
   on_request = Notify()
   var floor = Floor(4, 1)
-  with Checks = Tray(on_request, Notify()) {
+  with Checks = Handoff(on_request, Notify()) {
     tasks.cancel_when(
       () => {
         for x, pause in pauses {

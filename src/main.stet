@@ -33,8 +33,8 @@ const save_interval = 500ms
 // `complaint` is set if the last save fails.
 type State { app: App, files: Storage, complaint: Text? = none }
 
-// Nothing is written but the map, its spare and the export, and there's only one way to export.
-claim never uses files except [files.read, Storage.save, Storage.save_spare, Storage.export]
+// Nothing is written but the map, the unsaved file and the export, and there's one way to export.
+claim never uses files except [files.read, Storage.save, Storage.write_unsaved_file, Storage.export]
 claim never uses Storage.export except [show_and_save]
 
 fn show_and_save(edit state: State) {
@@ -71,7 +71,7 @@ fn save(edit state: State) {
 fn run_with_checker(edit state: State) -> ui.Ending {
   (on_request, on_report) = (Notify(), Notify())
   options = ui.Options { uses_mouse: false, redraw_on: on_report }
-  with Checks = checker.Tray(on_request, on_report), ScreenIo = keys.AltEscape {} {
+  with Checks = checker.Handoff(on_request, on_report), ScreenIo = keys.AltEscape {} {
     tasks.cancel_when(
       () => ui.run(
         edit state,
@@ -86,14 +86,14 @@ fn run_with_checker(edit state: State) -> ui.Ending {
 }
 
 // The last save. If the map can't be saved, this returns what to say under its printout.
-fn save_or_keep(edit files: Storage, floor: Floor) -> Text? {
-  // A map that's saved leaves no spare file.
-  claim before Storage.save_spare(_, spare) { spare == floor and Storage.save failed }
-  claim if result is none { files.saved == floor } else { Storage.save_spare called }
+fn save_at_end(edit files: Storage, floor: Floor) -> Text? {
+  // A map that's saved leaves no unsaved file.
+  claim before Storage.write_unsaved_file(_, written) { written == floor and Storage.save failed }
+  claim if result is none { files.saved == floor } else { Storage.write_unsaved_file called }
 
   files.save(floor) catch refusal {
     why = "since it can't be saved: {refusal.message}"
-    name = files.save_spare(floor) catch e {
+    name = files.write_unsaved_file(floor) catch e {
       return "the map is printed above, {why}, and {e.message}"
     }
 
@@ -106,14 +106,14 @@ fn save_or_keep(edit files: Storage, floor: Floor) -> Text? {
 // Runs the view until it ends, and makes the last save before it waits for the terminal again.
 fn run_and_save(edit state: State) -> ui.Ending {
   on_output = Notify()
-  with Outbox = output.Tray(on_output) {
+  with Outbox = output.Backlog(on_output) {
     ending = tasks.cancel_when(
       () => {
         ended = with ScreenIo = output.Sender { on_change: on_output } {
           run_with_checker(edit state)
         }
 
-        state.complaint = as_cleanup(() => save_or_keep(edit state.files, state.app.draft.floor))
+        state.complaint = as_cleanup(() => save_at_end(edit state.files, state.app.draft.floor))
         ended
       },
       () => output.run(on_output),

@@ -437,16 +437,16 @@ test "however it ends, the map is in its file or else in the first free one, and
     expected["hall.txt"] = copy hall_with_wall(1, 0).bytes
     expect Log.lines.is_empty()
   } else {
-    spare = "hall.txt.unsaved{names[taken]}"
+    unsaved_file = "hall.txt.unsaved{names[taken]}"
     expected["hall.txt"] = if trouble == "changed" {
       copy " S\n".bytes
     } else {
       copy samples.example().bytes
     }
 
-    expected[spare] = copy hall_with_wall(1, 0).bytes
+    expected[unsaved_file] = copy hall_with_wall(1, 0).bytes
     expect exit_code == 1 and Stdout.out.ends_with("{hall_with_wall(1, 0)}\n")
-    expect Log.lines.last() is some(line) and line.contains(" kept in {spare}, ")
+    expect Log.lines.last() is some(line) and line.contains(" kept in {unsaved_file}, ")
   }
 
   expect Fs.files == expected

@@ -6,22 +6,22 @@ import screen_io { ScreenIo }
 import tasks { Notify }
 
 // `Sender` leaves text here, and `run` writes it.
-pub shared port Outbox = Tray { add, is_empty, unwritten, mark_written }
+pub shared port Outbox = Backlog { add, is_empty, unwritten, mark_written }
 
-pub type Tray { on_change: Notify, text: Text = "" }
+pub type Backlog { on_change: Notify, text: Text = "" }
 
-pub fn Tray.new(on_change: Notify) -> Tray { Tray { on_change } }
+pub fn Backlog.new(on_change: Notify) -> Backlog { Backlog { on_change } }
 
-fn Tray.add(edit self, text: Str) {
+fn Backlog.add(edit self, text: Str) {
   @text.add(text)
   @on_change.wake_all()
 }
 
-fn Tray.is_empty(self) -> Bool { @text.is_empty() }
+fn Backlog.is_empty(self) -> Bool { @text.is_empty() }
 
-fn Tray.unwritten(self) -> Text { @text }
+fn Backlog.unwritten(self) -> Text { @text }
 
-fn Tray.mark_written(edit self, size: Size) {
+fn Backlog.mark_written(edit self, size: Size) {
   @text = copy @text[size..]
   @on_change.wake_all()
 }

@@ -1,4 +1,4 @@
-// Keeps the map's file up to date, or else a spare one, and writes the export.
+// Writes the program's three files: the map, the unsaved file and the export.
 import file_changes { Snapshot }
 import file_details
 import io
@@ -66,8 +66,9 @@ pub fn Storage.save(edit self, floor: Floor) {
   @is_in_doubt = false
 }
 
-// Keeps a map that can't be saved in a new file beside its own, and returns that file's name.
-pub fn Storage.save_spare(self, floor: Floor) -> Text {
+// A map that can't be saved goes to a new file beside its own, such as hall.txt.unsaved. This
+// returns that file's name.
+pub fn Storage.write_unsaved_file(self, floor: Floor) -> Text {
   // It never changes a file that was already there.
   claim never uses files except [io.save_new]
   claim before io.save_new(_, contents, _) { contents == map_file.encode(floor) }

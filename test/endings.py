@@ -1,7 +1,7 @@
 #!/usr/bin/env python3
 """Ends the built program in each way just after a change, and checks that the change is kept.
 
-Each map is outside the working folder, where the program's limits have to allow its spare file.
+Each map is outside the working folder, where the program's limits have to allow its unsaved file.
 """
 import os
 import signal
