@@ -40,7 +40,7 @@ test "markings are saved, and the map opens again with them" {
 
 test "a paste is checked, exported and saved, and the copy is gone after quitting" {
   run_as_written()
-  write_map(samples.example())
+  write_map(samples.hall_text())
   Stdin.after(1s, "llld{"l".repeat(8)}ie")
   Stdin.after(2s, "q")
   expect main() == 0 and Stdout.out.contains("Exported 156 moves to moves.csv.")
@@ -179,13 +179,13 @@ test "a yes is good for one export, and y by itself exports nothing" {
 
 test "a y straight after e doesn't redo, however late it is, but one more does" {
   run_as_written()
-  write_map(samples.example())
+  write_map(samples.hall_text())
   (pause, typed) = (each(0ms, 1s), each("jltzey", "jltzeyy"))
   for at, key in typed.char_list() { Stdin.after(1s + pause * at, "{key}") }
   Stdin.after(9s, "q")
   expect main() == 0 and Fs.files["moves.csv"].count(byte => byte == '\n') == 1 + 154
 
-  var expected = samples.drawn(samples.example())
+  var expected = samples.hall()
   if typed == "jltzeyy" { expected.set_marking(Cell(1, 1), :bare) }
   expect io.read_text("hall.txt") == map_file.encode(expected)
   if typed == "jltzey" {
@@ -205,7 +205,7 @@ test "an export never overwrites the map" {
 
 test "an export leaves another map, or any other file, alone, even after a yes" {
   run_as_written()
-  write_map(samples.example())
+  write_map(samples.hall_text())
   others: List<List<u8>> = [copy samples.queue_loop.bytes, copy "sku,count".bytes, [0xff, 0]]
   other = others[each(0..others.size)]
   Fs.files["b.txt"] = other
@@ -218,7 +218,7 @@ test "an export leaves another map, or any other file, alone, even after a yes" 
 
 test "an export creates its file, or replaces an empty one or an earlier export" {
   run_as_written()
-  write_map(samples.example())
+  write_map(samples.hall_text())
   earlier = moves.to_csv(moves.allowed(samples.drawn(samples.queue_loop)))
   if each(false, true) { io.save("b.txt", each("", earlier, "\u{feff}{earlier}")) }
   Env.arguments = ["hall.txt", "--moves", "b.txt"]
@@ -260,7 +260,7 @@ fn press(typed: Str) -> Text {
 
 // Runs main on the hall, beside a technician who has to end it. Returns the exit code.
 fn edit_hall(technician: concurrent fn()) -> u8 {
-  write_map(samples.example())
+  write_map(samples.hall_text())
   (exit_code, _) = tasks.all(
     () => main(),
     () => {
@@ -273,7 +273,7 @@ fn edit_hall(technician: concurrent fn()) -> u8 {
 }
 
 fn hall_with_wall(x: Int, y: Int) -> Text {
-  var floor = samples.drawn(samples.example())
+  var floor = samples.hall()
   floor.stamp(Cell(x, y), :wall)
   map_file.encode(floor)
 }
@@ -288,7 +288,7 @@ test "a slip onto Alt doesn't paint, move or export" {
   })
 
   expect exit_code == 0 and io.list_names(".") == ["hall.txt"]
-  expect io.read_text("hall.txt") == samples.example()
+  expect io.read_text("hall.txt") == samples.hall_text()
 }
 
 test "a slip onto Alt leaves a block open, and Esc alone ends it" {
@@ -355,7 +355,7 @@ test "a key with Alt counts as the key after e, so a y behind it redoes" {
 
 // Another program adds an empty line to the hall, and then a wall is painted at 1,0.
 fn paint_on_changed_hall() {
-  write_map("{samples.example()}\n")
+  write_map("{samples.hall_text()}\n")
   _ = press("lw")
   expect press("").contains("NOT SAVED")
 }
@@ -367,7 +367,7 @@ test "closing the terminal leaves a map that can't be saved in a new file" {
     Signals.after(0s, :hup)
   })
 
-  expect io.read_text("hall.txt") == "{samples.example()}\n"
+  expect io.read_text("hall.txt") == "{samples.hall_text()}\n"
   expect io.read_text("hall.txt.unsaved") == hall_with_wall(1, 0)
 }
 
@@ -386,7 +386,7 @@ test "a map that can't be saved takes the next name if the first is taken, and i
 
   expect io.read_text("hall.txt.unsaved2") == hall_with_wall(1, 0)
   expect io.read_text("hall.txt.unsaved") == "mine"
-  expect io.read_text("hall.txt") == "{samples.example()}\n"
+  expect io.read_text("hall.txt") == "{samples.hall_text()}\n"
 }
 
 // Returns as soon as the screen shows it.
@@ -441,7 +441,7 @@ test "however it ends, the map is in its file or else in the first free one, and
     expected["hall.txt"] = if trouble == "changed" {
       copy " S\n".bytes
     } else {
-      copy samples.example().bytes
+      copy samples.hall_text().bytes
     }
 
     expected[unsaved_file] = copy hall_with_wall(1, 0).bytes
@@ -517,7 +517,7 @@ test "Tab ends a block and goes to a finding, F1 opens the help, and the key tha
     _ = press("q")
   })
 
-  expect exit_code == 0 and io.read_text("hall.txt") == samples.example()
+  expect exit_code == 0 and io.read_text("hall.txt") == samples.hall_text()
 }
 
 test "Delete and Backspace each clear a shelf with its arrows" {
@@ -561,14 +561,14 @@ test "q cancels resizing, and only a second q quits" {
     _ = press("q")
   })
 
-  expect exit_code == 0 and io.read_text("hall.txt") == samples.example()
+  expect exit_code == 0 and io.read_text("hall.txt") == samples.hall_text()
 }
 
 test "saving goes on by itself once another program puts the file back" {
   run_as_written()
   exit_code = edit_hall(() => {
     paint_on_changed_hall()
-    write_map(samples.example())
+    write_map(samples.hall_text())
     _ = tasks.sleep(2s)
     expect not screen().contains("NOT SAVED") and io.read_text("hall.txt") == hall_with_wall(1, 0)
     _ = press("q")

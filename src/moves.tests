@@ -1,4 +1,4 @@
-import ./samples { drawn, forked_loop, marked }
+import ./samples { drawn, exported_rows, forked_loop, marked }
 
 test "the export has a row for each arrow that doesn't meet a wall" {
   floor = drawn("""
@@ -49,18 +49,17 @@ test "a robot that drives past its shelf's way out may not turn there" {
   expect rows.contains("\n1,0,1,1,south,any_shelf,no_shelf\n")
 }
 
-// Without the row of headings.
-fn rows_of(floor: Floor) -> List<Text> { to_csv(allowed(floor)).lines()[1..].map(row => "{row}") }
-
 test "an empty-only charger adds two moves for empty robots, and changes no others" {
-  rows = rows_of(marked(samples.with_spur(:charger, Cell(6, 1), :west), Cell(6, 1), :empty_only))
+  rows =
+    exported_rows(marked(samples.with_spur(:charger, Cell(6, 1), :west), Cell(6, 1), :empty_only))
   added: List<Text> = ["5,1,6,1,east,no_shelf,no_shelf", "6,1,5,1,west,no_shelf,no_shelf"]
   expect rows.filter(row => added.has(row)) == added
-  expect rows.filter(row => not added.has(row)) == rows_of(forked_loop()) and rows.size == 18 + 2
+  expect rows.filter(row => not added.has(row)) == exported_rows(forked_loop())
+    and rows.size == 18 + 2
 }
 
 test "no shelf may turn beside a narrow charger" {
-  rows = rows_of(marked(samples.with_spur(:charger, Cell(6, 1), :west), Cell(6, 1), :narrow))
+  rows = exported_rows(marked(samples.with_spur(:charger, Cell(6, 1), :west), Cell(6, 1), :narrow))
   expect rows.has(
     each(
       "5,1,6,1,east,no_shelf,no_shelf",
@@ -73,12 +72,12 @@ test "no shelf may turn beside a narrow charger" {
 test "no shelf may turn at either end of a narrow short cut" {
   var floor = marked(forked_loop(), Cell(3, 2), :narrow)
   floor.stamp(Cell(3, 2), :plain)
-  expect rows_of(floor)
+  expect exported_rows(floor)
     .has(each("2,1,3,1,east,any_shelf,no_shelf", "4,3,3,3,west,any_shelf,no_shelf"))
 }
 
 test "an empty-only shelf may not be pulled out or parked, and its place isn't room" {
-  expect rows_of(marked(forked_loop(), Cell(0, 3), :empty_only)).has(
+  expect exported_rows(marked(forked_loop(), Cell(0, 3), :empty_only)).has(
     each(
       "0,3,1,3,east,no_shelf,no_shelf",
       "1,3,0,3,west,no_shelf,no_shelf",
@@ -89,12 +88,12 @@ test "an empty-only shelf may not be pulled out or parked, and its place isn't r
 
 test "a move out of an empty-only cell allows no turn to park a shelf" {
   floor = drawn(samples.small_loop)
-  expect rows_of(floor).has("1,1,2,1,east,any_shelf,own_shelf")
-  expect rows_of(marked(floor, Cell(1, 1), :empty_only)).has("1,1,2,1,east,no_shelf,no_shelf")
+  expect exported_rows(floor).has("1,1,2,1,east,any_shelf,own_shelf")
+  expect exported_rows(marked(floor, Cell(1, 1), :empty_only)).has("1,1,2,1,east,no_shelf,no_shelf")
 }
 
 test "the example hall still has all its moves with a narrow cell" {
-  expect allowed(marked(drawn(samples.example()), Cell(14, 2), :narrow)).size == 154
+  expect allowed(marked(samples.hall(), Cell(14, 2), :narrow)).size == 154
 }
 
 test "markings leave the same moves in the same order" (sketch: samples.Sketch) {

@@ -1,7 +1,7 @@
 import ./grid { Heading }
 import ./model
 import ./plan
-import ./samples { check_floor, drawn, forked_loop, marked }
+import ./samples { check_floor, drawn, forked_loop, marked, showing }
 
 fn problems(floor: Floor) -> List<Problem> {
   check_floor(floor).findings.map(finding => finding.problem)
@@ -233,14 +233,6 @@ test "a queue cell that has another fault as well shows that one" {
   expect check_floor(floor).finding_at(Cell(3, 2))?.problem == :unreachable_place
 }
 
-// The cells that show this sign, in reading order.
-fn showing(floor: Floor, sign: Str) -> List<Cell> {
-  report = check_floor(floor)
-  floor.cells().filter(
-    cell => report.finding_at(cell) is some(finding) and plan.mark_of(finding.problem).sign == sign
-  )
-}
-
 test "a charger off a lane traps a loaded robot, until it's empty only" {
   charger = Cell(6, 1)
   floor = samples.with_spur(:charger, charger, :west)
@@ -312,7 +304,7 @@ test "a breakdown in an empty-only bay doesn't take the room from the corner bes
 }
 
 test "a narrow cell on the way back from a station cuts off the station and its queue" {
-  floor = marked(drawn(samples.example()), Cell(14, 2), :narrow)
+  floor = marked(samples.hall(), Cell(14, 2), :narrow)
   expect not check_floor(floor).passes() and showing(floor, "X") == [Cell(15, 2)]
   expect showing(floor, "!") == [Cell(14, 1), Cell(15, 1), Cell(16, 1), Cell(16, 2)]
 }

@@ -1,8 +1,10 @@
-// Floors for the tests to share.
+// Floors for the tests to share, and what the program makes of a floor.
 import random
 import ./floors { Floor, Kind, Marking }
 import ./grid { Cell, Heading }
 import ./map_file
+import ./moves
+import ./plan
 import ./reports { Report }
 
 pub fn drawn(picture: Str) -> Floor {
@@ -10,6 +12,19 @@ pub fn drawn(picture: Str) -> Floor {
 }
 
 pub fn check_floor(floor: Floor) -> Report { reports.judge(floor).with_breakdowns() }
+
+// The cells that show this sign, in reading order.
+pub fn showing(floor: Floor, sign: Str) -> List<Cell> {
+  report = check_floor(floor)
+  floor.cells().filter(
+    cell => report.finding_at(cell) is some(finding) and plan.mark_of(finding.problem).sign == sign
+  )
+}
+
+// The export, without its row of headings.
+pub fn exported_rows(floor: Floor) -> List<Text> {
+  moves.to_csv(moves.allowed(floor)).lines()[1..].map(row => "{row}")
+}
 
 type SmallSide = Int where 1 <= it <= 6
 
@@ -160,6 +175,8 @@ pub fn with_spur(kind: Kind, cell: Cell, side: Heading) -> Floor {
   floor
 }
 
-const example_file: [u8] = embed "../examples/hall.txt"
+const hall_file: [u8] = embed "../examples/hall.txt"
 
-pub fn example() -> Text { example_file.utf8() else panic("it's text") }
+pub fn hall_text() -> Text { hall_file.utf8() else panic("it's text") }
+
+pub fn hall() -> Floor { drawn(hall_text()) }

@@ -1,8 +1,7 @@
 import ./floors { Floor }
 import ./map_file
-import ./moves
 import ./reports
-import ./samples { check_floor, drawn }
+import ./samples { check_floor, drawn, exported_rows, hall, showing }
 import ./grid { Cell }
 
 // Esc in a form that a key can follow at once, without being read as Alt.
@@ -191,7 +190,7 @@ test "the help and the hints fit a screen of 80 by 24, and the key that closes i
 }
 
 test "the example does what README.md says" {
-  floor = drawn(samples.example())
+  floor = hall()
   expect screen_after(floor, each("", "jltz")).contains("PASSES")
   expect screen_after(floor, "jlt").contains("X Trap: a loaded robot")
 }
@@ -257,13 +256,13 @@ test "a marking is drawn in its brackets, and the cursor's line names it" {
   expect screen_after(floor, "").contains(`0 {·} ]·[ ▒▒▒ ▒▒▒`)
   expect screen_after(floor, "").contains("0,0 floor, empty only")
   expect screen_after(floor, "lll").contains("3,0 wall, narrow")
-  expect screen_after(drawn(samples.example()), "jjjmja").contains(`3 {C}↔`)
-  expect screen_after(drawn(samples.example()), "jjjmja").contains("4 ]C[↔")
+  expect screen_after(hall(), "jjjmja").contains(`3 {C}↔`)
+  expect screen_after(hall(), "jjjmja").contains("4 ]C[↔")
 }
 
 test "zoomed out, a marking's opening bracket comes first, unless a sign does" {
   expect screen_after(drawn(`{.}>].[ {#} ]#[ {B} ]B[`), "o").contains(`0 {→]·▒▒▒▒!B!B`)
-  screen = screen_after(drawn(samples.example()), "jjjmjao")
+  screen = screen_after(hall(), "jjjmjao")
   expect screen.contains(`3 {C`) and screen.contains("4 ]C")
 }
 
@@ -273,22 +272,8 @@ test "the help and the hints give m and a, on a screen of 80 by 24" {
   expect screen_after(Floor(3, 1), "").contains("t turn  m empty only  a narrow")
 }
 
-fn hall() -> Floor { drawn(samples.example()) }
-
 // The keys that take the cursor to this cell from anywhere in the hall.
 fn go_to(x: Size, y: Size) -> Text { "\x1b[H\x1b[H\x1b[5~{"l".repeat(x)}{"j".repeat(y)}" }
-
-fn exported_rows(floor: Floor) -> List<Text> {
-  moves.to_csv(moves.allowed(floor)).lines()[1..].map(line => "{line}")
-}
-
-// The cells that show this sign, in reading order.
-fn cells_with(sign: Str, floor: Floor) -> List<Cell> {
-  report = check_floor(floor)
-  floor.cells().filter(
-    cell => report.finding_at(cell) is some(finding) and plan.mark_of(finding.problem).sign == sign
-  )
-}
 
 fn hall_with_ninth_shelf() -> Floor { floor_after(hall(), "{go_to(11, 0)}s2J") }
 
@@ -306,7 +291,7 @@ test "a copy can be pasted again, and each paste is one step to undo" {
   typed = "{go_to(3, 0)}d{go_to(11, 0)}i{go_to(13, 0)}i"
   floor = floor_after(hall(), typed)
   expect screen_after(floor, "").contains("FAILS")
-  expect cells_with("!", floor) == [Cell(13, 0)] and cells_with("X", floor) == [Cell(13, 1)]
+  expect showing(floor, "!") == [Cell(13, 0)] and showing(floor, "X") == [Cell(13, 1)]
   expect floor_after(hall(), "{typed}z") == hall_with_ninth_shelf()
   expect floor_after(hall(), "{typed}zz") == hall()
 }
@@ -333,7 +318,7 @@ test "a block can be pasted over the place that it came from" {
   expect map_file.encode(floor).lines()[2].ends_with("(.)> . > Q > Q > Q >(Q)  .")
   expect not floor.has_arrow(Cell(12, 1), :south) and not floor.has_arrow(Cell(12, 2), :south)
   expect screen_after(floor, "").contains("FAILS") and exported_rows(floor).size == 152
-  expect cells_with("!", floor) == [Cell(13, 3), Cell(13, 4)]
+  expect showing(floor, "!") == [Cell(13, 3), Cell(13, 4)]
 }
 
 test "a copy that doesn't fit changes nothing, and can still be pasted where it does" {
