@@ -1,38 +1,24 @@
-// These tests run the real main on a fake terminal. Time is simulated, so waiting takes no time.
 import file_details
-import sockets { FakeSignals }
-import system { FakeDisk, FakeEnv, FakeLog, FakeStdin, FakeStdout }
-import tasks
-import unix { FakeTerminal }
-import extra/tui
 import ./grid { Cell }
 import ./moves
 import ./samples
+import ./technician {
+  Way, edit_hall, edit_map, end_by, escape, hall_with_wall, paint_on_changed_hall, press,
+  run_program, screen, send, wait, write_map,
+}
 
-with Env = FakeEnv { vars: Map(), arguments: ["hall.txt"] },
-  Fs, Disk, FileInfo, FileControl = FakeDisk.new(),
-  Log = FakeLog.new(),
-  Signals = FakeSignals.new(),
-  Stdin = FakeStdin { input: [], stays_open: true },
-  Stdout, Console = FakeStdout.new(),
-  Terminal = FakeTerminal.new()
-
-fn write_map(text: Str) { Fs.files["hall.txt"] = copy text.bytes }
+with technician
 
 test "q saves the map and quits, and the terminal is put back" {
-  // If the q were lost, the program would rightly keep running.
   run_as_written()
-  write_map(" C   .\n")
-  Stdin.after(1s, "Lsq")
-  expect main() == 0 and Terminal.mode is :normal
+  expect edit_map(" C   .\n", () => send("Lsq")) == 0 and Terminal.mode is :normal
   expect Fs.files["hall.txt"] == " C > S\n"
 }
 
 test "markings are saved, and the map opens again with them" {
   run_as_written()
-  write_map(map_file.encode(samples.forked_loop()))
-  Stdin.after(1s, "jlmaazzzvlmq")
-  expect main() == 0 and io.read_text("hall.txt").lines()[2].starts_with(` .  {.}>{.}>(.)`)
+  exit_code = edit_map(map_file.encode(samples.forked_loop()), () => send("jlmaazzzvlmq"))
+  expect exit_code == 0 and io.read_text("hall.txt").lines()[2].starts_with(` .  {.}>{.}>(.)`)
   opened = storage.open("hall.txt", "moves.csv").saved
   expect opened.cells().filter(cell => opened.marking(cell) == :empty_only)
     == [Cell(1, 1), Cell(2, 1)]
@@ -40,150 +26,148 @@ test "markings are saved, and the map opens again with them" {
 
 test "a paste is checked, exported and saved, and the copy is gone after quitting" {
   run_as_written()
-  write_map(samples.hall_text())
-  Stdin.after(1s, "llld{"l".repeat(8)}ie")
-  Stdin.after(2s, "q")
-  expect main() == 0 and Stdout.out.contains("Exported 156 moves to moves.csv.")
-  saved = io.read_text("hall.txt")
-  expect samples.drawn(saved).kind(Cell(11, 0)) == :shelf
+  pasting = edit_hall(() => {
+    expect press("llld{"l".repeat(8)}ie").contains("Exported 156 moves to moves.csv.")
+    end_by(:q)
+  })
 
-  Stdin.after(1s, "i")
-  Stdin.after(2s, "q")
-  expect main() == 0 and Stdout.out.contains("Nothing has been copied.")
-  expect io.read_text("hall.txt") == saved
+  saved = io.read_text("hall.txt")
+  expect pasting == 0 and samples.drawn(saved).kind(Cell(11, 0)) == :shelf
+
+  reopening = run_program(() => {
+    expect press("i").contains("Nothing has been copied.")
+    end_by(:q)
+  })
+
+  expect reopening == 0 and io.read_text("hall.txt") == saved
 }
 
 test "the verdict appears without a key being pressed" {
   run_as_written()
   write_map(samples.small_loop)
-  Signals.after(100ms, :term)
-  _ = main()
+
+  // That's before the first save, which would redraw the screen anyway.
+  _ = run_program(arrives_after: 100ms, () => end_by(:term))
   expect Stdout.out.contains("PASSES")
 }
 
 test "a route plays by itself" {
   run_as_written()
-  write_map(samples.small_loop)
-  Stdin.after(1s, "llr")
-  Stdin.after(9s, "qq")
-  expect main() == 0 and Stdout.out.contains("[◄]")
+  exit_code = edit_map(samples.small_loop, () => {
+    send("llr")
+    wait(8s)
+    send("qq")
+  })
+
+  expect exit_code == 0 and Stdout.out.contains("[◄]")
 }
 
 test "a new map is created only once something is painted" {
   run_as_written()
-  Stdin.after(1s, "lq")
-  expect main() == 0 and not Fs.files.has("hall.txt")
-  Stdin.after(1s, "sq")
-  expect main() == 0 and Fs.files["hall.txt"].starts_with(" S   .")
+  expect run_program(() => send("lq")) == 0 and not Fs.files.has("hall.txt")
+  expect run_program(() => send("sq")) == 0 and Fs.files["hall.txt"].starts_with(" S   .")
 }
 
 test "the map is saved while the editor is still open" {
   run_as_written()
-  write_map(" .\n")
-  Stdin.after(1s, "s")
-  Stdin.after(5s, "q")
-  _ = tasks.all(
-    () => main(),
-    () => {
-      _ = tasks.sleep(3s)
-      expect Fs.files["hall.txt"] == " S\n"
-    },
-  )
+  _ = edit_map(" .\n", () => {
+    send("s")
+    wait(2s)
+    expect Fs.files["hall.txt"] == " S\n"
+    end_by(:q)
+  })
 }
 
 test "Ctrl-C isn't a success, but the work is saved" {
   run_as_written()
-  write_map(" .\n")
-  Stdin.after(1s, "s\x03")
-  expect main() == 130 and Fs.files["hall.txt"] == " S\n"
+  expect edit_map(" .\n", () => send("s\x03")) == 130 and Fs.files["hall.txt"] == " S\n"
 }
 
 test "after SIGTERM, the work is saved and the terminal is put back" {
-  run_as_written()  // If the signal were lost, the program would rightly keep running.
-  write_map(" .\n")
-  Stdin.after(1100ms, "s")
-  Signals.after(1200ms, :term)
-  _ = main()
+  run_as_written()
+  _ = edit_map(" .\n", () => {
+    // Both come between two of the regular saves.
+    wait(100ms)
+    send("s")
+    wait(100ms)
+    end_by(:term)
+  })
+
   expect Terminal.mode is :normal and Signals.exit_signal == :term
   expect Fs.files["hall.txt"] == " S\n"
 }
 
 test "a file that isn't a map is left alone" {
   run_as_written()
-  write_map("shopping list")
-  expect main() == 1 and Fs.files["hall.txt"] == "shopping list"
+  expect edit_map("shopping list", () => {}) == 1 and Fs.files["hall.txt"] == "shopping list"
   expect Log.lines == ["lanes: hall.txt: line 1 isn't part of a map"]
 }
 
 test "a map that can't be saved is printed at the end" {
   run_as_written()
-  write_map(" .   .\n")
   Fs.free_bytes = 0
-  Stdin.after(1s, "sL")
-  Stdin.after(3s, "q")
-  expect main() == 1 and Fs.files["hall.txt"] == " .   .\n"
-  expect Stdout.out.contains("NOT SAVED") and Stdout.out.contains(" S > .\n")
-}
-
-test "of two editors that save at once, the second is refused" {
-  run_as_written()
-  write_map(" .\n")
-  opened = storage.open("hall.txt", "moves.csv")
-  texts: List<Text> = [" S\n", " P\n"]
-  saved = tasks.map(texts, text => {
-    var files = copy opened
-    files.save(map_file.decode(text)) catch storage.Error(e) { return e.message }
-    text
+  exit_code = edit_map(" .   .\n", () => {
+    send("sL")
+    wait(2s)
+    end_by(:q)
   })
 
-  expect saved.count(text => text == "another program has changed hall.txt") == 1
-  expect saved.count(text => Fs.files["hall.txt"] == text.bytes) == 1
+  expect exit_code == 1 and Fs.files["hall.txt"] == " .   .\n"
+  expect Stdout.out.contains("NOT SAVED") and Stdout.out.contains(" S > .\n")
 }
 
 test "e exports a map that passes" {
   run_as_written()
-  write_map(samples.small_loop)
-  Stdin.after(1s, "eq")
-  expect main() == 0
+  expect edit_map(samples.small_loop, () => send("eq")) == 0
   expect Fs.files["moves.csv"].count(byte => byte == '\n') == 1 + 12
   expect Fs.files["moves.csv"].contains("\n3,3,2,3,west,any_shelf,no_shelf\n")
 }
 
 test "an export straight after a change waits for the check, and has that change" {
   run_as_written()
-  write_map(samples.small_loop)
-  Stdin.after(1s, "Le")
-  Stdin.after(2s, "q")
-  expect main() == 0 and Stdout.out.contains("Exported 13 moves to moves.csv.")
+  exit_code = edit_map(samples.small_loop, () => {
+    expect press("Le").contains("Exported 13 moves to moves.csv.")
+    end_by(:q)
+  })
+
+  expect exit_code == 0
 }
 
 test "a map that has just stopped passing is exported only after y" {
   run_as_written()
-  write_map(samples.small_loop)
   answer = each("y", "n")
-  Stdin.after(1s, "jlte")
-  Stdin.after(2s, "{answer}q")
-  expect main() == 0 and Stdout.out.contains("This map doesn't pass")
-  expect Fs.files.has("moves.csv") == (answer == "y")
+  exit_code = edit_map(samples.small_loop, () => {
+    expect press("jlte").contains("This map doesn't pass")
+    send("{answer}q")
+  })
+
+  expect exit_code == 0 and Fs.files.has("moves.csv") == (answer == "y")
 }
 
 test "a yes is good for one export, and y by itself exports nothing" {
   run_as_written()
-  write_map(" . > .   .\n")
-  Stdin.after(1s, "ey")
-  Stdin.after(2s, "lLye")
-  Stdin.after(3s, "nq")
-  expect main() == 0 and Fs.files["hall.txt"] == " . > . > .\n"
+  exit_code = edit_map(" . > .   .\n", () => {
+    for typed in ["ey", "lLye", "nq"] { _ = press(typed) }
+  })
+
+  expect exit_code == 0 and Fs.files["hall.txt"] == " . > . > .\n"
   expect Fs.files["moves.csv"].count(byte => byte == '\n') == 1 + 1
 }
 
 test "a y straight after e doesn't redo, however late it is, but one more does" {
   run_as_written()
-  write_map(samples.hall_text())
   (pause, typed) = (each(0ms, 1s), each("jltzey", "jltzeyy"))
-  for at, key in typed.char_list() { Stdin.after(1s + pause * at, "{key}") }
-  Stdin.after(9s, "q")
-  expect main() == 0 and Fs.files["moves.csv"].count(byte => byte == '\n') == 1 + 154
+  exit_code = edit_hall(() => {
+    for key in typed.chars {
+      send("{key}")
+      if pause > 0ms { wait(pause) }
+    }
+
+    wait(1s)
+    end_by(:q)
+  })
+
+  expect exit_code == 0 and Fs.files["moves.csv"].count(byte => byte == '\n') == 1 + 154
 
   var expected = samples.hall()
   if typed == "jltzeyy" { expected.set_marking(Cell(1, 1), :bare) }
@@ -195,87 +179,57 @@ test "a y straight after e doesn't redo, however late it is, but one more does" 
 
 test "an export never overwrites the map" {
   run_as_written()
-  write_map(samples.small_loop)
   Env.arguments = ["hall.txt", "--moves", "./hall.txt"]
-  Stdin.after(1s, "e")
-  Stdin.after(2s, "q")
-  expect main() == 0 and Stdout.out.contains("that would overwrite the map")
-  expect Fs.files["hall.txt"] == samples.small_loop
+  exit_code = edit_map(samples.small_loop, () => {
+    expect press("e").contains("that would overwrite the map")
+    end_by(:q)
+  })
+
+  expect exit_code == 0 and Fs.files["hall.txt"] == samples.small_loop
 }
 
 test "an export leaves another map, or any other file, alone, even after a yes" {
   run_as_written()
-  write_map(samples.hall_text())
   others: List<List<u8>> = [copy samples.queue_loop.bytes, copy "sku,count".bytes, [0xff, 0]]
   other = others[each(0..others.size)]
   Fs.files["b.txt"] = other
   Env.arguments = ["hall.txt", "--moves", "b.txt"]
-  Stdin.after(1s, each("e", "jltey"))
-  Stdin.after(2s, "q")
-  expect main() == 0 and Fs.files["b.txt"] == other
-  expect Stdout.out.contains("Not exported: b.txt isn't an export.")
+  exit_code = edit_hall(() => {
+    expect press(each("e", "jltey")).contains("Not exported: b.txt isn't an export.")
+    end_by(:q)
+  })
+
+  expect exit_code == 0 and Fs.files["b.txt"] == other
 }
 
 test "an export creates its file, or replaces an empty one or an earlier export" {
   run_as_written()
-  write_map(samples.hall_text())
   earlier = moves.to_csv(moves.allowed(samples.drawn(samples.queue_loop)))
   if each(false, true) { io.save("b.txt", each("", earlier, "\u{feff}{earlier}")) }
   Env.arguments = ["hall.txt", "--moves", "b.txt"]
-  Stdin.after(1s, "e")
-  Stdin.after(2s, "q")
-  expect main() == 0 and Stdout.out.contains("Exported 154 moves to b.txt.")
-  expect Fs.files["b.txt"].count(byte => byte == '\n') == 1 + 154
+  exit_code = edit_hall(() => {
+    expect press("e").contains("Exported 154 moves to b.txt.")
+    end_by(:q)
+  })
+
+  expect exit_code == 0 and Fs.files["b.txt"].count(byte => byte == '\n') == 1 + 154
 }
 
 test "an export that fails says so" {
   run_as_written()
-  write_map(samples.small_loop)
   Fs.free_bytes = 0
-  Stdin.after(1s, "e")
-  Stdin.after(2s, "q")
-  expect main() == 0 and Stdout.out.contains("Not exported: moves.csv")
+  exit_code = edit_map(samples.small_loop, () => {
+    expect press("e").contains("Not exported: moves.csv")
+    end_by(:q)
+  })
+
+  expect exit_code == 0
 }
 
 test "it says so if there's no terminal" {
   Terminal.attached = false
-  expect main() == 1 and Log.lines.any(line => line.contains("can't use the terminal"))
-}
-
-const escape = "\x1b"
-
-// The text that's on the terminal now.
-fn screen() -> Text {
-  var pane = tui.Pane.new(80, 24, 0)
-  _ = pane.push(Stdout.out)
-  pane.frame(0).text()
-}
-
-// Types the keys all at once, and returns the screen half a second later.
-fn press(typed: Str) -> Text {
-  Stdin.after(0s, typed)
-  _ = tasks.sleep(500ms)
-  screen()
-}
-
-// Runs main on the hall, beside a technician who has to end it. Returns the exit code.
-fn edit_hall(technician: concurrent fn()) -> u8 {
-  write_map(samples.hall_text())
-  (exit_code, _) = tasks.all(
-    () => main(),
-    () => {
-      _ = tasks.sleep(1s)
-      technician()
-    },
-  )
-
-  exit_code
-}
-
-fn hall_with_wall(x: Int, y: Int) -> Text {
-  var floor = samples.hall()
-  floor.stamp(Cell(x, y), :wall)
-  map_file.encode(floor)
+  expect run_program(() => {}) == 1
+    and Log.lines.any(line => line.contains("can't use the terminal"))
 }
 
 test "a slip onto Alt doesn't paint, move or export" {
@@ -284,7 +238,7 @@ test "a slip onto Alt doesn't paint, move or export" {
     _ = press("{escape}f")
     _ = press("jlllll")
     for key in "cax\x7fle".chars { expect press("{escape}{key}").contains("5,1 floor") }
-    _ = press("q")
+    end_by(:q)
   })
 
   expect exit_code == 0 and io.list_names(".") == ["hall.txt"]
@@ -308,7 +262,7 @@ test "Alt-y isn't a yes, and leaves the question open" {
     expect press("jlt").contains("FAILS")
     expect press("e{escape}y").contains("Export the moves?") and not Fs.files.has("moves.csv")
     expect press("y").contains("Exported 154 moves")
-    _ = press("q")
+    end_by(:q)
   })
 }
 
@@ -338,7 +292,7 @@ test "no key with Alt changes the screen or any file, whatever is open" {
       expect (key, press(key), Fs.files) == (key, before.0, before.1)
     }
 
-    _ = press("\x03")
+    end_by(:ctrl_c)
   })
 }
 
@@ -353,18 +307,11 @@ test "a key with Alt counts as the key after e, so a y behind it redoes" {
   expect io.read_text("hall.txt") == hall_with_wall(1, 0)
 }
 
-// Another program adds an empty line to the hall, and then a wall is painted at 1,0.
-fn paint_on_changed_hall() {
-  write_map("{samples.hall_text()}\n")
-  _ = press("lw")
-  expect press("").contains("NOT SAVED")
-}
-
 test "closing the terminal leaves a map that can't be saved in a new file" {
   run_as_written()
   _ = edit_hall(() => {
     paint_on_changed_hall()
-    Signals.after(0s, :hup)
+    end_by(:hup)
   })
 
   expect io.read_text("hall.txt") == "{samples.hall_text()}\n"
@@ -376,7 +323,7 @@ test "a map that can't be saved takes the next name if the first is taken, and i
   io.save("hall.txt.unsaved", "mine")
   exit_code = edit_hall(() => {
     paint_on_changed_hall()
-    _ = press("q")
+    end_by(:q)
   })
 
   expect exit_code == 1 and Stdout.out.ends_with("{hall_with_wall(1, 0)}\n")
@@ -391,23 +338,8 @@ test "a map that can't be saved takes the next name if the first is taken, and i
 
 // Returns as soon as the screen shows it.
 fn paint_a_wall() {
-  Stdin.after(0s, "lw")
-  while not screen().contains("1,0 wall") { _ = tasks.sleep(1ms) }
-}
-
-type Way = q | ctrl_c | term | hup | end_of_input
-
-fn end_by(way: Way) {
-  match way {
-    :q => Stdin.after(0s, "q")
-    :ctrl_c => Stdin.after(0s, "\x03")
-    :term => Signals.after(0s, :term)
-    :hup => Signals.after(0s, :hup)
-    :end_of_input => {
-      Stdin.stays_open = false
-      Stdin.after(0s, "l")
-    }
-  }
+  send("lw")
+  while not screen().contains("1,0 wall") { wait(1ms) }
 }
 
 test "however it ends, the map is in its file or else in the first free one, and nothing else changes" {
@@ -429,7 +361,7 @@ test "however it ends, the map is in its file or else in the first free one, and
     if trouble == "changed" { write_map(" S\n") }
     if trouble == "read-only" { file_details.chmod("hall.txt", 0o444) }
     paint_a_wall()
-    _ = tasks.sleep(each(0s, 2s))
+    wait(each(0s, 2s))
     end_by(way)
   })
 
@@ -468,9 +400,11 @@ test "the last line says so if a map can't be kept in a new file either" {
 
 test "Ctrl-Z saves the map before it suspends, whatever is open" {
   run_as_written()
-  Stdin.after(1100ms, "lw{each("", "v", "?", "g", "e", "llr")}\x1a")
   _ = edit_hall(() => {
-    _ = tasks.sleep(300ms)
+    // All of this comes between two of the regular saves.
+    wait(100ms)
+    send("lw{each("", "v", "?", "g", "e", "llr")}\x1a")
+    wait(200ms)
     expect io.read_text("hall.txt") == hall_with_wall(1, 0)
     end_by(:ctrl_c)
   })
@@ -478,11 +412,11 @@ test "Ctrl-Z saves the map before it suspends, whatever is open" {
 
 test "a held key doesn't wait for a save each time it repeats" {
   run_as_written()
-  for repeat in 0..17 { Stdin.after(1s + 30ms * repeat, "L") }
   _ = edit_hall(() => {
     var versions = Set<List<u8>>()
-    for _ in 0..20 {
-      _ = tasks.sleep(30ms)
+    for repeat in 0..20 {
+      if repeat < 17 { send("L") }
+      wait(30ms)
       versions.add(Fs.files["hall.txt"])
     }
 
@@ -494,10 +428,15 @@ test "a held key doesn't wait for a save each time it repeats" {
 test "whenever a signal comes among keys, frames and saves, the file has each wall that was shown" {
   run_as_written()
   write_map(" .   .   .\n")
-  Stdin.after(400ms, "w")
-  Stdin.after(each(495ms, 505ms, 515ms), "lw")
-  Signals.after(1ms * each(490..550), :term)
-  _ = main()
+
+  // The first regular save comes 100 ms after the technician does.
+  (until_keys, until_signal) = (each(95ms, 105ms, 115ms), 1ms * each(90..150))
+  _ = run_program(arrives_after: 400ms, () => {
+    send("w")
+    Signals.after(until_signal, :term)
+    wait(until_keys)
+    send("lw")
+  })
 
   // A change to the row sends all of it again, so the last one that's sent has every wall.
   shown =
@@ -514,7 +453,7 @@ test "Tab ends a block and goes to a finding, F1 opens the help, and the key tha
     expect found.contains("1 of 4: One breakdown here cuts off the station at 16,2.")
     expect press("{escape}OP").contains("Help (any key closes it)")
     expect not press("w").contains("Help (any key closes it)")
-    _ = press("q")
+    end_by(:q)
   })
 
   expect exit_code == 0 and io.read_text("hall.txt") == samples.hall_text()
@@ -525,7 +464,7 @@ test "Delete and Backspace each clear a shelf with its arrows" {
   _ = edit_hall(() => {
     expect press("lll{escape}[3~l\x7f").contains("PASSES, 4 warnings")
     expect press("e").contains("Exported 150 moves")
-    _ = press("q")
+    end_by(:q)
   })
 
   expect io.read_text("hall.txt").lines()[..2] == [
@@ -539,15 +478,15 @@ test "a route can be paused, stepped and played on, and q closes only the route"
   exit_code = edit_hall(() => {
     paused = press("lllr ")
     expect paused.contains("Step 1 of 87") and paused.contains("Space play")
-    _ = tasks.sleep(1s)
+    wait(1s)
     expect screen() == paused
     stepped = press("lll")
     expect stepped.contains("Step 4 of 87") and stepped.contains("At 1,3, facing north")
     _ = press(" ")
-    _ = tasks.sleep(15s)
+    wait(15s)
     expect screen().contains("Step 87 of 87")
     expect press("q").contains("3,0 shelf") and Terminal.mode is not :normal
-    _ = press("q")
+    end_by(:q)
   })
 
   expect exit_code == 0
@@ -558,7 +497,7 @@ test "q cancels resizing, and only a second q quits" {
   exit_code = edit_hall(() => {
     expect press("gl").contains("Floor size: 19 by 8")
     expect press("q").contains("0,0 wall") and Terminal.mode is not :normal
-    _ = press("q")
+    end_by(:q)
   })
 
   expect exit_code == 0 and io.read_text("hall.txt") == samples.hall_text()
@@ -569,9 +508,9 @@ test "saving goes on by itself once another program puts the file back" {
   exit_code = edit_hall(() => {
     paint_on_changed_hall()
     write_map(samples.hall_text())
-    _ = tasks.sleep(2s)
+    wait(2s)
     expect not screen().contains("NOT SAVED") and io.read_text("hall.txt") == hall_with_wall(1, 0)
-    _ = press("q")
+    end_by(:q)
   })
 
   expect exit_code == 0 and io.list_names(".") == ["hall.txt"]
@@ -580,13 +519,13 @@ test "saving goes on by itself once another program puts the file back" {
 test "it needs a map's name" {
   run_as_written()
   Env.arguments = []
-  expect main() == 2 and Fs.files.is_empty()
+  expect run_program(() => {}) == 2 and Fs.files.is_empty()
   expect Log.lines == ["lanes: too few arguments for MAP: expected 1 (see --help)"]
 }
 
 test "a folder isn't a map" {
   run_as_written()
   Env.arguments = ["."]
-  expect main() == 1 and Fs.files.is_empty()
+  expect run_program(() => {}) == 1 and Fs.files.is_empty()
   expect Log.lines == ["lanes: .: it's a folder"]
 }

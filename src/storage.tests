@@ -77,6 +77,21 @@ test "another editor's map isn't overwritten, though this one was once refused t
   expect Fs.files["hall.txt"] == " S\n"
 }
 
+test "of two editors that save at once, the second is refused" {
+  run_as_written()
+  io.save("hall.txt", " .\n")
+  opened = open("hall.txt", "moves.csv")
+  texts: List<Text> = [" S\n", " P\n"]
+  saved = tasks.map(texts, text => {
+    var files = copy opened
+    files.save(map_file.decode(text)) catch Error(e) { return e.message }
+    text
+  })
+
+  expect saved.count(text => text == "another program has changed hall.txt") == 1
+  expect saved.count(text => Fs.files["hall.txt"] == text.bytes) == 1
+}
+
 test "among editors that take turns, a save works only on a file that's as its editor left it" {
   texts: List<Text> = [" .\n", " S\n", " P\n", " C\n"]
   var rng = random.new(u64(each(0..20)))
