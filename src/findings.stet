@@ -89,7 +89,7 @@ pub spec fn Finding.is_true(self, floor: Floor) -> Bool {
   }
 }
 
-pub spec fn is_marked(found: [Finding], problem: Problem, cell: Cell) -> Bool {
+pub spec fn is_reported(found: [Finding], problem: Problem, cell: Cell) -> Bool {
   found.any(finding => finding.problem == problem and finding.cells.has(cell))
 }
 
@@ -98,7 +98,7 @@ pub spec fn has_fault(found: [Finding]) -> Bool { found.any(finding => finding.p
 pub spec fn has_every_unserved_shelf(found: [Finding], scene: Scene) -> Bool {
   every cell: Cell {
     if scene.floor.kind(cell) == :shelf and not scene.has_round_trip(cell, stop_kind(scene.load)) {
-      is_marked(found, shelf_problem(scene.load), cell)
+      is_reported(found, shelf_problem(scene.load), cell)
     }
   }
 }
@@ -106,7 +106,7 @@ pub spec fn has_every_unserved_shelf(found: [Finding], scene: Scene) -> Bool {
 pub spec fn has_every_unusable_queue(found: [Finding], floor: Floor) -> Bool {
   every cell: Cell {
     if is_station_queue(floor, cell) and not is_usable_queue(floor, cell) {
-      is_marked(found, :unusable_queue, cell)
+      is_reported(found, :unusable_queue, cell)
     }
   }
 }
@@ -115,8 +115,8 @@ pub spec fn has_every_unusable_queue(found: [Finding], floor: Floor) -> Bool {
 pub spec fn has_every_trap(found: [Finding], scene: Scene) -> Bool {
   every home: Cell, pose: Pose {
     if scene.is_trapped(home, pose) {
-      is_marked(found, trap_problem(scene.load), pose.cell)
-        or (scene.is_on_home_circuit(pose) and is_marked(found, home_problem(scene.load), home))
+      is_reported(found, trap_problem(scene.load), pose.cell)
+        or (scene.is_on_home_circuit(pose) and is_reported(found, home_problem(scene.load), home))
     }
   }
 }
@@ -124,7 +124,7 @@ pub spec fn has_every_trap(found: [Finding], scene: Scene) -> Bool {
 pub spec fn has_every_idle_stop(found: [Finding], scene: Scene) -> Bool {
   every stop: Cell {
     if scene.floor.kind(stop) == stop_kind(scene.load) and not scene.is_in_use(stop) {
-      is_marked(found, idle_problem(scene.load), stop)
+      is_reported(found, idle_problem(scene.load), stop)
     }
   }
 }
@@ -151,7 +151,8 @@ pub spec fn has_every_stop_at_risk(found: [Finding], scene: Scene) -> Bool {
   }
 }
 
-pub spec fn has_every_fault(found: [Finding], scene: Scene) -> Bool {
+// These are the faults of round trips and traps, and not those of queues, bays or missing stamps.
+pub spec fn has_every_route_fault(found: [Finding], scene: Scene) -> Bool {
   opaque
   has_every_unserved_shelf(found, scene)
     and has_every_trap(found, scene)
@@ -159,9 +160,9 @@ pub spec fn has_every_fault(found: [Finding], scene: Scene) -> Bool {
     and (has_fault(found) or every home: Cell { scene.always_gets_home(home) })
 }
 
-pub proof fn keeps_every_fault(fewer: [Finding], more: [Finding], scene: Scene) {
-  require has_every_fault(fewer, scene), every finding in fewer { more.has(finding) }
-  claim has_every_fault(more, scene)
+pub proof fn keeps_every_route_fault(fewer: [Finding], more: [Finding], scene: Scene) {
+  require has_every_route_fault(fewer, scene), every finding in fewer { more.has(finding) }
+  claim has_every_route_fault(more, scene)
 }
 
 pub proof fn keeps_every_stop_at_risk(fewer: [Finding], more: [Finding], scene: Scene) {

@@ -3,7 +3,7 @@ import extra/term_ui as ui
 import extra/tui { Run, Style }
 import ./floors { Kind }
 import ./keys
-import ./plan { Mark }
+import ./floor_view { Mark }
 
 const bold = Style { bold: true }
 
@@ -46,6 +46,6 @@ pub fn show() {
 fn stamp_legend(kinds: [Kind]) {
   ui.styled_text(kinds.flat_map(kind => [
     Run { text: "{keys.stamp_key(kind)}", style: bold },
-    Run { text: " {kind.title}".pad_end(16), style: plan.kind_style(kind) },
+    Run { text: " {kind.title}".pad_end(16), style: floor_view.kind_style(kind) },
   ]))
 }

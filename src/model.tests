@@ -14,10 +14,12 @@ fn ahead(cell: Cell, heading: Heading) -> Cell {
 
 fn all_ways(cell: Cell) -> List<Pose> { Heading.all.map(heading => Pose(cell, heading)) }
 
-pub fn is_marked(floor: Floor, cell: Cell) -> Bool { floor.marking(cell) is :empty_only | :narrow }
+pub fn is_empty_only_or_narrow(floor: Floor, cell: Cell) -> Bool {
+  floor.marking(cell) is :empty_only | :narrow
+}
 
 fn is_obstacle(floor: Floor, cell: Cell) -> Bool {
-  floor.kind(cell) is :wall | :shelf or is_marked(floor, cell)
+  floor.kind(cell) is :wall | :shelf or is_empty_only_or_narrow(floor, cell)
 }
 
 fn takes_room(floor: Floor, cell: Cell) -> Bool {
@@ -49,7 +51,7 @@ pub fn reach(floor: Floor, is_loaded: Bool, starts: [Pose]) -> List<Pose> {
 // Everywhere that a robot can get to from its home, which for a loaded one is its shelf's place.
 pub fn range_of(floor: Floor, is_loaded: Bool, home: Cell) -> List<Pose> {
   if not is_loaded { return reach(floor, false, all_ways(home)) }
-  if is_marked(floor, home) { return [] }
+  if is_empty_only_or_narrow(floor, home) { return [] }
 
   var starts = List<Pose>()
   for heading in Heading.all {
@@ -73,7 +75,7 @@ pub fn range_of(floor: Floor, is_loaded: Bool, home: Cell) -> List<Pose> {
 pub fn gets_home(floor: Floor, is_loaded: Bool, from: Pose, home: Cell) -> Bool {
   reached = reach(floor, is_loaded, [from])
   if not is_loaded { return reached.any(pose => pose.cell == home) }
-  if is_marked(floor, home) { return false }
+  if is_empty_only_or_narrow(floor, home) { return false }
 
   reached.any(pose => Heading.all.any(heading => {
     ahead(pose.cell, heading) == home
@@ -132,8 +134,8 @@ pub fn cuts_off(floor: Floor, is_loaded: Bool, stalled: Cell, stop: Cell) -> Boo
   var for_empty = copy floor
   for_empty.stamp(stalled, :wall)
 
-  // In a marked cell, it's where no loaded robot goes, and it takes no room.
-  for_loaded = if is_marked(floor, stalled) { floor } else { for_empty }
+  // In an empty-only or narrow cell, it's where no loaded robot goes, and it takes no room.
+  for_loaded = if is_empty_only_or_narrow(floor, stalled) { floor } else { for_empty }
   blocked = if is_loaded { for_loaded } else { for_empty }
   loses_its_jobs =
     is_loaded and has_job(floor, floor, stop) and not has_job(for_loaded, for_empty, stop)
@@ -162,7 +164,7 @@ pub fn queue_leads_to(floor: Floor, queue: Cell, goals: [Kind]) -> Bool {
 fn queue_arrivals(floor: Floor, starts: [Pose]) -> List<Pose> {
   var reached = Set<Pose>(), waiting = copy starts
   while waiting.pop() is some(pose) {
-    if is_marked(floor, pose.cell) { continue }
+    if is_empty_only_or_narrow(floor, pose.cell) { continue }
     if not reached.add(pose) or floor.kind(pose.cell) != :queue { continue }
 
     if floor.has_arrow(pose.cell, pose.heading) {
@@ -184,7 +186,7 @@ pub fn can_carry_through(floor: Floor, queue: Cell) -> Bool {
 
 // Either any shelf has room to turn here, or one that pulls out or parks here has.
 pub fn can_turn_some_shelf(floor: Floor, cell: Cell) -> Bool {
-  movable = floor.cells_of(:shelf).filter(shelf => not is_marked(floor, shelf))
+  movable = floor.cells_of(:shelf).filter(shelf => not is_empty_only_or_narrow(floor, shelf))
   serves_a_shelf = movable.any(shelf => Heading.all.any(heading => {
     (ahead(cell, heading) == shelf and floor.has_arrow(cell, heading))
       or (ahead(shelf, heading) == cell and floor.has_arrow(shelf, heading))

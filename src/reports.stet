@@ -1,7 +1,7 @@
 // Checks a whole map, and says whether it passes.
 import ./breakdowns
 import ./driving { Load }
-import ./findings { Finding, Problem, has_every_fault, is_marked }
+import ./findings { Finding, Problem, has_every_route_fault, is_reported }
 import ./floors { Floor, Kind }
 import ./grid { Cell, Pose }
 import ./queues
@@ -19,7 +19,7 @@ pub type Report {
   marks: Map<Cell, Size>,
 }
   claim every finding in @findings { finding.is_true(@floor) }
-  claim every load: Load { has_every_fault(@findings, Scene(@floor, load)) }
+  claim every load: Load { has_every_route_fault(@findings, Scene(@floor, load)) }
   claim findings.has_every_unusable_queue(@findings, @floor)
   claim every load: Load {
     if @has_breakdowns {
@@ -95,9 +95,10 @@ pub fn judge(floor: Floor) -> Report {
   claim identical(result.floor, floor) and not result.has_breakdowns
 
   (empty, loaded) = (route_findings(floor, :empty), route_findings(floor, :loaded))
-  sorted = in_order(joined(joined(empty, loaded), stamp_findings(floor)))
-  proof findings.keeps_every_fault(empty, sorted, Scene(floor, :empty))
-  proof findings.keeps_every_fault(loaded, sorted, Scene(floor, :loaded))
+  others = joined(stamp_findings(floor), turning_spot_findings(floor))
+  sorted = in_order(joined(joined(empty, loaded), others))
+  proof findings.keeps_every_route_fault(empty, sorted, Scene(floor, :empty))
+  proof findings.keeps_every_route_fault(loaded, sorted, Scene(floor, :loaded))
   Report { floor, findings: sorted, has_breakdowns: false, marks: first_positions(sorted) }
 }
 
@@ -113,10 +114,10 @@ pub fn Report.with_breakdowns(self) -> Report {
   sorted = in_order(joined(@findings, joined(empty, loaded)))
   proof findings.keeps_every_stop_at_risk(empty, sorted, Scene(@floor, :empty))
   proof findings.keeps_every_stop_at_risk(loaded, sorted, Scene(@floor, :loaded))
-  proof findings.keeps_every_fault(@findings, sorted, Scene(@floor, :empty))
+  proof findings.keeps_every_route_fault(@findings, sorted, Scene(@floor, :empty))
 
   // The loaded robots' faults carry over just as the empty ones' do.
-  proof findings.keeps_every_fault(@findings, sorted, Scene(@floor, :loaded))
+  proof findings.keeps_every_route_fault(@findings, sorted, Scene(@floor, :loaded))
   Report { floor: @floor, findings: sorted, has_breakdowns: true, marks: first_positions(sorted) }
 }
 
@@ -146,10 +147,10 @@ fn first_positions(found: [Finding]) -> Map<Cell, Size> {
 
 fn route_findings(floor: Floor, load: Load) -> List<Finding> {
   claim every finding in result { finding.is_true(floor) }
-  claim has_every_fault(result, Scene(floor, load))
+  claim has_every_route_fault(result, Scene(floor, load))
 
   known = unserved_findings(floor, load)
-  joined(known, trap_findings(floor, load, marked_cells(known, findings.home_problem(load))))
+  joined(known, trap_findings(floor, load, reported_cells(known, findings.home_problem(load))))
 }
 
 fn joined(first: [Finding], second: [Finding]) -> List<Finding> {
@@ -158,21 +159,21 @@ fn joined(first: [Finding], second: [Finding]) -> List<Finding> {
   }
 
   claim every problem: Problem, cell: Cell {
-    is_marked(result, problem, cell)
-      == (is_marked(first, problem, cell) or is_marked(second, problem, cell))
+    is_reported(result, problem, cell)
+      == (is_reported(first, problem, cell) or is_reported(second, problem, cell))
   }
 
   first + second
 }
 
-fn marked_cells(found: [Finding], problem: Problem) -> Set<Cell> {
-  claim every cell: Cell { result.has(cell) == is_marked(found, problem, cell) }
+fn reported_cells(found: [Finding], problem: Problem) -> Set<Cell> {
+  claim every cell: Cell { result.has(cell) == is_reported(found, problem, cell) }
 
   Set.of(found.filter(finding => finding.problem == problem).flat_map(finding => finding.cells))
 }
 
 fn one_for_each(problem: Problem, cells: [Cell]) -> List<Finding> {
-  claim every cell in cells { is_marked(result, problem, cell) }
+  claim every cell in cells { is_reported(result, problem, cell) }
   claim every finding in result {
     finding.problem == problem and every cell in finding.cells { cells.has(cell) }
   }
@@ -180,6 +181,7 @@ fn one_for_each(problem: Problem, cells: [Cell]) -> List<Finding> {
   cells.map(cell => Finding { problem, cells: [cell] })
 }
 
+// Stamps that are missing, and bays and queues that can't do their job.
 fn stamp_findings(floor: Floor) -> List<Finding> {
   claim every finding in result { finding.is_true(floor) }
   claim findings.has_every_unusable_queue(result, floor)
@@ -188,7 +190,6 @@ fn stamp_findings(floor: Floor) -> List<Finding> {
     + one_for_each(:unreachable_place, waiting.unreachable_places(floor))
     + one_for_each(:stray_queue, waiting.stray_queues(floor))
     + one_for_each(:unusable_queue, queues.unusable_cells(floor))
-    + one_for_each(:cramped_turn, cramped_turning_spots(floor))
 }
 
 const needed_stamps: List<(Kind, Problem)> = [
@@ -201,6 +202,14 @@ fn missing_stamps(floor: Floor) -> List<Finding> {
   needed_stamps
     .filter(((kind, _)) => floor.cells_of(kind).is_empty())
     .map(((_, problem)) => Finding { problem })
+}
+
+fn turning_spot_findings(floor: Floor) -> List<Finding> {
+  claim every finding in result { finding.is_true(floor) }
+
+  cramped = floor.cells()
+    .filter(cell => floor.is_turning_spot(cell) and not driving.can_turn_some_shelf(floor, cell))
+  one_for_each(:cramped_turn, cramped)
 }
 
 fn unserved_findings(floor: Floor, load: Load) -> List<Finding> {
@@ -222,7 +231,7 @@ fn trap_findings(floor: Floor, load: Load, faulty_homes: Set<Cell>) -> List<Find
   claim every finding in result { finding.is_true(floor) }
   claim every pose: Pose {
     if traps.is_to_blame(scene, faulty_homes, pose) {
-      is_marked(result, findings.trap_problem(load), pose.cell)
+      is_reported(result, findings.trap_problem(load), pose.cell)
     }
   }
 
@@ -266,9 +275,4 @@ fn weak_finding(survey: breakdowns.Survey, load: Load, stop: Cell) -> Finding? {
   if cells.is_empty() { return none }
 
   Finding { problem: findings.weak_problem(load), cells, cut_off: stop }
-}
-
-fn cramped_turning_spots(floor: Floor) -> List<Cell> {
-  floor.cells()
-    .filter(cell => floor.is_turning_spot(cell) and not driving.can_turn_some_shelf(floor, cell))
 }

@@ -1,6 +1,6 @@
 import ./grid { Heading }
 import ./model
-import ./plan
+import ./floor_view
 import ./samples { check_floor, drawn, forked_loop, marked, showing }
 
 fn problems(floor: Floor) -> List<Problem> {
@@ -131,7 +131,7 @@ test "a whole report agrees with the model: its findings, its verdict and each c
     for cell in floor.cells() {
       worst = expected.keys().first_where(sign => expected[sign].any(flag => flag.cell == cell))
       shown = if report.finding_at(cell) is some(finding) {
-        plan.mark_of(finding.problem).sign
+        floor_view.mark_of(finding.problem).sign
       } else {
         ""
       }
@@ -176,7 +176,7 @@ test "on floors full of queues, just those that the model can carry no shelf thr
   var usable = 0, unusable = 0
   for seed, plain in each(samples.assorted_floors(200), samples.marked_floors(200)) {
     floor = samples.with_queues(plain, u64(seed))
-    reported = marked_cells(check_floor(floor).findings, :unusable_queue)
+    reported = reported_cells(check_floor(floor).findings, :unusable_queue)
     expect reported == Set.of(model_unusable_queues(floor))
     usable += floor.cells_of(:queue).count(queue => model.can_carry_through(floor, queue))
     unusable += reported.size

@@ -4,7 +4,7 @@ import ./floors { Floor, Kind, Marking }
 import ./grid { Cell, Heading }
 import ./map_file
 import ./moves
-import ./plan
+import ./floor_view
 import ./reports { Report }
 
 pub fn drawn(picture: Str) -> Floor {
@@ -17,7 +17,8 @@ pub fn check_floor(floor: Floor) -> Report { reports.judge(floor).with_breakdown
 pub fn showing(floor: Floor, sign: Str) -> List<Cell> {
   report = check_floor(floor)
   floor.cells().filter(
-    cell => report.finding_at(cell) is some(finding) and plan.mark_of(finding.problem).sign == sign
+    cell => report.finding_at(cell) is some(finding)
+      and floor_view.mark_of(finding.problem).sign == sign
   )
 }
 

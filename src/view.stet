@@ -5,7 +5,7 @@ import ./app { App, Playback }
 import ./floors { Floor }
 import ./help
 import ./keys
-import ./plan
+import ./floor_view
 
 const step_time = 150ms
 const alarm = Style { color: :red, bold: true }
@@ -22,7 +22,7 @@ pub fn show(edit app: App) {
   })
 
   if app.save_error is some(message) { ui.label("NOT SAVED: {message}", style: alarm) }
-  ui.canvas((edit frame) => plan.draw(edit frame, app))
+  ui.canvas((edit frame) => floor_view.draw(edit frame, app))
   ui.separator()
   match app.mode {
     :editing | :reading_help | :exporting(_) => editing_footer(app)
@@ -123,7 +123,7 @@ fn message_line(app: App) {
   finding = report.value.finding_at(app.cursor)
     else report.findings.first_where(general => general.cells.is_empty())
     else return ui.label("")
-  mark = plan.mark_of(finding.problem)
+  mark = floor_view.mark_of(finding.problem)
   ui.styled_text([
     Run { text: mark.sign, style: mark.style() },
     Run { text: " {finding.message()}" },

@@ -91,7 +91,7 @@ test "each cell shows its finding's sign and no other, at either zoom" {
       signs = face.filter(symbol => symbol is 'X' | '!' | '?' | '*').map(symbol => "{symbol}")
       expect signs.join("")
         == if report.finding_at(cell) is some(finding) {
-          plan.mark_of(finding.problem).sign
+          floor_view.mark_of(finding.problem).sign
         } else {
           ""
         }
