@@ -7,8 +7,14 @@ import ./roads { Roads }
 import ./rules { Scene }
 
 // A loaded robot has to fetch its shelf first, which it does on the `empty_roads`.
-pub type Survey { floor: Floor, roads: Roads, empty_roads: Roads?, chargers: List<Cell> }
-  claim identical(@floor, @scene().floor)
+pub type Survey {
+  floor: Floor,
+  pub readonly load: Load,
+  roads: Roads,
+  empty_roads: Roads?,
+  chargers: List<Cell>,
+}
+  claim identical(@floor, @scene().floor) and @load == @scene().load
   claim (@empty_roads is not none) == (@scene().load == :loaded)
   claim if @empty_roads is some(empty) { identical(empty.scene(), Scene(@floor, :empty)) }
   claim every cell: Cell { @chargers.has(cell) == (@floor.kind(cell) == :charger) }
@@ -18,6 +24,7 @@ pub spec fn Survey.scene(self) -> Scene { @roads.scene() }
 pub fn Survey.new(floor: Floor, load: Load) -> Survey {
   Survey {
     floor,
+    load,
     roads: Roads(floor, load),
     empty_roads: if load == :loaded { Roads(floor, :empty) } else { none },
     chargers: floor.cells_of(:charger),
@@ -35,16 +42,13 @@ spec fn can_do(scene: Scene, work: Work, stop: Cell) -> Bool {
 }
 
 // The cells where a stalled robot would cut off this stop, in reading order, and without the stop
-// itself. It's none if the stop has no round trip to begin with.
-pub fn Survey.weak_cells(self, stop: Cell) -> List<Cell>? {
+// itself. A stop with no round trip has nothing to lose.
+pub fn Survey.weak_cells(self, stop: Cell) -> List<Cell> {
   proved require @scene().floor.kind(stop) != :wall
-  claim (result is not none) == @scene().is_in_use(stop)
-  claim if result is some(cells) {
-    every cell: Cell { cells.has(cell) == @scene().cuts_off(cell, stop) }
-  }
+  claim every cell: Cell { result.has(cell) == @scene().cuts_off(cell, stop) }
 
   // A job includes a trip, so it needs every cell that the trips do.
-  @needed_cells(:job, stop) else @needed_cells(:trip, stop)
+  @needed_cells(:job, stop) else @needed_cells(:trip, stop) else []
 }
 
 spec fn is_needed(scene: Scene, work: Work, stop: Cell, cell: Cell) -> Bool {
@@ -53,6 +57,7 @@ spec fn is_needed(scene: Scene, work: Work, stop: Cell, cell: Cell) -> Bool {
     and not can_do(scene.with_stalled(cell), work, stop)
 }
 
+// It's none if the work can't be done even with no breakdown.
 fn Survey.needed_cells(self, work: Work, stop: Cell) -> List<Cell>? {
   proved require @scene().floor.kind(stop) != :wall
   claim (result is not none) == can_do(@scene(), work, stop)
@@ -119,7 +124,7 @@ fn Survey.cells_of_a_trip(self, stop: Cell, stalled: Cell?) -> Set<Cell>? {
     }
 
     // An empty robot can turn at the stop, so the other headings would do no better.
-    if @empty_roads is none {
+    if @load == :empty {
       proof any_heading_will_do(scene)
       break
     }

@@ -2,7 +2,7 @@ import ./model
 import ./samples { drawn }
 import ./trips
 
-fn weak_cells(floor: Floor, load: Load, stop: Cell) -> List<Cell>? {
+fn weak_cells(floor: Floor, load: Load, stop: Cell) -> List<Cell> {
   Survey(floor, load).weak_cells(stop)
 }
 
@@ -18,18 +18,18 @@ test "a single lane is weak, and a stretch with a bypass isn't" {
 }
 
 test "a stop with no round trip has no weak cells to give" {
-  expect weak_cells(drawn(" C > . > S"), :empty, Cell(0, 0)) is none
+  expect weak_cells(drawn(" C > . > S"), :empty, Cell(0, 0)).is_empty()
 }
 
 test "a robot that stalls beside a turning spot takes its room" {
   var floor = drawn(samples.small_loop)
   (station, beside) = (Cell(2, 3), Cell(4, 1))
-  expect weak_cells(floor, :loaded, station) is some(weak)
-    and weak.size == 9
-    and not weak.has(beside)
+  before = weak_cells(floor, :loaded, station)
+  expect before.size == 9 and not before.has(beside)
 
   floor.set_arrow(Cell(3, 1), :east, true)
-  expect weak_cells(floor, :loaded, station) is some(weak) and weak.size == 10 and weak.has(beside)
+  after = weak_cells(floor, :loaded, station)
+  expect after.size == 10 and after.has(beside)
 }
 
 test "a robot that stalls in an empty-only cell blocks it, but takes no room" {
@@ -37,10 +37,8 @@ test "a robot that stalls in an empty-only cell blocks it, but takes no room" {
   (station, charger, beside) = (Cell(2, 3), Cell(0, 2), Cell(4, 1))
   floor.set_arrow(Cell(3, 1), :east, true)
   for cell in [charger, beside] { floor.set_marking(cell, :empty_only) }
-  expect weak_cells(floor, :loaded, station) is some(weak)
-    and weak.size == 9
-    and weak.has(charger)
-    and not weak.has(beside)
+  weak = weak_cells(floor, :loaded, station)
+  expect weak.size == 9 and weak.has(charger) and not weak.has(beside)
 }
 
 test "a station needs a charger's cell only if there's no other, on any circuit" {
@@ -49,28 +47,28 @@ test "a station needs a charger's cell only if there's no other, on any circuit"
 
   // This one is the closest, but it isn't joined to the loop.
   floor.stamp(Cell(2, 4), :charger)
-  expect weak_cells(floor, :loaded, station) is some(weak) and weak.has(charger)
+  expect weak_cells(floor, :loaded, station).has(charger)
 
   floor.stamp(Cell(3, 2), :charger)
-  expect weak_cells(floor, :loaded, station) is some(weak) and not weak.has(charger)
+  weak = weak_cells(floor, :loaded, station)
+  expect not weak.is_empty() and not weak.has(charger)
 }
 
 test "a station's own loop is checked even before there's a charger" {
   var floor = drawn(samples.small_loop)
   floor.stamp(Cell(0, 2), :plain)
-  expect weak_cells(floor, :loaded, Cell(2, 3))?.size == 8
+  expect weak_cells(floor, :loaded, Cell(2, 3)).size == 8
 }
 
 test "weak cells agree with the model, which tries a breakdown on every cell" {
   for floor in each(samples.assorted_floors(100), samples.marked_floors(100)) {
     for load in Load.all {
+      (survey, is_loaded) = (Survey(floor, load), load == :loaded)
       for stop in floor.cells_of(trips.stop_kind(load)) {
-        found = weak_cells(floor, load, stop)
-        expect (found is not none) == model.is_served(floor, load == :loaded, stop)
-        if found is some(weak) {
-          expect weak
-            == floor.cells().filter(cell => model.cuts_off(floor, load == :loaded, cell, stop))
-        }
+        is_served = model.is_served(floor, is_loaded, stop)
+        expect (survey.needed_cells(:trip, stop) is not none) == is_served
+        expect survey.weak_cells(stop) == floor.cells()
+          .filter(cell => is_served and model.cuts_off(floor, is_loaded, cell, stop))
       }
     }
   }

@@ -256,23 +256,22 @@ fn weak_findings(floor: Floor, load: Load) -> List<Finding> {
       }
     }
 
-    if weak_finding(survey, load, stop) is some(finding) { found.push(finding) }
+    if weak_finding(survey, stop) is some(finding) { found.push(finding) }
   }
 
   found
 }
 
-fn weak_finding(survey: breakdowns.Survey, load: Load, stop: Cell) -> Finding? {
-  proved require survey.scene().load == load,
-    survey.scene().floor.kind(stop) == trips.stop_kind(load)
+fn weak_finding(survey: breakdowns.Survey, stop: Cell) -> Finding? {
+  proved require survey.scene().floor.kind(stop) == trips.stop_kind(survey.scene().load)
   claim if result is some(finding) {
     finding.is_true(survey.scene().floor) and finding.covers(survey.scene(), stop)
   } else {
     not findings.is_at_risk(survey.scene(), stop)
   }
 
-  cells = try survey.weak_cells(stop)
+  cells = survey.weak_cells(stop)
   if cells.is_empty() { return none }
 
-  Finding { problem: findings.weak_problem(load), cells, cut_off: stop }
+  Finding { problem: findings.weak_problem(survey.load), cells, cut_off: stop }
 }
