@@ -6,61 +6,64 @@ import ./rules { Scene }
 
 part proofs/detours
 
+// Like a `legs.Dock`, but the pose in the lane is given as its node.
+pub data Dock { in_lane: u32, parked: Pose }
+
 // The result of a search. `nearer` has each node's neighbor toward the root, and the root's is
-// itself. `docks` has, for each shelf, a node in the lane and the pose under the shelf.
+// itself. `docks` has one for each shelf that was found.
 pub type Tree {
   pub readonly root: u32,
   pub readonly stalled: Cell?,
   nearer: List<u32?>,
-  pub readonly docks: Map<Cell, (u32, Pose)>,
+  pub readonly docks: Map<Cell, Dock>,
 }
 
 spec fn Tree.has(self, node: u32) -> Bool { node < @nearer.size and @nearer[node] is not none }
 
 // Each link and each dock is legal, with the stalled robot where it is.
-pub spec fn Tree.is_legal(self, roads: PoseGraph) -> Bool {
-  scene = roads.scene().with_stalled(@stalled)
-  @nearer.size == roads.nodes.size
+pub spec fn Tree.is_legal(self, graph: PoseGraph) -> Bool {
+  scene = graph.scene().with_stalled(@stalled)
+  @nearer.size == graph.nodes.size
     and @has(@root)
     and (every node, link in @nearer {
       if link is some(nearer) and node != @root {
         @has(nearer)
           and scene.is_step_toward(
-            roads.direction,
-            roads.nodes[nearer].pose,
-            roads.nodes[node].pose,
+            graph.direction,
+            graph.nodes[nearer].pose,
+            graph.nodes[node].pose,
           )
       }
     })
     and every shelf, dock in @docks {
-      @has(dock.0)
-        and dock.1.cell == shelf
-        and scene.can_dock(roads.direction, roads.nodes[dock.0].pose, dock.1)
+      @has(dock.in_lane)
+        and dock.parked.cell == shelf
+        and scene.can_dock(graph.direction, graph.nodes[dock.in_lane].pose, dock.parked)
     }
 }
 
 // The tree is a finished search from this stop.
-pub spec fn Tree.is_whole(self, roads: PoseGraph, stop: Pose, stalled: Cell?) -> Bool {
-  @is_legal(roads) and @is_closed(roads) and roads.nodes[@root].pose == stop and @stalled == stalled
+pub spec fn Tree.is_whole(self, graph: PoseGraph, stop: Pose, stalled: Cell?) -> Bool {
+  @is_legal(graph) and @is_closed(graph) and graph.nodes[@root].pose == stop and @stalled == stalled
 }
 
-pub fn Tree.reaches(self, roads: PoseGraph, pose: Pose) -> Bool {
-  claim if result { @has_pose(roads, pose) }
+pub fn Tree.reaches(self, graph: PoseGraph, pose: Pose) -> Bool {
+  claim if result { @has_pose(graph, pose) }
 
-  @nearer[pose_graph.node_of(roads.floor, pose)] is not none
+  @nearer[pose_graph.node_of(graph.floor, pose)] is not none
 }
 
-pub fn explore(roads: PoseGraph, stop: Pose, stalled: Cell?) -> Tree {
+pub fn explore(graph: PoseGraph, stop: Pose, stalled: Cell?) -> Tree {
   proved require stalled != stop.cell
-  claim result.is_whole(roads, stop, stalled)
+  claim result.is_whole(graph, stop, stalled)
   claim every shelf: Cell {
-    if roads.scene().with_stalled(stalled).has_leg(roads.direction, stop, shelf) {
+    if graph.scene().with_stalled(stalled).has_leg(graph.direction, stop, shelf) {
       result.docks.has(shelf)
     }
   }
 
-  root = pose_graph.node_of(roads.floor, stop)
-  var tree = Tree { root, stalled, nearer: List.filled(roads.nodes.size, none), docks: Map() }
+  root = pose_graph.node_of(graph.floor, stop)
+  var tree = Tree { root, stalled, nearer: List.filled(graph.nodes.size, none), docks: Map() }
   var waiting = Deque<u32>()
   tree.nearer[root] = root
   waiting.push_back(root)
@@ -68,20 +71,20 @@ pub fn explore(roads: PoseGraph, stop: Pose, stalled: Cell?) -> Tree {
     invariant every other in waiting { tree.has(other) }
     invariant every other: u32 {
       if tree.has(other) {
-        waiting.items().has(other) or tree.has_all_beyond(roads, other)
+        waiting.items().has(other) or tree.has_all_beyond(graph, other)
       }
     }
 
-    tree.visit(roads, node, edit waiting)
+    tree.visit(graph, node, edit waiting)
   }
 
-  proof misses_no_shelf(tree, roads)
+  proof misses_no_shelf(tree, graph)
   tree
 }
 
-fn Tree.visit(edit self, roads: PoseGraph, node: u32, edit waiting: Deque<u32>) {
-  proved require @is_legal(roads), @has(node), @stalled != roads.nodes[node].pose.cell
-  claim @is_legal(roads) and @has_all_beyond(roads, node)
+fn Tree.visit(edit self, graph: PoseGraph, node: u32, edit waiting: Deque<u32>) {
+  proved require @is_legal(graph), @has(node), @stalled != graph.nodes[node].pose.cell
+  claim @is_legal(graph) and @has_all_beyond(graph, node)
   claim every other: u32 {
     if (old self).has(other) { @has(other) }
   }
@@ -92,12 +95,12 @@ fn Tree.visit(edit self, roads: PoseGraph, node: u32, edit waiting: Deque<u32>) 
       == ((old waiting).items().has(other) or (@has(other) and not (old self).has(other)))
   }
 
-  here = roads.nodes[node]
-  spec scene = roads.scene().with_stalled(@stalled)
-  proof blocks_as_the_rules_do(roads.scene(), roads.direction, here.pose, @stalled)
+  here = graph.nodes[node]
+  spec scene = graph.scene().with_stalled(@stalled)
+  proof blocks_as_the_rules_do(graph.scene(), graph.direction, here.pose, @stalled)
   obstacle = stalled_beside(here.pose, @stalled)
   for at, next in here.next {
-    invariant @is_legal(roads)
+    invariant @is_legal(graph)
     invariant every other: u32 {
       if (old self).has(other) { @has(other) }
     }
@@ -108,25 +111,25 @@ fn Tree.visit(edit self, roads: PoseGraph, node: u32, edit waiting: Deque<u32>) 
     }
 
     invariant every done in here.next[..at] {
-      if scene.is_step_toward(roads.direction, here.pose, roads.nodes[done].pose) { @has(done) }
+      if scene.is_step_toward(graph.direction, here.pose, graph.nodes[done].pose) { @has(done) }
     }
 
     if @nearer[next] is none
-        and not is_blocked(roads, here.pose, roads.nodes[next].pose, obstacle) {
+        and not is_blocked(graph, here.pose, graph.nodes[next].pose, obstacle) {
       @nearer[next] = node
       waiting.push_back(next)
     }
   }
 
-  for at, under in here.parked {
-    invariant @is_legal(roads)
+  for at, parked in here.parked {
+    invariant @is_legal(graph)
     invariant every shelf, _ in old @docks { @docks.has(shelf) }
     invariant every done in here.parked[..at] {
-      if scene.can_dock(roads.direction, here.pose, done) { @docks.has(done.cell) }
+      if scene.can_dock(graph.direction, here.pose, done) { @docks.has(done.cell) }
     }
 
-    if not is_blocked(roads, here.pose, under, obstacle) {
-      _ = @docks.get_or_insert(under.cell, (node, under))
+    if not is_blocked(graph, here.pose, parked, obstacle) {
+      _ = @docks.get_or_insert(parked.cell, Dock { in_lane: node, parked })
     }
   }
 }
@@ -138,9 +141,9 @@ fn stalled_beside(pose: Pose, stalled: Cell?) -> Cell? {
 }
 
 // Where no load is admitted, the stalled robot is an empty one, which takes no room from a turn.
-fn is_blocked(roads: PoseGraph, from: Pose, to: Pose, obstacle: Cell?) -> Bool {
+fn is_blocked(graph: PoseGraph, from: Pose, to: Pose, obstacle: Cell?) -> Bool {
   cell = obstacle else return false
-  to.cell == cell or (sweeps_sides(roads.load, from, to) and roads.floor.marking(cell).admits_loads)
+  to.cell == cell or (sweeps_sides(graph.load, from, to) and graph.floor.marking(cell).admits_loads)
 }
 
 fn sweeps_sides(load: Load, from: Pose, to: Pose) -> Bool {
@@ -155,47 +158,47 @@ pub spec fn is_avoided(other: Cell?, used: Set<Cell>, stalled: Cell?) -> Bool {
 }
 
 // The cells that the way to this shelf drives over or sweeps.
-pub fn Tree.cells_used(self, roads: PoseGraph, shelf: Cell) -> Set<Cell> {
-  proved require @is_legal(roads)
-  spec scene = roads.scene()
+pub fn Tree.cells_used(self, graph: PoseGraph, shelf: Cell) -> Set<Cell> {
+  proved require @is_legal(graph)
+  spec scene = graph.scene()
   claim every cell: Cell? {
     if is_avoided(cell, result, @stalled) {
-      scene.with_stalled(cell).has_leg(roads.direction, roads.nodes[@root].pose, shelf)
+      scene.with_stalled(cell).has_leg(graph.direction, graph.nodes[@root].pose, shelf)
     }
   }
 
-  (in_lane, under) = @docks[shelf]
+  Dock { in_lane, parked } = @docks[shelf]
   var node = in_lane, cells = Set<Cell>()
-  add_cells_of_step(edit cells, roads, roads.nodes[node].pose, under)
+  add_cells_of_step(edit cells, graph, graph.nodes[node].pose, parked)
   prove every cell: Cell? {
     if is_avoided(cell, cells, @stalled) {
-      scene.with_stalled(cell).has_leg(roads.direction, roads.nodes[node].pose, shelf)
+      scene.with_stalled(cell).has_leg(graph.direction, graph.nodes[node].pose, shelf)
     }
   } by {
-    blocks_as_the_rules_do(scene, roads.direction, roads.nodes[node].pose, @stalled)
-    blocks_as_the_rules_do(scene, roads.direction, roads.nodes[node].pose, cell)
-    prove scene.with_stalled(cell).can_dock(roads.direction, roads.nodes[node].pose, under)
-    rules.staying_is_a_route(scene.with_stalled(cell), roads.nodes[node].pose)
+    blocks_as_the_rules_do(scene, graph.direction, graph.nodes[node].pose, @stalled)
+    blocks_as_the_rules_do(scene, graph.direction, graph.nodes[node].pose, cell)
+    prove scene.with_stalled(cell).can_dock(graph.direction, graph.nodes[node].pose, parked)
+    rules.staying_is_a_route(scene.with_stalled(cell), graph.nodes[node].pose)
   }
 
   while node != @root {
     invariant every cell: Cell? {
       if is_avoided(cell, cells, @stalled) {
-        scene.with_stalled(cell).has_leg(roads.direction, roads.nodes[node].pose, shelf)
+        scene.with_stalled(cell).has_leg(graph.direction, graph.nodes[node].pose, shelf)
       }
     }
 
     nearer = @nearer[node] else panic("the search links every node that it reaches")
-    (from, to) = (roads.nodes[nearer].pose, roads.nodes[node].pose)
-    add_cells_of_step(edit cells, roads, from, to)
+    (from, to) = (graph.nodes[nearer].pose, graph.nodes[node].pose)
+    add_cells_of_step(edit cells, graph, from, to)
     prove every cell: Cell? {
       if is_avoided(cell, cells, @stalled) {
-        scene.with_stalled(cell).has_leg(roads.direction, from, shelf)
+        scene.with_stalled(cell).has_leg(graph.direction, from, shelf)
       }
     } by {
-      blocks_a_step(scene, roads.direction, from, to, @stalled)
-      blocks_a_step(scene, roads.direction, from, to, cell)
-      rules.a_step_extends_a_leg(scene.with_stalled(cell), roads.direction, from, to, shelf)
+      blocks_a_step(scene, graph.direction, from, to, @stalled)
+      blocks_a_step(scene, graph.direction, from, to, cell)
+      rules.a_step_extends_a_leg(scene.with_stalled(cell), graph.direction, from, to, shelf)
     }
 
     node = nearer
@@ -204,13 +207,13 @@ pub fn Tree.cells_used(self, roads: PoseGraph, shelf: Cell) -> Set<Cell> {
   cells
 }
 
-fn add_cells_of_step(edit cells: Set<Cell>, roads: PoseGraph, from: Pose, to: Pose) {
+fn add_cells_of_step(edit cells: Set<Cell>, graph: PoseGraph, from: Pose, to: Pose) {
   claim every cell: Cell {
-    if (old cells).has(cell) or is_in_the_way(roads.scene(), from, to, cell) { cells.has(cell) }
+    if (old cells).has(cell) or is_in_the_way(graph.scene(), from, to, cell) { cells.has(cell) }
   }
 
   cells.extend([to.cell, from.cell])
-  if sweeps_sides(roads.load, from, to) {
+  if sweeps_sides(graph.load, from, to) {
     cells.extend(Heading.all.map(side => from.cell.toward(side)))
   }
 }

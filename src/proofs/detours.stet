@@ -36,59 +36,59 @@ proof fn blocks_as_the_rules_do(scene: Scene, direction: Direction, from: Pose, 
 }
 
 // The tree has every node and shelf that's one step from this node.
-spec fn Tree.has_all_beyond(self, roads: PoseGraph, node: u32) -> Bool {
-  here = roads.nodes.get(node) else return false
-  scene = roads.scene().with_stalled(@stalled)
+spec fn Tree.has_all_beyond(self, graph: PoseGraph, node: u32) -> Bool {
+  here = graph.nodes.get(node) else return false
+  scene = graph.scene().with_stalled(@stalled)
   (every next in here.next {
-    if next < roads.nodes.size
-        and scene.is_step_toward(roads.direction, here.pose, roads.nodes[next].pose) {
+    if next < graph.nodes.size
+        and scene.is_step_toward(graph.direction, here.pose, graph.nodes[next].pose) {
       @has(next)
     }
   })
-    and every under in here.parked {
-      if scene.can_dock(roads.direction, here.pose, under) { @docks.has(under.cell) }
+    and every parked in here.parked {
+      if scene.can_dock(graph.direction, here.pose, parked) { @docks.has(parked.cell) }
     }
 }
 
-pub spec fn Tree.is_closed(self, roads: PoseGraph) -> Bool {
+pub spec fn Tree.is_closed(self, graph: PoseGraph) -> Bool {
   opaque
   every node: u32 {
-    if @has(node) { @has_all_beyond(roads, node) }
+    if @has(node) { @has_all_beyond(graph, node) }
   }
 }
 
-pub spec fn Tree.has_pose(self, roads: PoseGraph, pose: Pose) -> Bool {
+pub spec fn Tree.has_pose(self, graph: PoseGraph, pose: Pose) -> Bool {
   any node: u32 {
-    @has(node) and node < roads.nodes.size and roads.nodes[node].pose == pose
+    @has(node) and node < graph.nodes.size and graph.nodes[node].pose == pose
   }
 }
 
-pub proof fn misses_no_shelf(tree: Tree, roads: PoseGraph) {
-  require tree.is_closed(roads)
+pub proof fn misses_no_shelf(tree: Tree, graph: PoseGraph) {
+  require tree.is_closed(graph)
   claim every pose: Pose, shelf: Cell {
-    if tree.has_pose(roads, pose)
-        and roads.scene().with_stalled(tree.stalled).has_leg(roads.direction, pose, shelf) {
+    if tree.has_pose(graph, pose)
+        and graph.scene().with_stalled(tree.stalled).has_leg(graph.direction, pose, shelf) {
       tree.docks.has(shelf)
     }
   }
 
-  scene = roads.scene().with_stalled(tree.stalled)
+  scene = graph.scene().with_stalled(tree.stalled)
   prove every near: Pose, far: Pose {
-    if tree.has_pose(roads, near) and scene.is_step_toward(roads.direction, near, far) {
-      tree.has_pose(roads, far)
+    if tree.has_pose(graph, near) and scene.is_step_toward(graph.direction, near, far) {
+      tree.has_pose(graph, far)
     }
   } by {
-    blocks_a_step(roads.scene(), roads.direction, near, far, tree.stalled)
+    blocks_a_step(graph.scene(), graph.direction, near, far, tree.stalled)
   }
 
   prove every stop: Pose, in_lane: Pose, parked: Pose {
-    if tree.has_pose(roads, stop)
-        and scene.is_joined(roads.direction, stop, in_lane)
-        and scene.can_dock(roads.direction, in_lane, parked) {
+    if tree.has_pose(graph, stop)
+        and scene.is_joined(graph.direction, stop, in_lane)
+        and scene.can_dock(graph.direction, in_lane, parked) {
       tree.docks.has(parked.cell)
     }
   } by {
-    rules.no_way_out(scene, roads.direction, stop, in_lane, pose => tree.has_pose(roads, pose))
-    blocks_as_the_rules_do(roads.scene(), roads.direction, in_lane, tree.stalled)
+    rules.no_way_out(scene, graph.direction, stop, in_lane, pose => tree.has_pose(graph, pose))
+    blocks_as_the_rules_do(graph.scene(), graph.direction, in_lane, tree.stalled)
   }
 }
