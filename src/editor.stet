@@ -4,6 +4,7 @@ import tasks { Notify }
 import extra/term_ui as ui
 import ./app { App }
 import ./checker { Checks }
+import ./input
 import ./keys
 import ./rules
 import ./storage { Storage }
@@ -19,7 +20,7 @@ pub fn Editor.new(files: Storage) -> Editor { Editor { app: App(files.saved), fi
 pub fn Editor.run(edit self) -> ui.Ending {
   (on_request, on_report) = (Notify(), Notify())
   options = ui.Options { uses_mouse: false, redraw_on: on_report }
-  with Checks = checker.Handoff(on_request, on_report), ScreenIo = keys.AltEscape {} {
+  with Checks = checker.Handoff(on_request, on_report), ScreenIo = input.AltEscape {} {
     tasks.cancel_when(
       () => ui.run(
         edit self,

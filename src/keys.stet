@@ -1,5 +1,4 @@
 // What each key does.
-import screen_io { ScreenIo }
 import extra/term_ui as ui
 import extra/tui { Event, Key }
 import ./app { App }
@@ -39,21 +38,6 @@ table direction_of(key: Key) -> (Heading, Bool)? {
   :char('j' | 'J') => (Heading.south, key == :char('J'))
   :char('h' | 'H') => (Heading.west, key == :char('H'))
   else             => none
-}
-
-// The library reads Alt-Esc as two of Esc, so this hands it Alt-Space instead.
-pub data AltEscape {}
-
-pub AltEscape is ScreenIo {
-  forward size, palette, is_full_screen, hold, release, draw, write, wait_for_resize, suspend
-
-  fn read(self, max_bytes: Size) -> ScreenIo.read {
-    match ScreenIo.read(max_bytes) {
-      :bytes(typed) if typed.strip_suffix("\x1b\x1b") is some(earlier) =>
-        :bytes(concat([earlier, "\x1b "]))
-      other => other
-    }
-  }
 }
 
 pub spec fn is_yes(event: Event) -> Bool { event is :key(:char('y'), :plain) }
