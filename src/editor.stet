@@ -5,6 +5,7 @@ import extra/term_ui as ui
 import ./app { App }
 import ./checker { Checks }
 import ./input
+import ./key_rules
 import ./keys
 import ./rules
 import ./storage { Storage }
@@ -41,7 +42,7 @@ fn Editor.update(edit self) {
   }
 
   claim if @app.has_yes() {
-    any keys.handle(_, event) returned _ { keys.is_yes(event) }
+    any keys.handle(_, event) returned _ { key_rules.is_yes(event) }
   }
 
   @take_in_report()

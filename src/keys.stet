@@ -2,8 +2,9 @@
 import extra/term_ui as ui
 import extra/tui { Event, Key }
 import ./app { App }
-import ./floors { Floor, Kind }
+import ./floors { Kind }
 import ./grid { Heading }
+import ./key_rules
 
 const long_step = 10
 
@@ -40,52 +41,14 @@ table direction_of(key: Key) -> (Heading, Bool)? {
   else             => none
 }
 
-pub spec fn is_yes(event: Event) -> Bool { event is :key(:char('y'), :plain) }
-
 // Returns whether it took the event. Ctrl-C and the like are left for the terminal library.
 pub fn handle(edit app: App, event: Event) -> Bool {
-  // Only y at the export's question is a yes, and no key changes the map under one.
-  claim if app.has_yes() {
-    app.draft.floor == old app.draft.floor
-      and ((old app).has_yes() or (old app.mode is :exporting(_) and is_yes(event)))
-  }
-
-  // A key with Alt does nothing, here or in the library, except to count as the key after e.
-  claim if event is :key(_, held) and held.has_alt {
-    result and identical(app, App { ..old app, last_key_was_e: false })
-  }
-
-  // No answer changes the map, and a yes that comes too late does nothing at all.
-  claim if old app.mode is :exporting(_) { app.draft.floor == old app.draft.floor }
-  claim if old app.last_key_was_e and is_yes(event) {
-    app.draft.floor == old app.draft.floor
-      and if old app.mode is :editing { identical(app, App { ..old app, last_key_was_e: false }) }
-  }
-
-  // Copying never changes the map, or what can be undone and redone. No other key changes the copy.
-  claim if event is :key(:char('d'), :plain) {
-    identical(app.draft, old app.draft)
-  } else {
-    identical(app.clipping, old app.clipping)
-  }
-
-  // A paste changes only the cells that it lands on and the arrows on their sides, and one z takes
-  // it all back.
-  claim if event is :key(:char('i'), :plain) and not identical(app.draft, old app.draft) {
-    app.clipping is some(clipping)
-      and clipping.spares_the_rest(old app.cursor, old app.draft.floor, app.draft.floor)
-      and app.draft.undoes_to(old app.draft.floor)
-      and app.mode is :editing
-  }
-
-  claim if event is :key(:char('z'), :plain) and old app.mode is :editing {
-    every floor: Floor {
-      if (old app.draft).undoes_to(floor) { app.draft.floor == floor }
-    }
-  }
-
-  claim app.last_key_was_e
-    == if event is :key(_, _) { event is :key(:char('e'), :plain) } else { old app.last_key_was_e }
+  claim key_rules.ignores_alt(old app, event, app, is_taken: result)
+  claim key_rules.answers_safely(old app, event, app)
+  claim key_rules.ignores_a_late_yes(old app, event, app)
+  claim key_rules.copies_safely(old app, event, app)
+  claim key_rules.pastes_safely(old app, event, app)
+  claim key_rules.undoes_one_step(old app, event, app)
 
   :key(pressed, mods) = event else return false
   follows_e = replace(edit app.last_key_was_e, event is :key(:char('e'), :plain))

@@ -1,4 +1,5 @@
 // What the keys do. Copying and pasting are in src/pasting.tests.
+import ./floors { Floor }
 import ./grid { Cell }
 import ./map_file
 import ./samples { drawn }

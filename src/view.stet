@@ -4,6 +4,7 @@ import extra/tui { Run, Style }
 import ./app { App, Playback }
 import ./floors { Floor }
 import ./help
+import ./key_rules
 import ./keys
 import ./floor_view
 
@@ -12,7 +13,7 @@ const alarm = Style { color: :red, bold: true }
 
 pub fn show(edit app: App) {
   claim if app.has_yes() and not (old app).has_yes() {
-    any keys.handle(_, event) returned _ { keys.is_yes(event) }
+    any keys.handle(_, event) returned _ { key_rules.is_yes(event) }
   }
 
   ui.intercept_keys(event => keys.handle(edit app, event))
