@@ -29,7 +29,7 @@ pub type Mode =
   // This holds a preview, so that nothing is cut off until the new size is accepted.
   | resizing(Floor)
   // An export waits here until the map passes, or the technician says to go ahead anyway.
-  | exporting(is_forced: Bool)
+  | exporting(has_yes: Bool)
 
 pub data App {
   draft: Draft,
@@ -228,8 +228,8 @@ pub fn App.take_export(edit self) -> Bool {
   claim result == ((old self).has_yes() or (old @mode is :exporting(_) and @has_passed()))
   claim not @has_yes()
 
-  :exporting(is_forced) = @mode else return false
-  is_due = is_forced or (@current_report() is some(report) and report.value.passes())
+  :exporting(has_yes) = @mode else return false
+  is_due = has_yes or (@current_report() is some(report) and report.value.passes())
   if is_due { @mode = :editing }
   is_due
 }

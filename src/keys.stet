@@ -51,12 +51,32 @@ pub fn handle(edit app: App, event: Event) -> Bool {
   claim key_rules.undoes_one_step(old app, event, app)
 
   :key(pressed, mods) = event else return false
-  follows_e = replace(edit app.last_key_was_e, event is :key(:char('e'), :plain))
-  if mods.has_alt { return true }
+  key = plain_key(pressed, mods)
 
-  key = plain_key(pressed, mods) else return false
-  if follows_e and key == :char('y') and app.mode is :editing { return true }
+  // This comes first, since even a key that's ignored or passed on counts as the key after e.
+  follows_e = replace(edit app.last_key_was_e, key == :char('e'))
+  is_late_yes = follows_e and key == :char('y') and app.mode is :editing
+  match treatment(mods.has_alt, is_late_yes, key) {
+    :ignore => true
+    :pass_on => false
+    :obey(command) => obey(edit app, command)
+  }
+}
 
+type Treatment = ignore | pass_on | obey(Key)
+
+// The first row that matches wins. A key with Alt isn't a plain one, so the third row would pass it
+// on to the library. A late yes is a plain y, so the last row would redo.
+table treatment(has_alt: Bool, is_late_yes: Bool, key: Key?) -> Treatment {
+  true | _    | _             => :ignore
+  _    | true | _             => :ignore
+  _    | _    | none          => :pass_on
+  _    | _    | some(command) => :obey(command)
+}
+
+// Only a key that's obeyed clears the notice, so an export's message outlasts a late yes. This
+// returns whether it took the key.
+fn obey(edit app: App, key: Key) -> Bool {
   app.notice = none
   match app.mode {
     :editing => while_editing(edit app, key)
@@ -67,11 +87,7 @@ pub fn handle(edit app: App, event: Event) -> Bool {
     }
     :playing(_) => while_playing(edit app, key)
     :resizing(_) => while_resizing(edit app, key)
-    :exporting(_) => app.mode = if key == :char('y') {
-      :exporting(is_forced: true)
-    } else {
-      :editing
-    }
+    :exporting(_) => app.mode = if key == :char('y') { :exporting(has_yes: true) } else { :editing }
   }
 
   true
@@ -110,7 +126,7 @@ fn while_editing(edit app: App, key: Key) {
     :char('o') => app.is_zoomed_out = not app.is_zoomed_out
     :char('?') | :function(1) => app.mode = :reading_help
     :char('r') => app.play_job()
-    :char('e') => app.mode = :exporting(is_forced: false)
+    :char('e') => app.mode = :exporting(has_yes: false)
     :char('q') => ui.quit()
     else => {}
   }
