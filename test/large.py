@@ -32,11 +32,11 @@ with Editor("hall.txt", "--moves", "out.csv") as editor:
     editor.type_until("e", "Exported")
     editor.quit()
 
-exported = []
+exported, closed_to_loads = [], floor.cells_with(floors.EMPTY_ONLY, floors.NARROW)
 for row in csv.DictReader(open("out.csv")):
     x, y, to_x, to_y = (int(row[name]) for name in ("from_x", "from_y", "to_x", "to_y"))
     assert (to_x - x, to_y - y) == STEPS[row["heading"]], row
-    if (x, y) in floor.markings or (to_x, to_y) in floor.markings:
+    if (x, y) in closed_to_loads or (to_x, to_y) in closed_to_loads:
         assert row["loaded"] == row["loaded_turn"] == "no_shelf", row
     exported.append(((x, y), (to_x, to_y)))
 assert sorted(exported) == sorted(floor.arrows)

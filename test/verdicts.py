@@ -39,7 +39,7 @@ def erase_arrows(floor, rng):
 
 
 def erase_turning_spots(floor, rng):
-    floor.turning_spots -= set(rng.sample(sorted(floor.turning_spots), 300))
+    floor.mark(rng.sample(sorted(floor.cells_with(floors.TURNING_SPOT)), 300), floors.BARE)
 
 
 def make_two_way(floor, rng):
