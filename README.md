@@ -1,16 +1,24 @@
 # Robot Lane Painter
 
-A full-screen terminal editor for the road map of a warehouse's robots. Paint one-way lanes, turning spots and waiting bays, and it shows as you go whether every shelf can be carried to a packing station and back, where a robot could enter and never leave, and where one breakdown would cut off a station. It exports the allowed moves.
+Robot Lane Painter is a full-screen terminal editor for the road map of a warehouse's robots. You paint one-way lanes and turning spots, and stamp shelves, packing stations, chargers, queues and waiting bays. As you paint, it checks that every shelf can be carried to a packing station and back. It marks the places that a robot could enter and never leave, and the cells where one breakdown would cut off a station. When the map is ready, it exports the allowed moves as CSV.
+
+It's proved that a map passes only if every shelf has its round trip, that a route respects heading, turning room and load, and that each exported move follows a painted arrow. What the screen shows, and what gets to the disk, is only tested. [The full list](#whats-proved-and-whats-tested) is below.
+
+## Try it
+Build the program, and open a copy of the example hall in a terminal of at least 80 by 24.
 
     stet build
     cp examples/hall.txt tmp/hall.txt
     tmp/main tmp/hall.txt
 
-That map passes. Press `j`, `l` and `t` to take away the turning spot at 1,1 and see it become a trap, and `z` to put it back. To start a new map, name a file that isn't there. The map is saved as it changes, as a picture in plain text.
+1. **Look at the verdict.** The top line says "PASSES, 4 warnings". Each `*` is a cell where one breakdown would cut off a station or a charger, which doesn't fail the map.
+2. **Make a fault.** Press `j` and `l` to move to the corner at 1,1, and `t` to take away its turning spot. The top line says "FAILS: 1 fault, 4 warnings", and the corner shows an `X`.
+3. **Find out why.** Press `n`, which goes to the next finding. The screen says "1 of 5: Trap: a loaded robot can get in and never leave." A robot with a shelf can drive north into that corner, but can't turn east there.
+4. **Mend it.** Press `t` to paint the turning spot again. The top line is back to "PASSES, 4 warnings".
+5. **Export the moves.** Press `e`. The screen says "Exported 154 moves to moves.csv." That file is in the folder that you ran the program from.
+6. **Quit.** Press `q`. There's no key to save, since the map is saved as it changes.
 
-A change gets to the file within half a second, and in any case before Ctrl-Z suspends the program or it ends on SIGTERM or SIGHUP, even if the terminal has stalled. Only a kill or a stop that it can't catch, such as SIGKILL or a SIGTSTP from another program, can come first.
-
-If the map can't be saved, as when another program has changed its file, the screen says "NOT SAVED". If the program then ends, by `q`, Ctrl-C, SIGTERM, SIGHUP or a closed terminal, it writes the map to a new file beside its own: hall.txt.unsaved, or else the first free one of hall.txt.unsaved2, hall.txt.unsaved3 and so on. It also prints the map, and its last line names that file. If that can't be written either, as on a full disk, the last line says so. The printed map is then the only copy, and a closed terminal loses it.
+To start a map of your own, name a file that isn't there. You get a bare floor of 19 by 8, and its file is created at the first change.
 
 ## Keys
 | Key | What it does |
@@ -19,19 +27,25 @@ If the map can't be saved, as when another program has changed its file, the scr
 | Shift-arrows, `H` `J` `K` `L` | Paint an arrow, and follow it |
 | `1` `2` `0` | Use the one-way pen, the two-way pen, the eraser |
 | `s` `p` `c` `u` `b` `w` `f` | Stamp a shelf, packing station, charger, queue, waiting bay, wall, plain floor |
-| `t` `x` | Add or remove a turning spot, clear the cell |
-| `m` `a` | Add or remove a marking: empty only, narrow |
-| `v` | Start or end a block. The keys above then apply to all of it |
+| `t` `m` `a` | Add or remove a marking: turning spot, empty only, narrow |
+| `x`, Delete, Backspace | Clear the cell of its stamp, its marking and its arrows, both in and out |
+| `v` | Start or end a block. The keys above then paint, stamp, mark or clear all of it. Esc ends it too |
 | `d` `i` | Copy the block or the cursor's cell, paste the copy with its top left cell at the cursor |
 | `z` `y` | Undo, redo |
-| `n` `N` | Go to the next finding, the previous one |
+| `n` or Tab, `N` | Go to the next finding, the previous one |
 | `r` | Play the route of the shelf under the cursor |
-| `o` `g` | Zoom out or in, resize the floor |
-| `e` `?` `q` | Export, help, quit |
+| `o` | Zoom out or in |
+| `g` | Resize the floor |
+| `e` | Export the moves |
+| `?`, F1 | Open the help. PgUp and PgDn scroll it, and another key closes it |
+| `q`, Ctrl-C | Quit |
+| Ctrl-Z | Suspend the program. It doesn't undo |
 
-A key with Alt does nothing, and leaves whatever is open as it is. There are two limits. Esc with another key at once behind it can't be told from Alt, so it's taken as Alt. And a key whose bytes a slow link splits may be read as several keys, which can paint.
+**While a route plays,** Space pauses it or plays on. The left and right arrows, or `h` and `l`, pause it and go one step back or forward. Esc, `r` or `q` closes it.
 
-A copy has each cell's kind, its marking and the arrows on all four of its sides, both in and out, so a shelf comes with the arrow that joins it to its lane. A paste puts these in place of what was there, as one step to undo. The copy lasts until the next `d`, or until you quit. If its cells don't all fit on the floor, nothing changes. If they do, it's pasted, without any arrow that would cross the floor's edge.
+**While you resize the floor,** the arrows, or `h` `j` `k` `l`, move its bottom right corner by one cell, or by ten with Shift. Enter accepts the size, and nothing is cut off until then. Esc or `q` cancels it.
+
+**Copying and pasting.** A copy has each cell's kind, its marking and the arrows on all four of its sides, both in and out, so a shelf comes with the arrow that joins it to its lane. A paste puts these in place of what was there, as one step to undo. The copy lasts until the next `d`, or until you quit. If its cells don't all fit on the floor, nothing changes. If they do, it's pasted, without any arrow that would cross the floor's edge.
 
 ## How robots move
 A robot drives forward along an arrow, or turns where it stands. An empty one starts at a charger, turns anywhere and drives under shelves. A loaded one can't go where another shelf stands, and turns only on a turning spot, `(·)`, with no wall, shelf, narrow cell or edge on its four sides. Its own shelf's vacant place counts as room while it pulls out or parks. So a shelf usually needs a two-way arrow to a turning spot, in an aisle two cells wide.
@@ -47,14 +61,15 @@ A loaded robot that drives up to such a cell, and can't turn away, is trapped in
 
 A queue cell belongs to a station if arrows lead from it to a packing station through queue cells alone, even if they also lead to a charger. It needs some one shelf that can be carried from its place to that cell, on through queue cells alone into a station, and back to its place. Waiting bays, and queues that lead only to a charger, just have to suit an empty robot.
 
+## What the check finds
+A fault fails the map, and a warning doesn't. Each is marked on the floor, and explained when the cursor is on it. A cell with several shows the one that's highest in this table. A map also fails if it has no shelf, no packing station or no charger.
+
 | Mark | Meaning | Fails the map |
 |-|-|-|
 | `X` | A trap: a dead end or a closed circuit that a robot can enter, and from which it can't get back to its charger, or to its shelf's place | yes |
 | `!` | A shelf, station, charger, bay or queue with no round trip, a queue that leads to no station or charger, or a station's queue that no shelf can be carried through | yes |
 | `*` | One breakdown here would leave a station or a charger with no round trip to any shelf, or keep robots from fetching any of a station's shelves | no |
 | `?` | A turning spot with no room to turn | no |
-
-On a large floor the verdict comes first, with every mark but `*`. Until those are all known, the top line has "checking breakdowns…" in place of the count of warnings, `n` visits what's been found so far, and `e` goes by the verdict.
 
 ## The export
 `e` writes moves.csv, or the file named by `--moves FILE`. It has a row for each arrow that doesn't meet a wall. Cells count from 0,0 at the top left, and north is up.
@@ -68,8 +83,36 @@ An export creates its file, or replaces one that's empty or is an earlier export
 
 If the map fails or has no verdict yet, `e` asks first, and `y` is the yes. A `y` that's the very next key after `e` never redoes. If the question isn't open, it does nothing, and the export's message stays on the screen.
 
+## The map's file
+A map is saved as a picture in plain text, which you can print, compare or edit. This one passes.
+
+```
+ #   .   S   .   .
+         |
+ .  (.)>(.)>(.)  .
+     ^       v
+{C}= .   .   .   .
+     ^       v
+ .  (.)< P <(.)  .
+
+ .   .   .   .   .
+```
+
+A cell is three characters wide, with its symbol in the middle and any marking around it. The arrows go in the column between two cells, and on the line between two rows.
+
+| Symbol | Meaning |
+|-|-|
+| `.` `#` | Plain floor, a wall |
+| `S` `P` `C` | A shelf, a packing station, a charger |
+| `Q` `B` | A queue, a waiting bay |
+| `(.)` `{.}` `].[` | A turning spot, an empty-only cell, a narrow cell. The brackets go around any of the symbols above |
+| `>` `<` `=` | An arrow east, west, both ways |
+| `v` `^` `\|` | An arrow south, north, both ways |
+
+If a file has anything else, the program names the line, and leaves the file alone.
+
 ## What's proved, and what's tested
-src/rules.stet defines a legal step, a round trip, a trap and a breakdown, and src/findings.stet says what a report has to mark. These are proved for every floor. They're about what the program works out. That the screen shows it, and that it gets to the disk, is only tested.
+src/rules.stet defines a legal step, a round trip, a trap and a breakdown, src/findings.stet says what a report has to mark, and src/key_rules.stet says what a key may do. The statements below are proved for every floor. They're about what the program works out. That the screen shows it, and that it gets to the disk, is only tested.
 
 **The check**
 - A map passes only if every shelf has a loaded round trip to a packing station, and an empty one to a charger.
@@ -110,21 +153,32 @@ src/rules.stet defines a legal step, a round trip, a trap and a breakdown, and s
 
 **The map file**
 - The text that's written for a floor reads back as the same floor, with every marking.
-- Only saving, exporting and keeping a map that can't be saved change any file.
-- Keeping such a map never changes a file that was already there, since it only asks for a new one. That refusal is left to Stet's library, which on some shared folders can miss a file that's made in the last instant.
+- Only saving, exporting and writing the [unsaved file](#saving) change any file.
+- Writing the unsaved file never changes a file that was already there, since it only asks for a new one. That refusal is left to Stet's library, which on some shared folders can miss a file that's made in the last instant.
 
 **Where the proofs stop.** They're about calls that return, so they don't rule out a panic or a search that never ends. They follow one robot at a time, so a map that passes can still jam, or have robots meet head-on in a two-way lane. They assume that a robot which pulls a shelf out turns to face a way out if it can. And they trust the program's own code for looking up a cell and its neighbors, in src/floors.stet and src/grid.stet.
 
 **Only tested**
 - Whole reports are compared with a plain model on generated floors, with and without empty-only and narrow cells: each finding, the verdict and each cell's sign. That's a second opinion on the rules, and with some examples it's the only check on an empty robot's way to a queue or a bay, on queues that lead nowhere, and on cramped turning spots and missing stamps. So it's only tested that a good map passes.
-- That the screen shows the markings, the report's verdict and signs and the route for `r`, that the last edit gets its report, that the verdict comes soon, that a count of warnings is shown only once it's final, and the text of the CSV.
-- That the map's text gets to the disk, even a failing one, and is opened again, that a map which can't be saved is kept under the first free name however the program ends, that a file which isn't this map is left alone, and that an export never takes the map's place.
-- That the last change is in the file at Ctrl-Z or after a signal, even on a stalled terminal.
-- That an export leaves other files on the disk as they were, through links, on a failing disk and while another editor saves, and that it goes ahead when it may.
-- Painting, the rest of undo, resizing and the other keys. Pastes are also compared with a plain model, which glues a piece of one map's text onto another's.
+- Tests check that the screen shows the markings, the report's verdict and signs and the route for `r`. They check that the last edit gets its report, that the verdict comes soon, and that a count of warnings is shown only once it's final.
+- Tests check that the map's text gets to the disk, even a failing one, and is opened again, and that a file which isn't this map is left alone. They check that the unsaved file takes the first free name, however the program ends.
+- Tests check that the last change is in the file at Ctrl-Z or after a signal, even on a stalled terminal.
+- Tests check the text of the CSV, that an export goes ahead when it may, and that it never takes the map's place. They check that it leaves other files on the disk as they were, through links, on a failing disk and while another editor saves.
+- Painting, the rest of undo, resizing and the other keys are only tested. Pastes are also compared with a plain model, which glues a piece of one map's text onto another's.
 
-## How long the check takes
-It runs in the background, and the breakdown warnings can take far longer than the verdict.
+## Limits
+### Saving
+A change gets to the file within half a second, and in any case before Ctrl-Z suspends the program or it ends on SIGTERM or SIGHUP, even if the terminal has stalled. Only a kill or a stop that it can't catch, such as SIGKILL or a SIGTSTP from another program, can come first.
+
+If the map can't be saved, as when another program has changed its file, the screen says "NOT SAVED". If the program then ends, by `q`, Ctrl-C, SIGTERM, SIGHUP or a closed terminal, it writes the map to a new file beside its own, the *unsaved file*. That's hall.txt.unsaved, or else the first free one of hall.txt.unsaved2, hall.txt.unsaved3 and so on. It also prints the map, and its last line names that file. If that can't be written either, as on a full disk, the last line says so. The printed map is then the only copy, and a closed terminal loses it.
+
+### Keys with Alt
+A key with Alt does nothing, and leaves whatever is open as it is. There are two limits. Esc with another key at once behind it can't be told from Alt, so it's taken as Alt. And a key whose bytes a slow link splits may be read as several keys, which can paint.
+
+### How long the check takes
+The check runs in the background, and the breakdown warnings can take far longer than the verdict.
+
+On a large floor the verdict comes first, with every mark but `*`. Until those are all known, the top line has "checking breakdowns…" in place of the count of warnings, `n` visits what's been found so far, and `e` goes by the verdict.
 
 | Floor | The verdict, with every `X`, `!` and `?` | The breakdown warnings |
 |-|-|-|

@@ -12,6 +12,20 @@ with technician
 
 // Keys, with the real check and timers behind them
 
+test "the hall goes from a fault to its mend and the export, as README.md shows" {
+  run_as_written()
+  exit_code = edit_hall(() => {
+    expect screen().contains("PASSES, 4 warnings")
+    expect press("jlt").contains("FAILS: 1 fault, 4 warnings")
+    expect press("n").contains("1 of 5: Trap: a loaded robot can get in and never leave.")
+    expect press("t").contains("PASSES, 4 warnings")
+    expect press("e").contains("Exported 154 moves to moves.csv.")
+    end_by(:q)
+  })
+
+  expect exit_code == 0 and io.read_text("hall.txt") == samples.hall_text()
+}
+
 test "the verdict appears without a key being pressed" {
   run_as_written()
   write_map(samples.small_loop)

@@ -61,7 +61,7 @@ test "a map with no weak cell has no warnings, and n finds nothing" {
   expect screen.contains("PASSES, 0 warnings") and screen.contains("The check found nothing.")
 }
 
-test "the example does what README.md says" {
+test "the hall has a trap without the turning spot at 1,1, until that's undone" {
   floor = hall()
   expect screen_after(floor, each("", "jltz")).contains("PASSES")
   expect screen_after(floor, "jlt").contains("X Trap: a loaded robot")
