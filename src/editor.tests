@@ -31,8 +31,10 @@ test "the verdict appears without a key being pressed" {
   write_map(samples.small_loop)
 
   // That's before the first save, which would redraw the screen anyway.
-  _ = run_program(arrives_after: 100ms, () => end_by(:term))
-  expect Stdout.out.contains("PASSES")
+  _ = run_program(arrives_after: 100ms, () => {
+    expect screen().contains("PASSES")
+    end_by(:term)
+  })
 }
 
 test "Tab ends a block and goes to a finding, F1 opens the help, and the key that closes it doesn't paint" {

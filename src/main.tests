@@ -57,12 +57,12 @@ test "Ctrl-C isn't a success, but the work is saved" {
 
 test "after SIGTERM, the work is saved and the terminal is put back" {
   run_as_written()
+
+  // The key and the signal both come between two of the regular saves.
+  Signals.after(1200ms, :term)
   _ = edit_map(" .\n", () => {
-    // Both come between two of the regular saves.
     wait(100ms)
     send("s")
-    wait(100ms)
-    end_by(:term)
   })
 
   expect Terminal.mode is :normal and Signals.exit_signal == :term
@@ -73,12 +73,12 @@ test "whenever a signal comes among keys, frames and saves, the file has each wa
   run_as_written()
   write_map(" .   .   .\n")
 
-  // The first regular save comes 100 ms after the technician does.
-  (until_keys, until_signal) = (each(95ms, 105ms, 115ms), 1ms * each(90..150))
+  // The first regular save comes at 500 ms.
+  Signals.after(1ms * each(490..550), :term)
+  pause = each(95ms, 105ms, 115ms)
   _ = run_program(arrives_after: 400ms, () => {
     send("w")
-    Signals.after(until_signal, :term)
-    wait(until_keys)
+    wait(pause)
     send("lw")
   })
 

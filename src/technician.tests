@@ -64,6 +64,8 @@ pub fn press(typed: Str) -> Text {
 
 pub type Way = q | ctrl_c | term | hup | end_of_input
 
+// FakeSignals holds a signal that's sent during a run until the view's next timer. For one that has
+// to come at an exact time, call `Signals.after` before the run.
 pub fn end_by(way: Way) {
   match way {
     :q => send("q")
